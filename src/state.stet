@@ -1,0 +1,46 @@
+// The stored data, and the rules that every change to it follows.
+import server/saved_state { Tx }
+import server/store
+
+// A tournament's or a team's name. It's one line, since it's also put in plain-text mail.
+pub type Name = Text
+  where 1 <= it.char_count() <= 80 and not it.is_blank(), "must have 1 to 80 characters",
+    not it.chars.any(c => c.is_unsafe_to_print() or c is '\n' | '\t'), "must be one plain line"
+
+pub data Tournament { organizer: Text, name: Name }
+
+pub data TournamentIndexes { organizer: store.Index<Text> }
+
+pub TournamentIndexes is store.Indexes<Text, Tournament> {
+  fn add_keys(edit self, _id: Text, tournament: Tournament) { @organizer.add(tournament.organizer) }
+}
+
+pub type State {
+  pub tournaments: store.Table<Text, Tournament, store.InMemory, TournamentIndexes> = store.Table(),
+}
+
+pub State is store.Tables
+
+pub const database = saved_state.Database<State>.new()
+
+pub State is saved_state.Stored {
+  keeps_members = true
+
+  fn rules(before: State, after: State, edit tx: Tx) {
+    State { tournaments } = after  // A new table won't compile until it's listed here.
+
+    by_organizer = tournaments.all_changes(before.tournaments, (_, was, now) => {
+      (was?.organizer else tx.user_id) == tx.user_id
+        and (now?.organizer else tx.user_id) == tx.user_id
+    })
+
+    tx.guard_rule("only its organizer changes a tournament", by_organizer)
+
+    within_quota = tournaments.count_by(it => it.organizer, tx.user_id) <= 1_000
+    tx.guard_rule(
+      "an organizer has at most 1,000 tournaments",
+      within_quota,
+      message: "You have too many tournaments.",
+    )
+  }
+}
