@@ -1,0 +1,42 @@
+// The scores of one match, and which of them could really have happened.
+import ./overs { Balls, Overs }
+
+pub type Runs = Int where 0 <= it <= 9_999
+
+pub data Innings { runs: Runs, faced: Overs, is_all_out: Bool = false }
+
+// `quota` is the overs that each side was allowed, which rain may have reduced.
+pub data Scorecard { quota: Overs, first: Innings, second: Innings }
+
+// Returns the balls that an innings counts for in net run rate.
+pub fn Scorecard.balls_charged(self, innings: Innings) -> Balls {
+  claim if innings.is_all_out { result == @quota.balls }
+  claim if not innings.is_all_out { result == innings.faced.balls }
+
+  if innings.is_all_out { @quota.balls } else { innings.faced.balls }
+}
+
+pub type Fault = no_balls | over_quota | unfinished_innings | winner_all_out
+
+// Returns why these scores can't be right. Refusing an unfinished innings catches a scorer who
+// forgot to say that a side was all out, which would flatter its run rate.
+pub fn Scorecard.fault(self) -> Fault? {
+  // Only a successful chase is ever charged less than the quota, and nobody is charged more.
+  claim if result is none {
+    @balls_charged(@first) == @quota.balls
+      and 1 <= @balls_charged(@second) <= @quota.balls
+      and (@second.runs > @first.runs or @balls_charged(@second) == @quota.balls)
+  }
+
+  if @first.faced.balls == 0 or @second.faced.balls == 0 { return :no_balls }
+  if max(@first.faced.balls, @second.faced.balls) > @quota.balls { return :over_quota }
+
+  is_chased = @second.runs > @first.runs
+  if is_chased and @second.is_all_out { return :winner_all_out }
+  if not @has_ended(@first) or not (is_chased or @has_ended(@second)) { return :unfinished_innings }
+  none
+}
+
+fn Scorecard.has_ended(self, innings: Innings) -> Bool {
+  innings.is_all_out or innings.faced == @quota
+}

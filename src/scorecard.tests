@@ -1,0 +1,23 @@
+fn innings(runs: Runs, balls: Balls, is_all_out: Bool = false) -> Innings {
+  Innings { runs, faced: Overs { balls }, is_all_out }
+}
+
+fn fault_of(first: Innings, second: Innings) -> Fault? {
+  Scorecard { quota: Overs { balls: 120 }, first, second }.fault()
+}
+
+test "a chase, a defence and a tie are accepted" {
+  first = each(innings(150, 120), innings(150, 87, true), innings(150, 120, true))
+  second = each(innings(151, 1), innings(156, 120), innings(150, 120), innings(0, 10, true))
+  expect fault_of(first, second) is none
+}
+
+test "scores that can't have happened are refused" {
+  expect fault_of(innings(150, 121), innings(151, 60)) == :over_quota
+  expect fault_of(innings(150, 120), innings(151, 121)) == :over_quota
+  expect fault_of(innings(0, 0, true), innings(1, 1)) == :no_balls
+  expect fault_of(innings(0, 10, true), innings(1, 0)) == :no_balls
+  expect fault_of(innings(150, 119), innings(151, 60)) == :unfinished_innings
+  expect fault_of(innings(150, 120), innings(150, 119)) == :unfinished_innings
+  expect fault_of(innings(150, 120), innings(151, 119, true)) == :winner_all_out
+}
