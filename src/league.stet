@@ -1,0 +1,171 @@
+// A round robin's matches, and the points table that they make.
+import ./overs { Overs }
+import ./run_rate { Rate, Tally }
+import ./scorecard { Innings, Scorecard }
+
+// A team is its place in the organizer's list, from 0.
+pub type Team = Int
+
+// One side's share of the two points that every match is worth.
+pub type Share = Int where 0 <= it <= 2
+
+pub data Played { is_home_first: Bool, card: Scorecard }
+pub type Outcome = played(Played) | no_result
+pub data Match { home: Team, away: Team, outcome: Outcome? = none } where home != away
+
+// The top `places` teams reach the knockouts. `matches` is in the order that they're to be played.
+pub data League { team_count: Size, places: Size, quota: Overs, matches: List<Match> }
+
+pub fn Match.involves(self, team: Team) -> Bool { team == @home or team == @away }
+
+pub fn Match.opponent(self, team: Team) -> Team {
+  if team == @home { @away } else { @home }
+}
+
+pub fn Outcome.home_points(self) -> Share {
+  :played(Played { is_home_first, card }) = self else return 1
+  if card.first.runs == card.second.runs { return 1 }
+  if (card.first.runs > card.second.runs) == is_home_first { 2 } else { 0 }
+}
+
+// Returns 0 for a match that's still to be played, or that the team isn't in.
+pub fn Match.points(self, team: Team) -> Share {
+  claim if @outcome is some(:played(_)) and @involves(team) {
+    (scored, conceded) = (@runs(team, :batting), @runs(team, :bowling))
+    result == if scored > conceded { 2 } else if scored == conceded { 1 } else { 0 }
+  }
+
+  claim if @outcome is some(:no_result) and @involves(team) { result == 1 }
+
+  outcome = @outcome else return 0
+  if team == @home {
+    outcome.home_points()
+  } else if team == @away {
+    2 - outcome.home_points()
+  } else {
+    0
+  }
+}
+
+// Returns what this match adds to a team's net run rate. One with no result adds nothing.
+pub fn Match.tally(self, team: Team) -> Tally {
+  claim result.runs_for == @runs(team, :batting) and result.balls_faced == @balls(team, :batting)
+  claim result.runs_against == @runs(team, :bowling)
+    and result.balls_bowled == @balls(team, :bowling)
+
+  some(:played(Played { is_home_first, card })) = @outcome else return Tally {}
+  if not @involves(team) { return Tally {} }
+
+  batting_first = Tally {
+    runs_for: card.first.runs,
+    balls_faced: card.balls_charged(card.first),
+    runs_against: card.second.runs,
+    balls_bowled: card.balls_charged(card.second),
+  }
+
+  if (team == @home) == is_home_first { batting_first } else { batting_first.reversed() }
+}
+
+pub fn League.tally(self, team: Team) -> Tally {
+  claim result.runs_for == total_runs(@matches, team, :batting)
+  claim result.balls_faced == total_balls(@matches, team, :batting)
+  claim result.runs_against == total_runs(@matches, team, :bowling)
+  claim result.balls_bowled == total_balls(@matches, team, :bowling)
+
+  var total = Tally {}
+  for each_match in @matches { total = total.plus(each_match.tally(team)) }
+  total
+}
+
+// What a team's place in the table depends on.
+pub data Standing { team: Team, points: Int, rate: Rate }
+
+pub fn League.standing(self, team: Team) -> Standing {
+  claim result.team == team and result.points == points(@matches, team)
+  claim result.rate.runs == net_runs(@matches, team)
+    and result.rate.balls == net_balls(@matches, team)
+
+  Standing {
+    team,
+    points: @matches.sum(each_match => each_match.points(team)),
+    rate: @tally(team).rate(),
+  }
+}
+
+// Whether this team would be above the other if they were level on points.
+pub fn Standing.wins_tie(self, other: Standing) -> Bool {
+  @rate.is_above(other.rate) or (not other.rate.is_above(@rate) and @team < other.team)
+}
+
+pub fn Standing.is_above(self, other: Standing) -> Bool {
+  @points > other.points or (@points == other.points and @wins_tie(other))
+}
+
+// Whether `team` is above `rival` in the table.
+pub fn League.is_above(self, team: Team, rival: Team) -> Bool {
+  claim result == is_above(@matches, team, rival)
+
+  @standing(team).is_above(@standing(rival))
+}
+
+// Returns the points table, from the top.
+pub fn League.standings(self) -> List<Standing> {
+  var rows = List.filled_by(@team_count, team => @standing(team))
+  rows.sort_with((a, b) => a.is_above(b))
+  rows
+}
+
+// The rules of the competition, as the claims here and in other modules use them. They hold for any
+// list of matches, so they also describe how a league that's still going might end.
+
+pub type Role = batting | bowling
+
+spec fn Match.innings(self, team: Team, role: Role) -> (Innings, Overs)? {
+  some(:played(Played { is_home_first, card })) = @outcome else return none
+  if team != @home and team != @away { return none }
+  batted_first = team == if is_home_first { @home } else { @away }
+  (if batted_first == (role is :batting) { card.first } else { card.second }, card.quota)
+}
+
+pub spec fn Match.runs(self, team: Team, role: Role) -> Int {
+  (innings, _) = @innings(team, role) else return 0
+  innings.runs
+}
+
+pub spec fn Match.balls(self, team: Team, role: Role) -> Int {
+  (innings, quota) = @innings(team, role) else return 0
+  if innings.is_all_out { quota.balls } else { innings.faced.balls }
+}
+
+pub spec fn total_runs(matches: [Match], team: Team, role: Role) -> Int {
+  matches.sum(each_match => each_match.runs(team, role))
+}
+
+pub spec fn total_balls(matches: [Match], team: Team, role: Role) -> Int {
+  matches.sum(each_match => each_match.balls(team, role))
+}
+
+// Net run rate is net_runs / net_balls, for each ball.
+pub spec fn net_runs(matches: [Match], team: Team) -> Int {
+  total_runs(matches, team, :batting) * total_balls(matches, team, :bowling)
+    - total_runs(matches, team, :bowling) * total_balls(matches, team, :batting)
+}
+
+pub spec fn net_balls(matches: [Match], team: Team) -> Int {
+  max(total_balls(matches, team, :batting) * total_balls(matches, team, :bowling), 1)
+}
+
+pub spec fn points(matches: [Match], team: Team) -> Int {
+  matches.sum(each_match => each_match.points(team))
+}
+
+pub spec fn wins_tie(matches: [Match], team: Team, rival: Team) -> Bool {
+  ours = net_runs(matches, team) * net_balls(matches, rival)
+  theirs = net_runs(matches, rival) * net_balls(matches, team)
+  ours > theirs or (ours == theirs and team < rival)
+}
+
+pub spec fn is_above(matches: [Match], team: Team, rival: Team) -> Bool {
+  points(matches, team) > points(matches, rival)
+    or (points(matches, team) == points(matches, rival) and wins_tie(matches, team, rival))
+}
