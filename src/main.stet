@@ -10,12 +10,14 @@ import server/http
 import server/members
 import server/saved_state
 import ./accounts
+import ./spectators
 import ./state { database }
 import ./tournaments
 
 fn add_routes(edit router: http.Router<Text>) {
   accounts.add_routes(edit router)
   tournaments.add_routes(edit router)
+  spectators.add_routes(edit router)
   router.health("/healthz", () => true)
 }
 

@@ -33,13 +33,66 @@ test "only the admin adds organizers, who can then change their password" {
   })
 }
 
-test "a tournament outlasts a crash" {
+const teams = `
+  [{"name":"Lions","captain":"lions@example.com"}, {"name":"Owls","captain":"owls@example.com"},
+   {"name":"Foxes","captain":"foxes@example.com"}, {"name":"Bears","captain":"bears@example.com"}]
+  `
+
+const schedule = `
+  [{"home":"Lions","away":"Owls"}, {"home":"Foxes","away":"Bears"}, {"home":"Lions","away":"Foxes"},
+   {"home":"Owls","away":"Bears"}, {"home":"Lions","away":"Bears"}, {"home":"Owls","away":"Foxes"}]
+  `
+
+const cup =
+  `{"name":"Cup","overs":20,"qualifiers":2,"teams":` + teams + `,"matches":` + schedule + "}"
+
+// Returns the new tournament's path.
+fn create_cup(organizer: TestClient, body: Str = cup) -> Text {
+  "/tournaments/{organizer.post("/tournaments", body).text_at("id")}"
+}
+
+test "a tournament outlasts a crash, and anyone can see it" {
   with_server(() => {
-    expect anonymous().post("/tournaments", `{"name":"Cup"}`).status() == 401
-    expect new_organizer("ann").post("/tournaments", `{"name":"Cup"}`).status() == 201
+    expect anonymous().post("/tournaments", cup).status() == 401
+    ann = new_organizer("ann")
+    path = create_cup(ann)
 
     kill()
     start([])
-    expect stored_rows("tournaments").size == 1
+    shown = anonymous().get(path)
+    expect shown.int_at("table.size") == 4 and shown.text_at("table.0.net_run_rate") == "0.000"
+    expect shown.json_at("matches.5") == `{"number":6,"home":"Owls","away":"Foxes"}`
+    expect not shown.contains("example.com")
+    expect ann.get("/tournaments").text_at("tournaments.0.name") == "Cup"
+    expect log_in("root").get("/tournaments").int_at("tournaments.size") == 0
+  })
+}
+
+test "a tournament with no schedule is given one" {
+  with_server(() => {
+    body = `{"name":"Cup","overs":50,"qualifiers":1,"meetings":2,"teams":` + teams + "}"
+    expect anonymous().get(create_cup(new_organizer("ann"), body)).int_at("matches.size") == 12
+  })
+}
+
+test "a tournament that makes no sense is refused" {
+  with_server(() => {
+    ann = new_organizer("ann")
+    mistakes = [
+      (`"qualifiers":2`, `"qualifiers":4`),
+      (`"qualifiers":2`, `"qualifiers":0`),
+      (`"overs":20`, `"overs":0`),
+      (`"overs":20`, `"overs":20,"meetings":2`),
+      (`"name":"Owls"`, `"name":" LIONS"`),
+      (`"name":"Cup"`, `"name":"Cup\nBcc: x"`),
+      ("owls@example.com", "owls"),
+      (`"home":"Foxes"`, `"home":"Bears"`),
+      (`"home":"Foxes"`, `"home":"Lions"`),
+      (`"home":"Foxes"`, `"home":"Moles"`),
+    ]
+
+    for (right, wrong) in mistakes {
+      expect ann.post("/tournaments", cup.replace(right, wrong)).status() == 400
+    }
   })
 }

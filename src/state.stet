@@ -1,13 +1,26 @@
 // The stored data, and the rules that every change to it follows.
+import smtp
+import unicode
 import server/saved_state { Tx }
 import server/store
+import ./league { League, Team }
 
 // A tournament's or a team's name. It's one line, since it's also put in plain-text mail.
 pub type Name = Text
   where 1 <= it.char_count() <= 80 and not it.is_blank(), "must have 1 to 80 characters",
     not it.chars.any(c => c.is_unsafe_to_print() or c is '\n' | '\t'), "must be one plain line"
 
-pub data Tournament { organizer: Text, name: Name }
+pub type Email = Text
+  where smtp.Address.parse_international(it) is not none, "must be an email address"
+
+// All of this but `organizer` is public.
+pub data Tournament { organizer: Text, name: Name, teams: List<Name>, league: League }
+  where teams.size == league.team_count
+
+pub fn find_team(teams: [Name], name: Str) -> Team? {
+  key = unicode.name_key(name)
+  teams.find_where(team => unicode.name_key(team) == key)
+}
 
 pub data TournamentIndexes { organizer: store.Index<Text> }
 
@@ -17,6 +30,9 @@ pub TournamentIndexes is store.Indexes<Text, Tournament> {
 
 pub type State {
   pub tournaments: store.Table<Text, Tournament, store.InMemory, TournamentIndexes> = store.Table(),
+
+  // By tournament and team. They're kept apart so that no view of a tournament can show them.
+  pub captains: store.Table<(Text, Team), Email> = store.Table(),
 }
 
 pub State is store.Tables
@@ -27,7 +43,7 @@ pub State is saved_state.Stored {
   keeps_members = true
 
   fn rules(before: State, after: State, edit tx: Tx) {
-    State { tournaments } = after  // A new table won't compile until it's listed here.
+    State { tournaments, captains } = after  // A new table won't compile until it's listed here.
 
     by_organizer = tournaments.all_changes(before.tournaments, (_, was, now) => {
       (was?.organizer else tx.user_id) == tx.user_id
@@ -35,6 +51,12 @@ pub State is saved_state.Stored {
     })
 
     tx.guard_rule("only its organizer changes a tournament", by_organizer)
+
+    own_captains = captains.all_changes(before.captains, ((id, _), _, _) => {
+      (tournaments.get(id) else before.tournaments.get(id))?.organizer == tx.user_id
+    })
+
+    tx.guard_rule("only its organizer changes a tournament's captains", own_captains)
 
     within_quota = tournaments.count_by(it => it.organizer, tx.user_id) <= 1_000
     tx.guard_rule(
