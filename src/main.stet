@@ -10,6 +10,7 @@ import server/http
 import server/members
 import server/saved_state
 import ./accounts
+import ./results
 import ./spectators
 import ./state { database }
 import ./tournaments
@@ -17,6 +18,7 @@ import ./tournaments
 fn add_routes(edit router: http.Router<Text>) {
   accounts.add_routes(edit router)
   tournaments.add_routes(edit router)
+  results.add_routes(edit router)
   spectators.add_routes(edit router)
   router.health("/healthz", () => true)
 }
@@ -29,7 +31,7 @@ fn main() {
   system.private_file_modes()  // so that this machine's other users can't read what it saves
   host = settings.host("HOST") else "127.0.0.1"
   port = settings.port("PORT") else 8080
-  http_config = http.Config { max_body: 262_144, logged_params: ["id"], staff_role: 1 }
+  http_config = http.Config { max_body: 262_144, logged_params: ["id", "number"], staff_role: 1 }
 
   // Check the settings first, since opening the data may upgrade it, and that can't be undone.
   http_config.validate(host)

@@ -1,6 +1,7 @@
 // These tests run the real server on a simulated network, disk and clock.
 import json
-import server/scenarios { TestClient, anonymous, as_user, kill, start, stored_rows }
+import tasks
+import server/scenarios { Reply, TestClient, anonymous, as_user, kill, start, stored_rows }
 
 with scenarios
 
@@ -94,5 +95,108 @@ test "a tournament that makes no sense is refused" {
     for (right, wrong) in mistakes {
       expect ann.post("/tournaments", cup.replace(right, wrong)).status() == 400
     }
+  })
+}
+
+fn innings(team: Str, runs: Int, overs: Str = "20", all_out: Bool = false) -> Text {
+  json.object()
+    .put("team", team)
+    .put("runs", runs)
+    .put("overs", overs)
+    .put("all_out", all_out)
+    .finish()
+}
+
+fn scores(first: Str, second: Str) -> Text { "\{\"first\":{first},\"second\":{second}}" }
+
+fn win(winner: Str, loser: Str, by_runs: Int = 10) -> Text {
+  scores(innings(winner, 160), innings(loser, 160 - by_runs))
+}
+
+fn enter(scorer: TestClient, path: Str, number: Int, body: Str) -> Reply {
+  scorer.put("{path}/matches/{number}/result", body)
+}
+
+test "a result moves the table, and can be corrected or withdrawn" {
+  with_server(() => {
+    ann = new_organizer("ann")
+    path = create_cup(ann)
+    chase = scores(innings("Owls", 100, "12.3", all_out: true), innings("lions", 101, "19.4"))
+    entered = enter(ann, path, 1, chase)
+    expect entered.json_at("table.0")
+      == `{"position":1,"team":"Lions","played":1,"won":1,"lost":0,"tied":0,"no_result":0,"points":2,`
+        + `"net_run_rate":"+0.136","runs_for":101,"balls_faced":118,"runs_against":100,"balls_bowled":120}`
+    expect entered.json_at("matches.0.result.first") == innings("Owls", 100, "12.3", all_out: true)
+    expect enter(ann, path, 1, entered.json_at("matches.0.result")).body == entered.body
+
+    corrected = enter(ann, path, 1, `{"no_result":true}`)
+    expect corrected.int_at("table.0.points") == 1 and corrected.int_at("table.0.no_result") == 1
+    expect corrected.int_at("table.0.tied") == 0 and corrected.int_at("table.0.balls_faced") == 0
+
+    expect ann.delete("{path}/matches/1/result").status() == 200
+    expect anonymous().get(path).int_at("table.0.played") == 0
+  })
+}
+
+test "in a shortened match, a side that's bowled out is charged the shorter quota" {
+  with_server(() => {
+    ann = new_organizer("ann")
+    body = `
+      {"overs":12,"first":{"team":"Lions","runs":120,"overs":12},
+       "second":{"team":"Owls","runs":60,"overs":8.5,"all_out":true}}
+      `
+    entered = enter(ann, create_cup(ann), 1, body)
+    expect entered.int_at("table.0.balls_bowled") == 72
+    expect entered.text_at("table.0.net_run_rate") == "+5.000"
+  })
+}
+
+test "a result that can't be right is refused, and changes nothing" {
+  with_server(() => {
+    ann = new_organizer("ann")
+    path = create_cup(ann)
+    before = anonymous().get(path).body
+    lions = innings("Lions", 150)
+
+    bad_digit = enter(ann, path, 1, scores(lions, innings("Owls", 151, "19.6")))
+    expect bad_digit.status() == 400 and bad_digit.text_at("field") == "second.overs"
+    expect enter(ann, path, 1, scores(lions, innings("Owls", 151, "20.1"))).text_at("error")
+      == "over_quota"
+    expect enter(ann, path, 1, scores(lions, innings("Owls", 99, "15"))).text_at("error")
+      == "unfinished_innings"
+    expect enter(ann, path, 1, win("Lions", "Bears")).text_at("error") == "wrong_teams"
+    expect enter(ann, path, 1, win("Lions", "Lions")).text_at("error") == "wrong_teams"
+    for extra in [`{"no_result":true,"first"`, `{"overs":21,"first"`] {
+      expect enter(ann, path, 1, win("Lions", "Owls").replace(`{"first"`, extra)).status() == 400
+    }
+
+    expect enter(ann, path, 1, `{}`).status() == 400
+    for number in [0, 7, Int.min_value()] {
+      expect enter(ann, path, number, win("Lions", "Owls")).status() == 404
+    }
+
+    expect enter(new_organizer("bo"), path, 1, win("Lions", "Owls")).status() == 403
+    expect enter(anonymous(), path, 1, win("Lions", "Owls")).status() == 401
+    expect anonymous().get(path).body == before
+  })
+}
+
+const first_results: List<(Text, Text)> = [
+  ("Lions", "Owls"),
+  ("Foxes", "Bears"),
+  ("Lions", "Foxes"),
+]
+
+test "results that are entered at the same time are all kept" {
+  with_server(() => {
+    ann = new_organizer("ann")
+    path = create_cup(ann)
+    statuses = simulate(only: [], () => tasks.map_index(3, i => {
+      enter(ann, path, i + 1, win(first_results[i].0, first_results[i].1)).status()
+    }))
+
+    expect statuses == [200, 200, 200]
+    shown = anonymous().get(path)
+    expect shown.int_at("table.0.points") == 4 and shown.int_at("table.1.points") == 2
   })
 }

@@ -1,7 +1,8 @@
 // A tournament as the API shows it, with names in place of team numbers.
 import json { Json }
-import ./league { Standing }
-import ./state { Tournament }
+import ./league { Match, Played, Standing }
+import ./scorecard { Innings }
+import ./state { Name, Tournament }
 
 pub data Row is Json {
   position: Int,
@@ -19,7 +20,17 @@ pub data Row is Json {
   balls_bowled: Int,
 }
 
-pub data MatchView is Json { number: Int, home: Text, away: Text }
+pub data InningsView is Json { team: Text, runs: Int, overs: Text, all_out: Bool }
+
+// This has the form in which a result is entered.
+pub data ResultView is Json {
+  first: InningsView? = none,
+  second: InningsView? = none,
+  overs: Text? = none,
+  no_result: Bool = false,
+}
+
+pub data MatchView is Json { number: Int, home: Text, away: Text, result: ResultView? }
 
 pub data TournamentView is Json {
   id: Text,
@@ -40,9 +51,29 @@ pub fn of_tournament(id: Str, tournament: Tournament) -> TournamentView {
     table: points_table(tournament),
     matches: List.filled_by(league.matches.size, at => {
       fixture = league.matches[at]
-      MatchView { number: at + 1, home: teams[fixture.home], away: teams[fixture.away] }
+      MatchView {
+        number: at + 1,
+        home: teams[fixture.home],
+        away: teams[fixture.away],
+        result: of_result(teams, fixture),
+      }
     }),
   }
+}
+
+pub fn of_result(teams: [Name], fixture: Match) -> ResultView? {
+  :played(Played { is_home_first, card }) = try fixture.outcome
+    else return ResultView { no_result: true }
+  first = if is_home_first { fixture.home } else { fixture.away }
+  ResultView {
+    first: of_innings(teams[first], card.first),
+    second: of_innings(teams[fixture.opponent(first)], card.second),
+    overs: "{card.quota}",
+  }
+}
+
+fn of_innings(team: Str, innings: Innings) -> InningsView {
+  InningsView { team, runs: innings.runs, overs: "{innings.faced}", all_out: innings.is_all_out }
 }
 
 pub fn points_table(tournament: Tournament) -> List<Row> {

@@ -1,0 +1,98 @@
+// The routes by which a match's result is entered, corrected or withdrawn.
+import error
+import json { Json }
+import server/http { Request, Response, SignedIn }
+import server/verbs { Verbs }
+import ./access
+import ./league { Match, Outcome, Played }
+import ./overs { Overs }
+import ./scorecard { Fault, Innings, Runs, Scorecard }
+import ./state { Tournament, database, find_team }
+import ./views
+
+pub fn add_routes(edit router: http.Router<Text>) {
+  router.write("PUT /tournaments/:id/matches/:number/result", enter)
+  router.write("DELETE /tournaments/:id/matches/:number/result", withdraw)
+}
+
+data SentInnings is Json { team: Text, runs: Runs, overs: Overs, all_out: Bool = false }
+
+// `overs` is each side's quota, if it was less than the tournament's.
+data SentResult is Json {
+  first: SentInnings? = none,
+  second: SentInnings? = none,
+  overs: Overs? = none,
+  no_result: Bool = false,
+}
+
+fn SentInnings.innings(self) -> Innings {
+  Innings { runs: @runs, faced: @overs, is_all_out: @all_out }
+}
+
+fn SentResult.outcome(self, tournament: Tournament, fixture: Match) -> Outcome {
+  if self == SentResult { no_result: true } { return :no_result }
+  (some(first), some(second), false) = (@first, @second, @no_result)
+    else fail error.bad_request("Send either `first` and `second`, or just `no_result`.")
+
+  sides = (find_team(tournament.teams, first.team), find_team(tournament.teams, second.team))
+  is_home_first = sides == (some(fixture.home), some(fixture.away))
+  if not is_home_first and sides != (some(fixture.away), some(fixture.home)) {
+    fail error.bad_request("Those aren't the two teams in this match.", code: "wrong_teams")
+  }
+
+  quota = @overs else tournament.league.quota
+  if quota.balls > tournament.league.quota.balls {
+    fail error.bad_request(
+      "A match can't have more overs than the tournament's.",
+      code: "over_quota",
+    )
+  }
+
+  card = Scorecard { quota, first: first.innings(), second: second.innings() }
+  if card.fault() is some(fault) { fail error.bad_request(explain(fault), code: "{fault}") }
+  :played(Played { is_home_first, card })
+}
+
+table explain(fault: Fault) -> error.Sentence {
+  :no_balls           => "Each innings has to have at least one ball."
+  :over_quota         => "An innings can't be longer than the match's overs."
+  :unfinished_innings => "An innings ended early. Set its `all_out`, or the match's reduced `overs`."
+  :winner_all_out     => "A side that was all out can't have won the chase. Check who batted first."
+}
+
+fn enter(
+  caller: SignedIn<Text>,
+  request: Request,
+  id: Str,
+  number: Int,
+  sent: SentResult,
+) -> Response {
+  set_outcome(caller, request, id, number, sent)
+}
+
+fn withdraw(caller: SignedIn<Text>, request: Request, id: Str, number: Int) -> Response {
+  set_outcome(caller, request, id, number, none)
+}
+
+fn set_outcome(
+  caller: SignedIn<Text>,
+  request: Request,
+  id: Str,
+  number: Int,
+  sent: SentResult?,
+) -> Response {
+  database.write(request, caller, (state, tx) => {
+    var tournament = access.as_organizer(state, tx.user_id, id)
+    if not (1 <= number <= tournament.league.matches.size) { fail error.not_found() }
+    fixture = tournament.league.matches[number - 1]
+    outcome = sent.map(given => given.outcome(tournament, fixture))
+
+    // A script may send a result again, and that's no news.
+    if outcome != fixture.outcome {
+      tournament.league.matches[number - 1].outcome = outcome
+      state.tournaments.put(id, tournament)
+    }
+
+    http.json_of(200, views.of_tournament(id, tournament))
+  })
+}
