@@ -101,11 +101,10 @@ pub fn Standing.is_above(self, other: Standing) -> Bool {
   @points > other.points or (@points == other.points and @wins_tie(other))
 }
 
-// Whether `team` is above `rival` in the table.
-pub fn League.is_above(self, team: Team, rival: Team) -> Bool {
-  claim result == is_above(@matches, team, rival)
+pub fn League.leads_on_rate(self, team: Team, rival: Team) -> Bool {
+  claim result == wins_tie(@matches, team, rival)
 
-  @standing(team).is_above(@standing(rival))
+  @standing(team).wins_tie(@standing(rival))
 }
 
 // Returns the points table, from the top.

@@ -34,3 +34,39 @@ pub fn play(edit league: League, a: Team, first: Innings, b: Team, second: Innin
 pub fn beat(edit league: League, winner: Team, loser: Team, by_runs: Int = 10) {
   play(edit league, winner, innings(160), loser, innings(160 - by_runs))
 }
+
+// A few scores, of which some are the same, so that net run rates are sometimes level.
+pub type Sample = no_result | tie | home_by_ten | away_by_ten | home_rout | away_rout | home_chase
+
+pub fn Sample.outcome(self) -> Outcome {
+  match self {
+    :no_result => :no_result
+    :tie => played(true, innings(150), innings(150))
+    :home_by_ten => played(true, innings(160), innings(150))
+    :away_by_ten => played(false, innings(160), innings(150))
+    :home_rout => played(true, innings(240), innings(40, 55, is_all_out: true))
+    :away_rout => played(true, innings(40, 55, is_all_out: true), innings(41, 13))
+    :home_chase => played(false, innings(150), innings(152, 118))
+  }
+}
+
+// Five teams, with these results for their ten matches, of which the last `left` are taken back.
+pub fn sample_league(results: [Sample; 10], places: Size, left: Size) -> League {
+  var league = new_league(5, places)
+  for at in 0..10 - left { league.matches[at].outcome = results[at].outcome() }
+  league
+}
+
+// Returns the league as it would end with each combination of these results.
+pub fn endings(league: League, results: [Sample]) -> List<League> {
+  open = league.matches.find_where(it => it.outcome is none) else return [league]
+  results.flat_map(sample => {
+    var next = copy league
+    next.matches[open].outcome = sample.outcome()
+    endings(next, results)
+  })
+}
+
+pub fn is_in_top(league: League, team: Team) -> Bool {
+  league.standings().first_items(league.places).any(row => row.team == team)
+}
