@@ -1,0 +1,48 @@
+import ./samples { Sample, beat, innings, new_league, play, sample_league }
+
+test "a team that lost by 30 has to make that up" {
+  var league = new_league(3, 1)
+  beat(edit league, 0, 1, by_runs: 30)
+  beat(edit league, 2, 0, by_runs: 10)
+
+  // Team 0 has finished 20 runs up, so team 1 needs 51. Team 2 only has to lose by 21.
+  expect needed(league, 1, 2, [0, 2], 160).runs == 51
+  expect needed(league, 1, 2, [2], 160).runs == 20
+
+  // Team 0 is on +0.500. 291 in 205 balls against 320 in 240 is +0.517, and a ball later +0.476.
+  expect needed(league, 1, 2, [0], 160).balls_to_spare == 35
+  expect needed(league, 1, 2, [0], 50).runs is none
+  expect likely_totals(league) == [120, 160, 200]
+}
+
+expect likely_totals(new_league(3, 1)) == [110, 140, 180]
+
+type Total = Int where 1 <= it <= 300
+type Rival = Int where 0 <= it < 5
+
+// This enters each possible win as a real result, and looks at the rates.
+test "the stated margin and every greater one are enough, and no smaller one is" (
+  results: [Sample; 10],
+  picked: [Rival; 2],
+  total: Total,
+) {
+  league = sample_league(results, 2, 1)
+  (team, opponent) = (league.matches[9].home, league.matches[9].away)
+  rivals = picked.filter(rival => rival != team)
+  margin = needed(league, team, opponent, rivals, total)
+
+  for runs in 1..=total {
+    var after = copy league
+    play(edit after, team, innings(total), opponent, innings(total - runs, 90, is_all_out: true))
+    expect rivals.all(rival => after.leads_on_rate(team, rival))
+      == (margin.runs is some(least_runs) and runs >= least_runs)
+  }
+
+  for balls in 1..=120 {
+    if 6 * balls <= total { continue }
+    var after = copy league
+    play(edit after, opponent, innings(total), team, innings(total + 1, balls))
+    expect rivals.all(rival => after.leads_on_rate(team, rival))
+      == (margin.balls_to_spare is some(spare) and 120 - balls >= spare)
+  }
+}
