@@ -1,0 +1,180 @@
+// Finds a team's ways into the knockouts. This module only proposes them, and verdicts.stet decides
+// whether each is enough.
+import ./ceilings { Game }
+import ./league { League, Match, Share, Team }
+import ./margins
+import ./verdicts { Plan, empty_plan, guarantees, is_enough, may_end_as, qualifies }
+
+// Any one of the plans is enough. They aren't the only ways through.
+pub type Outlook = eliminated | qualified | in_contention(List<Plan>)
+
+pub fn of_team(league: League, team: Team) -> Outlook {
+  require 0 <= team < league.team_count
+  claim if result is :eliminated {
+    every ending: [Match] {
+      if may_end_as(league, ending) { not qualifies(league, ending, team) }
+    }
+  }
+
+  claim if result is :qualified {
+    every ending: [Match] {
+      if may_end_as(league, ending) { qualifies(league, ending, team) }
+    }
+  }
+
+  claim if result is :in_contention(plans) {
+    every plan in plans { guarantees(league, team, plan) }
+  }
+
+  if verdicts.is_eliminated(league, team) { return :eliminated }
+  if is_enough(league, team, empty_plan(league)) { return :qualified }
+
+  plans = Planner { league, team, left: matches_left(league, team) }.plans()
+  for at, plan in plans {
+    invariant every earlier in plans[..at] { guarantees(league, team, earlier) }
+
+    if not is_enough(league, team, plan) { panic("a plan that was found is enough") }
+  }
+
+  :in_contention(plans)
+}
+
+// Returns the positions of the team's unplayed matches, with its next one first.
+pub fn matches_left(league: League, team: Team) -> List<Int> {
+  List
+    .filled_by(league.matches.size, at => at)
+    .filter(at => league.matches[at].involves(team) and league.matches[at].outcome is none)
+}
+
+type Planner { league: read League, team: Team, left: List<Int> }
+
+// Returns the plans, with those that are in the team's own hands first.
+fn Planner.plans(self) -> List<Plan> {
+  rivals = @rivals_easiest_first()
+  var plans = List<Plan>()
+
+  enough_wins = margins.least(1, @left.size, wins => @is_enough(@winning(wins)))
+  if enough_wins is some(wins) {
+    plans.push(@winning(wins))
+  } else {
+    by_margin = Plan { ..@winning(@left.size), outrated: rivals }
+    if @is_enough(by_margin) { plans.push(@with_fewest_rivals(by_margin)) }
+    plans.push_unique(
+      @with_help(@left.size, rivals) else panic("a team that isn't out has a way through")
+    )
+  }
+
+  // A team that's one win away will want to know what happens if it loses. A defeat won't take it
+  // past anyone on net run rate.
+  if (enough_wins else @left.size) == 1 {
+    behind = rivals.filter(rival => @league.leads_on_rate(@team, rival))
+    if @with_help(0, behind) is some(plan) { plans.push(plan) }
+  }
+
+  plans
+}
+
+fn Planner.is_enough(self, plan: Plan) -> Bool { is_enough(@league, @team, plan) }
+
+// The home side's points if the team wins, or loses, the match at this position.
+fn Planner.home_points(self, at: Int, is_win: Bool) -> Share {
+  if (@league.matches[at].home == @team) == is_win { 2 } else { 0 }
+}
+
+fn Planner.winning(self, wins: Int) -> Plan {
+  var plan = empty_plan(@league)
+  for at in @left[..wins] { plan.results[at] = @home_points(at, is_win: true) }
+  plan
+}
+
+// Returns the rivals that the team might still finish above on net run rate. Those whose rates
+// won't move again come early, since a margin over them is certain.
+fn Planner.rivals_easiest_first(self) -> List<Team> {
+  rivals = List
+    .filled_by(@league.team_count, rival => rival)
+    .filter(rival => rival != @team and not verdicts.has_won_tie(@league, rival, @team))
+  par = margins.par_total(@league)
+  var keyed = rivals.map(rival => {
+    next = @left.first()
+    runs = if next is some(at) {
+      margins.needed(@league, @team, @league.matches[at].opponent(@team), [rival], par).runs
+    } else if @league.leads_on_rate(@team, rival) {
+      some(0)
+    } else {
+      none
+    }
+
+    plays_on = matches_left(@league, rival).any(at => some(at) != next)
+    (runs is none, plays_on, runs else 0, rival)
+  })
+
+  keyed.sort()
+  keyed.map(key => key.3)
+}
+
+// Returns a plan in which the team wins its next `wins` matches, and other results go its way. It
+// passes as few of the rivals on net run rate as it can.
+fn Planner.with_help(self, wins: Int, rivals: [Team]) -> Plan? {
+  var own = @winning(wins)
+  for at in @left[wins..] { own.results[at] = @home_points(at, is_win: false) }
+  games = verdicts.games_under(@league, own)
+
+  // Ties and washouts are rare, so they're the last resort.
+  for may_share in [false, true] {
+    passed = margins.least(
+      0,
+      rivals.size,
+      n => @helpful_results(games, rivals[..n], may_share) is not none,
+    ) else continue
+    results =
+      @helpful_results(games, rivals[..passed], may_share) else panic("it found these before")
+
+    var plan = Plan { ..@winning(wins), outrated: copy rivals[..passed] }
+    for at, fixture in @league.matches {
+      if fixture.outcome is none and not fixture.involves(@team) {
+        plan.results[at] = results[at].home_points
+      }
+    }
+
+    return @with_fewest_results(@with_fewest_rivals(plan))
+  }
+
+  none
+}
+
+// Returns results for the open games that put the team through, if it's above `outrated` on rate.
+fn Planner.helpful_results(self, games: [Game], outrated: [Team], may_share: Bool) -> List<Game>? {
+  may_be_level = List.filled_by(
+    @league.team_count,
+    rival => outrated.has(rival) or verdicts.has_won_tie(@league, @team, rival),
+  )
+  var below = verdicts.below_team(games, @team, may_be_level)
+  if not may_share {
+    for edit room in below.room { room -= room.floor_mod(2) }
+  }
+
+  below.results_holding(try below.find_held(@league.team_count - @league.places))
+}
+
+// Drops each rival that the plan is enough without, starting with the hardest to pass.
+fn Planner.with_fewest_rivals(self, take plan: Plan) -> Plan {
+  var kept = plan
+  for at in reverse 0..kept.outrated.size {
+    rival = kept.outrated.remove(at)
+    if not @is_enough(kept) { kept.outrated.insert(at, rival) }
+  }
+
+  kept
+}
+
+// Drops each result between other teams that the plan is enough without.
+fn Planner.with_fewest_results(self, take plan: Plan) -> Plan {
+  var kept = plan
+  for at, fixture in reverse @league.matches {
+    if fixture.involves(@team) { continue }
+    wanted = kept.results[at].take() else continue
+    if not @is_enough(kept) { kept.results[at] = wanted }
+  }
+
+  kept
+}
