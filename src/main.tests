@@ -200,3 +200,33 @@ test "results that are entered at the same time are all kept" {
     expect shown.int_at("table.0.points") == 4 and shown.int_at("table.1.points") == 2
   })
 }
+
+// After these the Lions have won all three, the Owls and the Foxes have won one, and play last.
+fn enter_five_results(scorer: TestClient, path: Str) {
+  for at, (winner, loser) in first_results + [("Owls", "Bears"), ("Lions", "Bears")] {
+    expect enter(scorer, path, at + 1, win(winner, loser)).status() == 200
+  }
+}
+
+fn statuses(path: Str) -> List<Text> {
+  shown = anonymous().get("{path}/scenarios")
+  List.filled_by(4, at => "{shown.text_at("teams.{at}.team")} {shown.text_at("teams.{at}.status")}")
+}
+
+test "the scenarios follow each result, and each correction" {
+  with_server(() => {
+    ann = new_organizer("ann")
+    (path, other) = (create_cup(ann), create_cup(ann))
+    expect statuses(path).all(line => line.ends_with("in_contention"))
+
+    enter_five_results(ann, path)
+    expect statuses(path)
+      == ["Lions qualified", "Owls in_contention", "Foxes in_contention", "Bears eliminated"]
+    expect anonymous().get("{path}/scenarios").json_at("teams.1.paths.0.wins")
+      == `[{"match":6,"against":"Foxes"}]`
+    expect statuses(other).all(line => line.ends_with("in_contention"))
+
+    _ = ann.delete("{path}/matches/4/result")
+    expect statuses(path).has("Bears in_contention")
+  })
+}

@@ -90,6 +90,7 @@ fn set_outcome(
     // A script may send a result again, and that's no news.
     if outcome != fixture.outcome {
       tournament.league.matches[number - 1].outcome = outcome
+      tournament.revision += 1
       state.tournaments.put(id, tournament)
     }
 

@@ -3,6 +3,7 @@ import ./fixtures
 import ./league { League, Outcome, Played, Team }
 import ./overs { Balls, Overs }
 import ./scorecard { Innings, Runs, Scorecard }
+import ./state { Name, Tournament }
 
 pub const twenty_overs = Overs { balls: 120 }
 
@@ -69,4 +70,10 @@ pub fn endings(league: League, results: [Sample]) -> List<League> {
 
 pub fn is_in_top(league: League, team: Team) -> Bool {
   league.standings().first_items(league.places).any(row => row.team == team)
+}
+
+const names: List<Name> = ["Lions", "Owls", "Foxes", "Bears", "Moles"]
+
+pub fn named(league: League) -> Tournament {
+  Tournament { organizer: "ann", name: "Cup", teams: copy names[..league.team_count], league }
 }

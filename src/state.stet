@@ -13,9 +13,14 @@ pub type Name = Text
 pub type Email = Text
   where smtp.Address.parse_international(it) is not none, "must be an email address"
 
-// All of this but `organizer` is public.
-pub data Tournament { organizer: Text, name: Name, teams: List<Name>, league: League }
-  where teams.size == league.team_count
+// All of this but `organizer` is public. `revision` counts the changes to its results.
+pub data Tournament {
+  organizer: Text,
+  name: Name,
+  teams: List<Name>,
+  league: League,
+  revision: Int = 0,
+} where teams.size == league.team_count
 
 pub fn find_team(teams: [Name], name: Str) -> Team? {
   key = unicode.name_key(name)
@@ -51,6 +56,14 @@ pub State is saved_state.Stored {
     })
 
     tx.guard_rule("only its organizer changes a tournament", by_organizer)
+
+    // Cached scenarios would be stale if this broke.
+    is_counted = tournaments.all_changes(before.tournaments, (_, was, now) => {
+      (some(earlier), some(later)) = (was, now) else return true
+      later == earlier or later.revision > earlier.revision
+    })
+
+    tx.guard_rule("each change to a tournament raises its revision", is_counted)
 
     own_captains = captains.all_changes(before.captains, ((id, _), _, _) => {
       (tournaments.get(id) else before.tournaments.get(id))?.organizer == tx.user_id

@@ -18,10 +18,10 @@ pub fn add_routes(edit router: http.Router<Text>) {
 data Entrant is Json { name: Name, captain: Email }
 data Pairing is Json { home: Text, away: Text }
 
-// The search for scenarios grows quickly with the number of teams.
-type Entrants = List<Entrant> where 2 <= it.size <= 20, "must have 2 to 20 teams"
+// The search for scenarios takes a second or two for each team at this size, and minutes at 20.
+type Entrants = List<Entrant> where 2 <= it.size <= 16, "must have 2 to 16 teams"
 type WholeOvers = Int where 1 <= it <= 100
-type Qualifiers = Int where 1 <= it <= 19
+type Qualifiers = Int where 1 <= it <= 15
 type Meetings = Int where 1 <= it <= 2
 
 data NewTournament is Json {

@@ -1,0 +1,28 @@
+import ./samples { beat, named, new_league }
+
+test "a win is enough, and so is help from another match" {
+  var league = new_league(4, 2)
+  for (winner, loser) in [(0, 1), (0, 2), (0, 3), (1, 2)] { beat(edit league, winner, loser) }
+  expect for_team(named(league), 0).status == :qualified
+
+  [own, helped] = for_team(named(league), 1).paths else panic("there are two paths")
+  expect own.wins.map(win => win.against) == ["Bears"]
+  expect own.other_results.is_empty() and own.finish_above.is_empty() and own.margins.is_empty()
+  expect helped.wins.is_empty() and helped.other_results.map(it => it.winner) == [some("Foxes")]
+  expect Set.of(helped.finish_above) == Set.of(["Foxes", "Bears"])
+}
+
+test "a margin is final only if the rates can't move again" {
+  var league = new_league(3, 1)
+  beat(edit league, 0, 1, by_runs: 30)
+  beat(edit league, 2, 0, by_runs: 10)
+  [last_match] = for_team(named(league), 1).paths else panic("there's one path")
+  expect last_match.are_margins_final
+  expect last_match.margins[1] == MarginView { first_innings: 160, runs: 51, balls_to_spare: 35 }
+
+  league = new_league(3, 1)
+  beat(edit league, 0, 1, by_runs: 30)
+  [both_matches] = for_team(named(league), 1).paths else panic("there's one path")
+  expect both_matches.other_results.map(it => it.winner) == [some("Foxes")]
+  expect not both_matches.margins.is_empty() and not both_matches.are_margins_final
+}

@@ -1,0 +1,20 @@
+// Each team's advice, worked out once for each state of a tournament and shared by all who ask.
+import cores
+import error
+import json { Json }
+import server/cached
+import ./advice { Advice }
+import ./league { Team }
+import ./state { Tournament }
+
+// Enough for the search in the largest tournament, with plenty to spare.
+pub const cpu_limit = 60s
+
+data Question is Json { id: Text, revision: Int, team: Team }
+
+pub fn advice_for(id: Str, tournament: Tournament, team: Team) -> Advice {
+  question = Question { id, revision: tournament.revision, team }
+  cached.any_answer("advice", 24h, question, () => {
+    cores.compute(() => advice.for_team(tournament, team)) else fail error.new(503, code: "busy")
+  })
+}
