@@ -10,16 +10,20 @@ import server/http
 import server/members
 import server/saved_state
 import ./accounts
+import ./mailing { Mailer }
 import ./results
 import ./spectators
 import ./state { database }
 import ./tournaments
 
-fn add_routes(edit router: http.Router<Text>) {
+fn add_routes(edit router: http.Router<Text>, mailer: Mailer) {
+  from mailer
+
   accounts.add_routes(edit router)
   tournaments.add_routes(edit router)
   results.add_routes(edit router)
   spectators.add_routes(edit router)
+  router.background(() => mailer.send_queued())
   router.health("/healthz", () => true)
 }
 
@@ -38,13 +42,14 @@ fn main() {
   with saved_state.Store = database.open() {
     members.add_admin_from_env("ADMIN_NAME", "ADMIN_PASSWORD", database)
     cores.each(config.core_count(port), _ => {
+      mailer = mailing.from_settings()
       http.serve(
         host,
         port,
         http_config,
         sign_in,
         http.coded_errors,
-        add_routes,
+        router => add_routes(edit router, mailer),
         store: database.upkeep(),
       )
     })

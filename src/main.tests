@@ -1,12 +1,24 @@
 // These tests run the real server on a simulated network, disk and clock.
 import json
 import tasks
-import server/scenarios { Reply, TestClient, anonymous, as_user, kill, start, stored_rows }
+import server/scenarios {
+  Checkpoint, Reply, TestClient, anonymous, as_user, becomes_true, checkpoint, consistently, kill,
+  last_as_reply, mail_relay_address, power_loss, set_peer, start, stored_rows, wait,
+}
 
 with scenarios
 
 fn with_server(scene: fn()) {
-  scenarios.run(main, settings: ["ADMIN_NAME=root", "ADMIN_PASSWORD=root password"], scene)
+  scenarios.run(
+    main,
+    settings: [
+      "ADMIN_NAME=root",
+      "ADMIN_PASSWORD=root password",
+      "SMTP={mail_relay_address("smtp")}",
+      "MAIL_FROM=scores@league.example",
+    ],
+    scene,
+  )
 }
 
 fn login_of(name: Str) -> Text {
@@ -228,5 +240,97 @@ test "the scenarios follow each result, and each correction" {
 
     _ = ann.delete("{path}/matches/4/result")
     expect statuses(path).has("Bears in_contention")
+  })
+}
+
+const captains: List<Text> = ["lions", "owls", "foxes", "bears"]
+
+fn mail_counts(since: Checkpoint) -> List<Int> {
+  captains.map(name => since.outgoing_calls("MAIL {name}@example.com").size)
+}
+
+fn last_mail(since: Checkpoint, name: Str) -> Reply {
+  last_as_reply(since.outgoing_calls("MAIL {name}@example.com"))
+}
+
+test "each result mails every captain their own scenarios, and a repeat mails nobody" {
+  with_server(() => {
+    ann = new_organizer("ann")
+    path = create_cup(ann)
+    since = checkpoint()
+    enter_five_results(ann, path)
+    expect becomes_true(1m, () => mail_counts(since) == [5, 5, 5, 5])
+    expect last_mail(since, "lions").header("subject") == "Cup: Lions have qualified"
+    expect last_mail(since, "bears").header("subject") == "Cup: Bears are eliminated"
+    expect last_mail(since, "owls").contains("You beat Foxes in match 6.")
+    expect not last_mail(since, "owls").contains("foxes@")
+    expect since.places_reached("owls@example.com") == [:mail("owls@example.com")]
+
+    expect enter(ann, path, 1, win("Lions", "Owls")).status() == 200
+    expect enter(ann, path, 6, win("Lions", "Owls")).status() == 400
+    expect consistently(1m, () => mail_counts(since) == [5, 5, 5, 5])
+
+    _ = ann.delete("{path}/matches/4/result")
+    expect becomes_true(1m, () => mail_counts(since) == [6, 6, 6, 6])
+    expect last_mail(since, "bears").contains("Match 4, Owls v Bears: the result was withdrawn.")
+    expect last_mail(since, "bears").header("subject") == "Cup: Bears are still in contention"
+  })
+}
+
+test "mail outlasts an outage and a power failure, and tells of no verdict that was since undone" {
+  with_server(() => {
+    ann = new_organizer("ann")
+    path = create_cup(ann)
+    set_peer("smtp", :down)
+    enter_five_results(ann, path)
+    wait(1m)
+    _ = ann.delete("{path}/matches/4/result")
+    power_loss()
+    start([])
+
+    since = checkpoint()
+    set_peer("smtp", :ok)
+    expect becomes_true(30m, () => mail_counts(since) == [6, 6, 6, 6])
+    expect since.places_reached("Bears are eliminated").is_empty()
+    expect since.places_reached("Bears are still in contention") == [:mail("bears@example.com")]
+  })
+}
+
+test "a mail that a correction overtakes on its way to the relay is written again" {
+  with_server(() => {
+    ann = new_organizer("ann")
+    path = create_cup(ann)
+    enter_five_results(ann, path)
+    wait(1m)
+
+    since = checkpoint()
+
+    // The second arrives while the first one's mails are still being handed to the relay.
+    _ = enter(ann, path, 6, win("Foxes", "Owls"))
+    _ = enter(ann, path, 6, win("Owls", "Foxes"))
+    expect becomes_true(10m, () => mail_counts(since) == [2, 2, 2, 2])
+    expect since.places_reached("Owls are eliminated").is_empty()
+    expect since.places_reached("Foxes are eliminated") == [:mail("foxes@example.com")]
+  })
+}
+
+test "whatever fails, a result is saved if and only if every captain is mailed" {
+  with_server(() => {
+    ann = new_organizer("ann")
+    path = create_cup(ann)
+    since = checkpoint()
+    reply = simulate(() => {
+      sent = enter(ann, path, 1, win("Lions", "Owls"))
+      wait(2s)
+      sent
+    })
+
+    is_saved = anonymous().get(path).int_at("table.0.played") == 1
+    if reply.end is :status(200) { expect is_saved }
+    if is_saved {
+      expect becomes_true(30m, () => not mail_counts(since).has(0))
+    } else {
+      expect consistently(1m, () => mail_counts(since) == [0, 0, 0, 0])
+    }
   })
 }

@@ -46,6 +46,7 @@ pub const database = saved_state.Database<State>.new()
 
 pub State is saved_state.Stored {
   keeps_members = true
+  keeps_jobs = true
 
   fn rules(before: State, after: State, edit tx: Tx) {
     State { tournaments, captains } = after  // A new table won't compile until it's listed here.
