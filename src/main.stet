@@ -12,6 +12,7 @@ import server/saved_state
 import ./accounts
 import ./mailing { Mailer }
 import ./results
+import ./scorers
 import ./spectators
 import ./state { database }
 import ./tournaments
@@ -22,6 +23,7 @@ fn add_routes(edit router: http.Router<Text>, mailer: Mailer) {
   accounts.add_routes(edit router)
   tournaments.add_routes(edit router)
   results.add_routes(edit router)
+  scorers.add_routes(edit router)
   spectators.add_routes(edit router)
   router.background(() => mailer.send_queued())
   router.health("/healthz", () => true)

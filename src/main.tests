@@ -3,7 +3,7 @@ import json
 import tasks
 import server/scenarios {
   Checkpoint, Reply, TestClient, anonymous, as_user, becomes_true, checkpoint, consistently, kill,
-  last_as_reply, mail_relay_address, power_loss, set_peer, start, stored_rows, wait,
+  last_as_reply, mail_relay_address, move_clock, power_loss, set_peer, start, stored_rows, wait,
 }
 
 with scenarios
@@ -332,5 +332,46 @@ test "whatever fails, a result is saved if and only if every captain is mailed" 
     } else {
       expect consistently(1m, () => mail_counts(since) == [0, 0, 0, 0])
     }
+  })
+}
+
+// Returns a client that has a new key, and the key's path.
+fn new_scorer(organizer: TestClient, path: Str, name: Str) -> (TestClient, Text) {
+  made = organizer.post("{path}/keys", json.object().put("label", name).finish())
+  scorer = as_user(name).with_header("authorization", "Bearer {made.text_at("key")}")
+  (scorer, "{path}/keys/{made.text_at("id")}")
+}
+
+test "a scorer's key enters one tournament's results, and does nothing else, until it's revoked" {
+  with_server(() => {
+    (ann, bo) = (new_organizer("ann"), new_organizer("bo"))
+    (path, other) = (create_cup(ann), create_cup(ann))
+    (sam, key_path) = new_scorer(ann, path, "sam")
+    expect ann.get("{path}/keys").text_at("keys.0.label") == "sam"
+
+    expect enter(sam, path, 1, win("Lions", "Owls")).status() == 200
+    expect sam.delete("{path}/matches/1/result").status() == 200
+    expect enter(sam, other, 1, win("Lions", "Owls")).status() == 403
+
+    // A route that takes no keys doesn't know a scorer at all.
+    expect sam.post("/tournaments", cup).status() == 401
+    for (outsider, refusal) in [(sam, 401), (bo, 403)] {
+      expect outsider.post("{path}/keys", `{"label":"mine"}`).status() == refusal
+      expect outsider.get("{path}/keys").status() == refusal
+      expect outsider.delete(key_path).status() == refusal
+    }
+
+    expect ann.delete(key_path).status() == 204
+    expect enter(sam, path, 1, win("Lions", "Owls")).status() == 401
+  })
+}
+
+test "an old session needs the password to make a key" {
+  with_server(() => {
+    ann = new_organizer("ann")
+    path = create_cup(ann)
+    move_clock(1h)
+    expect ann.post("{path}/keys", `{"label":"sam"}`).status() == 403
+    expect ann.post("{path}/keys", `{"label":"sam","password":"ann password"}`).status() == 201
   })
 }

@@ -12,8 +12,10 @@ import ./state { Tournament, database, find_team }
 import ./views
 
 pub fn add_routes(edit router: http.Router<Text>) {
-  router.write("PUT /tournaments/:id/matches/:number/result", enter)
-  router.write("DELETE /tournaments/:id/matches/:number/result", withdraw)
+  router.with(http.Options { caller_kinds: ["_", "team_key"] }, group => {
+    group.write("PUT /tournaments/:id/matches/:number/result", enter)
+    group.write("DELETE /tournaments/:id/matches/:number/result", withdraw)
+  })
 }
 
 data SentInnings is Json { team: Text, runs: Runs, overs: Overs, all_out: Bool = false }
@@ -83,7 +85,7 @@ fn set_outcome(
   sent: SentResult?,
 ) -> Response {
   database.write(request, caller, (state, tx) => {
-    var tournament = access.as_organizer(state, tx.user_id, id)
+    var tournament = access.as_scorer(state, tx, id)
     if not (1 <= number <= tournament.league.matches.size) { fail error.not_found() }
     fixture = tournament.league.matches[number - 1]
     outcome = sent.map(given => given.outcome(tournament, fixture))

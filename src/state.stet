@@ -1,6 +1,7 @@
 // The stored data, and the rules that every change to it follows.
 import smtp
 import unicode
+import server/api_keys
 import server/saved_state { Tx }
 import server/store
 import ./league { League, Team }
@@ -44,6 +45,12 @@ pub State is store.Tables
 
 pub const database = saved_state.Database<State>.new()
 
+// Whether the change is made with one of this tournament's keys. The library refuses a change whose
+// key has been revoked.
+pub fn is_scorer(tx: Tx, id: Str) -> Bool {
+  api_keys.list(tx.members, :team(id)).any(key => tx.user_id == "key:{key.id}")
+}
+
 pub State is saved_state.Stored {
   keeps_members = true
   keeps_jobs = true
@@ -51,12 +58,13 @@ pub State is saved_state.Stored {
   fn rules(before: State, after: State, edit tx: Tx) {
     State { tournaments, captains } = after  // A new table won't compile until it's listed here.
 
-    by_organizer = tournaments.all_changes(before.tournaments, (_, was, now) => {
-      (was?.organizer else tx.user_id) == tx.user_id
-        and (now?.organizer else tx.user_id) == tx.user_id
+    is_allowed = tournaments.all_changes(before.tournaments, (id, was, now) => match (was, now) {
+      (some(earlier), some(later)) => later.organizer == earlier.organizer
+        and (earlier.organizer == tx.user_id or is_scorer(tx, id))
+      else => (was else now)?.organizer == tx.user_id
     })
 
-    tx.guard_rule("only its organizer changes a tournament", by_organizer)
+    tx.guard_rule("only its organizer or one of its scorers changes a tournament", is_allowed)
 
     // Cached scenarios would be stale if this broke.
     is_counted = tournaments.all_changes(before.tournaments, (_, was, now) => {
