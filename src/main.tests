@@ -375,3 +375,42 @@ test "an old session needs the password to make a key" {
     expect ann.post("{path}/keys", `{"label":"sam","password":"ann password"}`).status() == 201
   })
 }
+
+test "only the organizer sees or changes a captain, and waiting mail goes to the new one" {
+  with_server(() => {
+    (ann, bo) = (new_organizer("ann"), new_organizer("bo"))
+    path = create_cup(ann)
+    set_peer("smtp", :down)
+    _ = enter(ann, path, 1, win("Lions", "Owls"))
+
+    change = `{"name":"Owls","captain":"new@example.com"}`
+    expect bo.get("{path}/captains").status() == 403
+    expect bo.put("{path}/captains", change).status() == 403
+    expect ann.put("{path}/captains", change.replace("Owls", "Moles")).status() == 400
+    expect ann.put("{path}/captains", change).status() == 204
+    expect ann.get("{path}/captains").json_at("teams.1") == change
+
+    since = checkpoint()
+    set_peer("smtp", :ok)
+    expect becomes_true(10m, () => since.outgoing_calls("MAIL").size == 4)
+    expect mail_counts(since) == [1, 0, 1, 1] and last_mail(since, "new").contains("Owls are")
+  })
+}
+
+test "deleting a tournament ends its keys and its mail, and forgets its captains" {
+  with_server(() => {
+    ann = new_organizer("ann")
+    path = create_cup(ann)
+    (sam, _) = new_scorer(ann, path, "sam")
+    set_peer("smtp", :down)
+    _ = enter(sam, path, 1, win("Lions", "Owls"))
+    expect new_organizer("bo").delete(path).status() == 403
+    expect ann.delete(path).status() == 204
+
+    since = checkpoint()
+    set_peer("smtp", :ok)
+    expect anonymous().get(path).status() == 404 and stored_rows("captains").is_empty()
+    expect enter(sam, path, 1, win("Lions", "Owls")).status() == 401
+    expect consistently(3m, () => since.outgoing_calls("MAIL").is_empty())
+  })
+}

@@ -2,8 +2,10 @@
 import error
 import json { Json }
 import unicode
+import server/api_keys
 import server/http { Created, Reply, Request, Response, SignedIn }
 import server/verbs { Verbs }
+import ./access
 import ./fixtures
 import ./league { League, Match }
 import ./overs
@@ -13,6 +15,9 @@ import ./views
 pub fn add_routes(edit router: http.Router<Text>) {
   router.write("POST /tournaments", create)
   router.read("GET /tournaments", list)
+  router.write("DELETE /tournaments/:id", delete)
+  router.read("GET /tournaments/:id/captains", list_captains)
+  router.write("PUT /tournaments/:id/captains", change_captain)
 }
 
 data Entrant is Json { name: Name, captain: Email }
@@ -84,5 +89,42 @@ fn list(caller: SignedIn<Text>, request: Request) -> Listing {
     }
 
     Listing { tournaments }
+  })
+}
+
+// Mail that's still queued for the tournament is dropped when its turn comes.
+fn delete(caller: SignedIn<Text>, request: Request, id: Str) -> Response {
+  database.write(request, caller, (state, tx) => {
+    _ = access.as_organizer(state, tx.user_id, id)
+    state.tournaments.remove(id)
+    _ = state.captains.remove_range(:under(id))
+    api_keys.revoke_team_keys(edit tx, id)
+    http.empty(204)
+  })
+}
+
+data Captains is Json { teams: List<Entrant> }
+
+fn list_captains(caller: SignedIn<Text>, id: Str) -> Captains {
+  state = database.state()
+  tournament = access.as_organizer(state, caller.id, id)
+  Captains {
+    teams: state.captains.all()
+      .under(id)
+      .to_list()
+      .map((((_, team), captain)) => Entrant { name: tournament.teams[team], captain }),
+  }
+}
+
+fn change_captain(caller: SignedIn<Text>, request: Request, id: Str, entrant: Entrant) -> Response {
+  database.write(request, caller, (state, tx) => {
+    tournament = access.as_organizer(state, tx.user_id, id)
+    team = error.check_field(
+      "name",
+      find_team(tournament.teams, entrant.name),
+      "isn't in this tournament",
+    )
+    state.captains.put((id, team), entrant.captain)
+    http.empty(204)
   })
 }
