@@ -414,3 +414,26 @@ test "deleting a tournament ends its keys and its mail, and forgets its captains
     expect consistently(3m, () => since.outgoing_calls("MAIL").is_empty())
   })
 }
+
+test "spectators hear of each change to their own table" {
+  with_server(() => {
+    ann = new_organizer("ann")
+    (path, other) = (create_cup(ann, cup.replace("Bears", "<b>Bears")), create_cup(ann))
+    page = anonymous().get("{path}/table")
+    expect page.body.contains("&lt;b&gt;Bears") and page.contains("After 0 of 6 matches")
+    expect anonymous().get("/live.js").contains("EventSource")
+    expect anonymous().stream("/tournaments/none/events").response.status() == 404
+
+    watchers = [anonymous().stream("{path}/events"), anonymous().stream("{path}/events")]
+    for watcher in watchers { expect watcher.read_for(1s).size == 1 }
+    _ = enter(ann, other, 1, win("Lions", "Owls"))
+    for watcher in watchers { expect watcher.read_for(2s).is_empty() }
+
+    // The second of these is a correction, which moves only the net run rate.
+    for (by_runs, rate) in [(10, "+0.500"), (20, "+1.000")] {
+      _ = enter(ann, path, 1, win("Lions", "Owls", by_runs))
+      for watcher in watchers { expect watcher.read_for(500ms).size == 1 }
+      expect anonymous().get("{path}/table").contains(rate)
+    }
+  })
+}

@@ -2,14 +2,22 @@
 import error
 import json { Json }
 import server/http { Anyone }
+import server/page
+import server/updates
 import server/verbs { Verbs }
 import ./advice { Advice }
 import ./current
 import ./state { Tournament, database }
+import ./table_page
 import ./views { TournamentView }
+
+const live_script: Literal = embed "live.js"
 
 pub fn add_routes(edit router: http.Router<Text>) {
   router.read("GET /tournaments/:id", show)
+  router.read("GET /tournaments/:id/table", show_page)
+  router.read("GET /live.js", (_: Anyone) => http.asset("text/javascript", live_script))
+  router.stream("GET /tournaments/:id/events", watch)
   router.with(http.Options { cpu: current.cpu_limit, time_limit: 2m }, group => {
     group.read("GET /tournaments/:id/scenarios", show_scenarios)
   })
@@ -18,6 +26,22 @@ pub fn add_routes(edit router: http.Router<Text>) {
 fn find(id: Str) -> Tournament { error.found(database.state().tournaments.get(id)) }
 
 fn show(_: Anyone, id: Str) -> TournamentView { views.of_tournament(id, find(id)) }
+
+fn show_page(_: Anyone, id: Str) -> http.Response { page.html(200, table_page.render(find(id))) }
+
+fn watch(_: Anyone, edit out: http.Stream, id: Str, request: http.Request) {
+  _ = find(id)
+
+  // The spectators at one ground may all share an address.
+  options = updates.Options { max_per_caller: 1_000 }
+  updates.notify_on_change(
+    request,
+    "",
+    edit out,
+    options,
+    () => database.state().tournaments.get(id)?.revision,
+  )
+}
 
 data Scenarios is Json { teams: List<Advice> }
 
