@@ -1,6 +1,8 @@
 // These tests run the real server on a simulated network, disk and clock.
 import json
 import tasks
+import server/access_test { Customer }
+import server/request_search
 import server/scenarios {
   Checkpoint, Reply, TestClient, anonymous, as_user, becomes_true, checkpoint, consistently, kill,
   last_as_reply, mail_relay_address, move_clock, power_loss, set_peer, start, stored_rows, wait,
@@ -436,4 +438,46 @@ test "spectators hear of each change to their own table" {
       expect anonymous().get("{path}/table").contains(rate)
     }
   })
+}
+
+// A revoked key isn't among the leavers, who are only tried on reads. A scene above covers it.
+fn set_up_customer(name: Str) -> Customer {
+  organizer = new_organizer(name)
+  _ = organizer.put(
+    "/password",
+    json.object()
+      .put("old_password", "{name} password")
+      .put("new_password", "{name} password")
+      .finish(),
+  )
+  (owner, spare) = (log_in(name), log_in(name))
+  path = create_cup(owner, cup.replace("@", "-{name}@").replace(`"overs"`, `"meetings":1,"overs"`))
+  (scorer, _) = new_scorer(owner, path, "{name}-scorer")
+  _ = enter(scorer, path, 1, win("Lions", "Owls").replace(`{"first"`, `{"no_result":false,"first"`))
+  _ = enter(owner, path, 2, `{"no_result":true}`)
+  _ = owner.put(
+    "{path}/captains",
+    json.object().put("name", "Owls").put("captain", "{name}@example.com").finish(),
+  )
+  Customer {
+    people: [owner, scorer],
+    staff: [log_in("root")],
+    staff_only: ["POST /organizers"],
+    leavers: [(spare, spare.new_request("POST", "/logout", ""))],
+  }
+}
+
+test "each route keeps organizers apart, except what's for spectators" {
+  set_time_limit(5m)
+  access_test.run(with_server, set_up_customer, [
+    :shared("GET /live.js"),
+    :shared("GET /tournaments/:id"),
+    :shared("GET /tournaments/:id/table"),
+    :shared("GET /tournaments/:id/events"),
+    :shared("GET /tournaments/:id/scenarios"),
+  ])
+}
+
+test "no sequence of requests breaks a rule" (seed: request_search.Seed) {
+  request_search.run(with_server, seed, set_up_customer)
 }
