@@ -453,7 +453,12 @@ fn set_up_customer(name: Str) -> Customer {
   (owner, spare) = (log_in(name), log_in(name))
   path = create_cup(owner, cup.replace("@", "-{name}@").replace(`"overs"`, `"meetings":1,"overs"`))
   (scorer, _) = new_scorer(owner, path, "{name}-scorer")
-  _ = enter(scorer, path, 1, win("Lions", "Owls").replace(`{"first"`, `{"no_result":false,"first"`))
+  _ = enter(
+    scorer,
+    path,
+    1,
+    win("Lions", "Owls").replace(`{"first"`, `{"no_result":false,"overs":"20","first"`),
+  )
   _ = enter(owner, path, 2, `{"no_result":true}`)
   _ = owner.put(
     "{path}/captains",

@@ -1,0 +1,97 @@
+// Plays the largest tournament that's allowed through the built server, with the highest scores.
+import exec
+import json { Json }
+import random
+import settings
+import web
+
+data Joined is Json { token: Text }
+data Entrant is Json { name: Text, captain: Text }
+data Innings is Json { team: Text, runs: Int, overs: Text = "100" }
+data Fixture is Json { number: Int, home: Text, away: Text }
+data Row is Json { team: Text, played: Int }
+data Tournament is Json { id: Text, table: List<Row>, matches: List<Fixture> }
+data Path is Json {}
+data Advice is Json { team: Text, status: Text, paths: List<Path> }
+data Scenarios is Json { teams: List<Advice> }
+
+const team_count = 16
+const qualifiers = 8
+
+// Starts the server, and waits until it says that it's ready.
+fn start() -> exec.Child {
+  program = settings.program("PROGRAM") else panic("PROGRAM isn't set")
+  options = exec.Start {
+    output: :pipe,
+    overrides: exec.any_environment(),
+    settings: [
+      exec.EnvVar { name: "ADMIN_NAME", value: "root" },
+      exec.EnvVar { name: "ADMIN_PASSWORD", value: "a long password" },
+      exec.EnvVar { name: "SMTP", value: "log" },
+      exec.EnvVar { name: "MAIL_FROM", value: "scores@example.com" },
+    ],
+  }
+
+  :started(server) = exec.start(program, options) else panic("the server didn't start")
+  if Exec.stream(server, :output)?.next() is none { panic("the server didn't start") }
+  server
+}
+
+fn create(api: web.Client) -> Tournament {
+  teams = List.filled_by(team_count, n => Entrant {
+    name: "Team {n} ".pad_end(80, 'x'),
+    captain: "{n}@example.com",
+  })
+
+  body = json.object()
+    .put("name", "Cup")
+    .put("overs", 100)
+    .put("qualifiers", qualifiers)
+    .put("meetings", 2)
+    .put("teams", teams)
+  api.post_json<Tournament>("/tournaments", body.finish())
+}
+
+fn enter(api: web.Client, id: Str, fixture: Fixture, edit rng: random.Rng) {
+  body = json.object()
+    .put("first", Innings { team: fixture.home, runs: 9_999 - rng.below(100) })
+    .put("second", Innings { team: fixture.away, runs: 9_999 - rng.below(100) })
+  _ = api.request("/tournaments/{id}/matches/{fixture.number}/result", web.Request {
+    method: "PUT",
+    body: :json(body.finish()),
+  })
+}
+
+fn main() {
+  url = settings.url("URL") else panic("URL isn't set")
+  var api = web.Client { site: web.site(url), timeout: 2m }, server = start(), rng = random.new(1)
+  token = api.post_json<Joined>("/login", `{"name":"root","password":"a long password"}`).token
+  api.auth = web.bearer_from_secret(copy token, url)
+
+  cup = create(api)
+  for fixture in cup.matches {
+    enter(api, cup.id, fixture, edit rng)
+    if fixture.number % 60 != 20 { continue }
+    for advice in api.get_json<Scenarios>("/tournaments/{cup.id}/scenarios").teams {
+      if (advice.status == "in_contention") == advice.paths.is_empty() {
+        panic("a team's paths don't fit its status")
+      }
+    }
+  }
+
+  // The results are really on the disk.
+  _ = exec.stop(server, :kill, 0s)
+  server = start()
+  if not api.get_json<Tournament>("/tournaments/{cup.id}").table.all(row => row.played == 30) {
+    panic("a result is lost")
+  }
+
+  _ = api.get("/tournaments/{cup.id}/table")
+  for position, advice in api.get_json<Scenarios>("/tournaments/{cup.id}/scenarios").teams {
+    if advice.status != if position < qualifiers { "qualified" } else { "eliminated" } {
+      panic("a verdict isn't the table's")
+    }
+  }
+
+  if exec.stop(server, :term, 30s) is not :exited(0) { panic("the server didn't stop cleanly") }
+}
