@@ -13,3 +13,26 @@ SPEC.md leaves these open. Each says what the service does today.
 4. A side that's bowled out is charged its full quota of overs, and net run rate comes from exact ball counts.
 5. After each result, every captain is mailed their own scenarios, even if the server or the mail relay fails in between.
 6. Only a tournament's organizer and its scorers can change its results, and only the organizer can see its captains' addresses.
+
+## Other rules
+Results
+- An innings that ends early has to be all out or a successful chase, and has to have at least one ball. A side that was all out can't have won the chase.
+- A shortened match has one reduced quota for both sides, and that's what a side that's bowled out is charged. For a revised target, enter the first side's par score in the second side's overs.
+- A match with no result adds nothing to net run rate, and a team with no completed match has a rate of zero.
+- Rates are shown to three places, but compared exactly. Team names are matched without regard to case.
+
+Scenarios
+- A tie on points counts as able to go either way until both teams have played all their matches. So a team can stay in contention when only a freak margin would save it, and isn't told that it has qualified while one could put it out.
+- A team's next match is its first unplayed one in the schedule. Results may be entered in any order.
+- A team is shown the fewest wins, from its next match on, that are enough by themselves. If there's no such number, it's shown a path by net run rate alone where there is one, and a path with help. A team that's one win away is also shown a path without winning, if there's one that doesn't need it to overtake anyone on net run rate. There may be other ways through.
+- A path asks for a tie or a washout only if wins can't do the job.
+- A margin is for a full-length match and a stated first-innings total: the tournament's average to the nearest ten, and a quarter less and more. It's certain only if no other match can move those teams' rates, and the mail says when it isn't.
+
+Mail
+- Correcting or withdrawing a result mails every captain too. Sending the same result again mails nobody.
+- A mail has the scenarios as they are when it's sent, so mails that were held up may all say the same.
+- A mail can arrive twice after a crash. One that the relay won't take is given up after three days, or at once if it refuses the address, and that's only logged.
+
+Limits
+- A tournament has 2 to 16 teams, which meet once or twice, and 1 to 100 overs a side. An innings has at most 9,999 runs, and a name 80 characters. The teams and the schedule can't be changed afterward.
+- An organizer has at most 1,000 tournaments, and a tournament 100 keys. One address may have 1,000 table pages live at once.
