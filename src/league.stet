@@ -36,6 +36,7 @@ pub fn Match.points(self, team: Team) -> Share {
   }
 
   claim if @outcome is some(:no_result) and @involves(team) { result == 1 }
+  claim if @outcome is none or (team != @home and team != @away) { result == 0 }
 
   outcome = @outcome else return 0
   if team == @home {
