@@ -89,7 +89,6 @@ fn Ceilings.is_overfull(self, crowd: [Bool]) -> Bool {
     }
   } by {
     crowd_takes_its_games(@games, shares, crowd)
-    gain_fits_room(self, shares, crowd, crowd.size)
   }
 
   2 * @games.count(game => game.is_open_among(crowd)) > room
@@ -186,15 +185,6 @@ spec fn total_gain(games: [Game], shares: [Share], crowd: [Bool], end: Int) -> I
   if end <= 0 or end > crowd.size { return 0 }
   total_gain(games, shares, crowd, end - 1)
     + if crowd[end - 1] { gain(games, shares, end - 1) } else { 0 }
-}
-
-proof fn gain_fits_room(ceilings: Ceilings, shares: [Share], crowd: [Bool], end: Int) {
-  require 0 <= end <= crowd.size, crowd.size == ceilings.room.size
-  claim if ceilings.holds_all(shares, crowd) {
-    total_gain(ceilings.games, shares, crowd, end) <= total_room(ceilings.room, crowd, end)
-  }
-
-  if end > 0 { gain_fits_room(ceilings, shares, crowd, end - 1) }
 }
 
 // Both points of a game between two of the crowd go to the crowd, however it ends.

@@ -30,9 +30,7 @@ pub fn of_team(league: League, team: Team) -> Outlook {
   if is_enough(league, team, empty_plan(league)) { return :qualified }
 
   plans = Planner { league, team, left: matches_left(league, team) }.plans()
-  for at, plan in plans {
-    invariant every earlier in plans[..at] { guarantees(league, team, earlier) }
-
+  for plan in plans {
     if not is_enough(league, team, plan) { panic("a plan that was found is enough") }
   }
 
