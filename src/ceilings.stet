@@ -29,6 +29,7 @@ pub fn Ceilings.find_held(self, wanted: Int) -> List<Bool>? {
 }
 
 // Adds `wanted` of the candidates to the teams that are already held.
+// allow(may-not-terminate): each call has one candidate fewer, and the candidates are teams.
 fn Ceilings.search(self, held: [Bool], candidates: [Team], wanted: Int) -> List<Bool>? {
   require held.size == @room.size
   claim if result is none {
