@@ -1,6 +1,6 @@
 // A round robin's matches, and the points table that they make.
 import ./overs { Overs }
-import ./run_rate { Rate, Tally }
+import ./run_rate { Rate, Tally, fractions_chain }
 import ./scorecard { Innings, Scorecard }
 
 // A team is its place in the organizer's list, from 0.
@@ -110,8 +110,44 @@ pub fn League.leads_on_rate(self, team: Team, rival: Team) -> Bool {
 
 // Returns the points table, from the top.
 pub fn League.standings(self) -> List<Standing> {
+  claim result.size == @team_count
+  claim every team in 0..@team_count { result.get(teams_above(self, @matches, team))?.team == team }
+  claim every at, row in result {
+    is_standing_in(self, row) and teams_above(self, @matches, row.team) == at
+  }
+
   var rows = List.filled_by(@team_count, team => @standing(team))
+  spec unsorted = rows
+  prove every row in rows { is_standing_in(self, row) }
+  prove every a in rows {
+    every b in rows { a.is_above(b) == is_above(@matches, a.team, b.team) }
+  }
+
   rows.sort_with((a, b) => a.is_above(b))
+  prove every row in rows { is_standing_in(self, row) }
+  prove every i in 0..rows.size {
+    every j in 0..i { rows[i].team != rows[j].team }
+  }
+
+  prove every i in 0..rows.size {
+    every j in 0..i { is_above(@matches, rows[j].team, rows[i].team) }
+  }
+
+  prove every at, row in rows { teams_above(self, @matches, row.team) == at } by {
+    count_join(rows[..at], rows[at..], other => is_above(@matches, other.team, row.team))
+    prove rows[..at].count(other => is_above(@matches, other.team, row.team)) == at
+    prove every other in rows[at..] { not is_above(@matches, other.team, row.team) }
+    prove rows[at..].count(other => is_above(@matches, other.team, row.team)) == 0
+    prove rows.count(other => is_above(@matches, other.team, row.team)) == at
+    prove unsorted.count(other => is_above(@matches, other.team, row.team)) == at
+  }
+
+  prove every team in 0..@team_count {
+    any row in rows { row.team == team }
+  } by {
+    prove unsorted[team].team == team
+  }
+
   rows
 }
 
@@ -168,4 +204,30 @@ pub spec fn wins_tie(matches: [Match], team: Team, rival: Team) -> Bool {
 pub spec fn is_above(matches: [Match], team: Team, rival: Team) -> Bool {
   points(matches, team) > points(matches, rival)
     or (points(matches, team) == points(matches, rival) and wins_tie(matches, team, rival))
+}
+
+// A team's place in the table, from 0, when the league's matches stand like this.
+pub spec fn teams_above(league: League, matches: [Match], team: Team) -> Int {
+  range_list(0, league.team_count).count(rival => is_above(matches, rival, team))
+}
+
+pub spec fn is_standing_in(league: League, row: Standing) -> Bool {
+  0 <= row.team < league.team_count
+    and row.points == points(league.matches, row.team)
+    and row.rate.runs == net_runs(league.matches, row.team)
+    and row.rate.balls == net_balls(league.matches, row.team)
+}
+
+proof fn order_is_total(matches: [Match], a: Team, b: Team, c: Team) {
+  about is_above(matches, a, c), is_above(matches, a, b)
+  claim if is_above(matches, a, c) { is_above(matches, a, b) or is_above(matches, b, c) }
+
+  fractions_chain(
+    net_runs(matches, c),
+    net_balls(matches, c),
+    net_runs(matches, b),
+    net_balls(matches, b),
+    net_runs(matches, a),
+    net_balls(matches, a),
+  )
 }

@@ -49,11 +49,31 @@ pub fn Rate.is_above(self, other: Rate) -> Bool {
   i128(@runs) * other.balls > i128(other.runs) * @balls
 }
 
-// Shows runs for each over, to three places with halves rounded away from zero, as in "+0.250".
+// Returns the rate's size to the nearest thousandth of a run for each over. A half is rounded up.
+fn Rate.thousandths_an_over(self) -> Int {
+  claim -@balls < 2 * (result * @balls - 6 * 1000 * @runs.abs()) <= @balls
+
+  (12_000 * @runs.abs() + @balls) / (2 * @balls)
+}
+
+// Shows runs for each over, to three places, as in "+0.250".
 pub Rate is Shown {
   fn text(self) -> Text {
-    thousandths = (12_000 * @runs.abs() + @balls) / (2 * @balls)
+    thousandths = @thousandths_an_over()
     sign = if @runs > 0 { "+" } else if @runs < 0 { "-" } else { "" }
     "{sign}{thousandths / 1000}.{(thousandths % 1000).zero_pad(3)}"
+  }
+}
+
+// Comparing fractions by cross-multiplying is transitive: a/b >= c/d >= e/f.
+pub proof fn fractions_chain(a: Int, b: Int, c: Int, d: Int, e: Int, f: Int) {
+  claim if b > 0 and d > 0 and f > 0 and a * d >= c * b and c * f >= e * d {
+    a * f >= e * b and (a * f > e * b or (a * d == c * b and c * f == e * d))
+  }
+
+  if b > 0 and d > 0 and f > 0 {
+    scaling_keeps_order(a * d, c * b, f)
+    scaling_keeps_order(c * f, e * d, b)
+    scaling_keeps_order(a * f, e * b, d)
   }
 }

@@ -4,7 +4,8 @@
 // until both teams have played all their matches.
 import ./ceilings { Ceilings, Game, gain }
 import ./league {
-  League, Match, Role, Share, Team, is_above, points, total_balls, total_runs, wins_tie,
+  League, Match, Role, Share, Team, is_above, points, teams_above, total_balls, total_runs,
+  wins_tie,
 }
 
 // What a team might hope for. `results` has the home side's points for each match that has to end a
@@ -81,6 +82,9 @@ pub fn is_enough(league: League, team: Team, plan: Plan) -> Bool {
       prove every rival in 0..league.team_count {
         if is_above(ending, rival, team) { above.holds(dropped(ending), rival) }
       }
+
+      prove teams_above(league, ending, team)
+        <= range_list(0, above.room.size).count(rival => above.holds(dropped(ending), rival))
     }
   }
 
@@ -194,7 +198,7 @@ pub spec fn may_end_as(league: League, ending: [Match]) -> Bool {
 }
 
 pub spec fn qualifies(league: League, ending: [Match], team: Team) -> Bool {
-  range_list(0, league.team_count).count(rival => is_above(ending, rival, team)) < league.places
+  teams_above(league, ending, team) < league.places
 }
 
 pub spec fn comes_true(plan: Plan, ending: [Match], team: Team) -> Bool {

@@ -1,6 +1,8 @@
 // A tournament as the API shows it, with names in place of team numbers.
 import json { Json }
-import ./league { Match, Played, Standing }
+import ./league {
+  Match, Played, Standing, Team, is_standing_in, points, teams_above, total_balls, total_runs,
+}
 import ./scorecard { Innings }
 import ./state { Name, Tournament }
 
@@ -77,11 +79,25 @@ fn of_innings(team: Str, innings: Innings) -> InningsView {
 }
 
 pub fn points_table(tournament: Tournament) -> List<Row> {
+  claim result.size == tournament.league.team_count
+  claim every at, shown in result { shown.position == at + 1 }
+
+  // Each team's row is at the place that "qualified" and "eliminated" are proved about.
+  claim every team in 0..tournament.league.team_count {
+    result.get(teams_above(tournament.league, tournament.league.matches, team)) is some(shown)
+      and is_row_of(tournament, team, shown)
+  }
+
   standings = tournament.league.standings()
   List.filled_by(standings.size, at => row(tournament, at + 1, standings[at]))
 }
 
 fn row(tournament: Tournament, position: Int, standing: Standing) -> Row {
+  claim result.position == position
+  claim if is_standing_in(tournament.league, standing) {
+    is_row_of(tournament, standing.team, result)
+  }
+
   team = standing.team
   played = tournament.league.matches.filter(it => it.involves(team) and it.outcome is not none)
   no_result = played.count(it => it.outcome is some(:no_result))
@@ -101,4 +117,15 @@ fn row(tournament: Tournament, position: Int, standing: Standing) -> Row {
     runs_against: tally.runs_against,
     balls_bowled: tally.balls_bowled,
   }
+}
+
+pub spec fn is_row_of(tournament: Tournament, team: Team, shown: Row) -> Bool {
+  matches = tournament.league.matches
+  tournament.teams.get(team) is some(name)
+    and shown.team == name
+    and shown.points == points(matches, team)
+    and shown.runs_for == total_runs(matches, team, :batting)
+    and shown.balls_faced == total_balls(matches, team, :batting)
+    and shown.runs_against == total_runs(matches, team, :bowling)
+    and shown.balls_bowled == total_balls(matches, team, :bowling)
 }
