@@ -2,14 +2,51 @@
 //
 // That depends on the first-innings total, so each margin is for one total. It's measured against
 // the table as it would stand straight after the match.
-import ./league { League, Standing, Team }
-import ./run_rate { Tally }
+part proofs/margins
+
+import ./league { League, Match, Played, Standing, Team, total_balls, total_runs, wins_tie }
+import ./overs { Overs }
+import ./run_rate { Tally, fractions_chain }
 
 // The least win when the side batting first makes `total`: by `runs` if that's the team, or with
 // `balls_to_spare` if it chases. Each is none if no such win is big enough.
 pub data Margin { total: Int, runs: Int?, balls_to_spare: Int? }
 
+// Whether the team won this match by the margin or more, and it wasn't shortened.
+pub spec fn Margin.is_met_in(self, fixture: Match, team: Team, quota: Overs) -> Bool {
+  some(:played(Played { is_home_first, card })) = fixture.outcome else return false
+  if card.quota != quota or card.fault() is not none or card.first.runs != @total { return false }
+
+  if team == (if is_home_first { fixture.home } else { fixture.away }) {
+    card.second.runs < @total and @runs is some(runs) and card.first.runs - card.second.runs >= runs
+  } else {
+    card.second.runs > @total
+      and @balls_to_spare is some(spare)
+      and quota.balls - card.second.faced.balls >= spare
+  }
+}
+
+// Whether every win over the opponent that meets the margin leaves the team above all the rivals.
+pub spec fn Margin.is_enough(
+  self,
+  league: League,
+  team: Team,
+  opponent: Team,
+  rivals: [Team],
+) -> Bool {
+  every win: Match {
+    if win.involves(team)
+        and win.opponent(team) == opponent
+        and @is_met_in(win, team, league.quota) {
+      every rival in rivals { wins_tie(league.matches + [win], team, rival) }
+    }
+  }
+}
+
 pub fn needed(league: League, team: Team, opponent: Team, rivals: [Team], total: Int) -> Margin {
+  require not rivals.has(team)
+  claim result.total == total and result.is_enough(league, team, opponent, rivals)
+
   quota = league.quota.balls
   ours = league.tally(team)
   theirs = rivals.map(rival => league.tally(rival))
@@ -34,7 +71,9 @@ pub fn needed(league: League, team: Team, opponent: Team, rivals: [Team], total:
     })
   })
 
-  Margin { total, runs, balls_to_spare }
+  margin = Margin { total, runs, balls_to_spare }
+  proof bigger_wins_are_enough(contest, league, margin)
+  margin
 }
 
 type Contest { team: Team, opponent: Team, rivals: [Team], ours: Tally, theirs: [Tally] }
@@ -42,10 +81,20 @@ type Contest { team: Team, opponent: Team, rivals: [Team], ours: Tally, theirs: 
 // Whether the team is above every rival once it has played this way. If the opponent is a rival,
 // the same play lowers its rate.
 fn Contest.is_won_by(self, play: Tally) -> Bool {
+  claim if result { @is_won_with(exactly(play)) }
+
   ours = Standing { team: @team, points: 0, rate: @ours.plus(play).rate() }
+  prove ours.rate.runs == exactly(@ours).plus(exactly(play)).net_runs()
+    and ours.rate.balls == exactly(@ours).plus(exactly(play)).net_balls()
   for at, rival in @rivals {
+    invariant every earlier in 0..at { @passes(earlier, exactly(play)) }
+
     tally = if rival == @opponent { @theirs[at].plus(play.reversed()) } else { @theirs[at] }
-    if not ours.wins_tie(Standing { team: rival, points: 0, rate: tally.rate() }) { return false }
+    theirs = Standing { team: rival, points: 0, rate: tally.rate() }
+    if not ours.wins_tie(theirs) { return false }
+    prove theirs.rate.runs == exactly(tally).net_runs()
+      and theirs.rate.balls == exactly(tally).net_balls()
+    prove leads(@team, exactly(@ours).plus(exactly(play)), rival, exactly(tally))
   }
 
   true
@@ -53,8 +102,13 @@ fn Contest.is_won_by(self, play: Tally) -> Bool {
 
 // Returns the least number from `low` to `high` that passes, given that all greater ones do too.
 pub fn least(low: Int, high: Int, passes: fn(Int) -> Bool) -> Int? {
+  claim if result is some(n) { low <= n <= high and passes(n) }
+
   var from = low, to = high + 1
   while from < to {
+    invariant low <= from and to <= high + 1 and (to > high or passes(to))
+    invariant from <= to or from > high
+
     middle = from + (to - from) / 2
     if passes(middle) { to = middle } else { from = middle + 1 }
   }

@@ -1,4 +1,6 @@
-import ./samples { Sample, beat, innings, new_league, play, sample_league }
+import ./samples {
+  Sample, Scores, WholeOvers, beat, innings, new_league, play, sample_league, scored_league,
+}
 
 test "a team that lost by 30 has to make that up" {
   var league = new_league(3, 1)
@@ -20,29 +22,43 @@ expect likely_totals(new_league(3, 1)) == [110, 140, 180]
 type Total = Int where 1 <= it <= 300
 type Rival = Int where 0 <= it < 5
 
-// This enters each possible win as a real result, and looks at the rates.
+// This enters each possible win in the last match as a real result, and looks at the rates.
+fn expect_least_margin(league: League, picked: [Team], total: Int) {
+  last = league.matches[league.matches.size - 1]
+  (team, opponent, quota) = (last.home, last.away, league.quota.balls)
+  rivals = picked.filter(rival => rival != team and rival < league.team_count)
+  margin = needed(league, team, opponent, rivals, total)
+
+  for runs in 1..=total {
+    var after = copy league
+    bowled_out = innings(total - runs, quota * 3 / 4, is_all_out: true)
+    play(edit after, team, innings(total, quota), opponent, bowled_out)
+    expect rivals.all(rival => after.leads_on_rate(team, rival))
+      == (margin.runs is some(least_runs) and runs >= least_runs)
+  }
+
+  for balls in 1..=quota {
+    if 6 * balls <= total { continue }
+    var after = copy league
+    play(edit after, opponent, innings(total, quota), team, innings(total + 1, balls))
+    expect rivals.all(rival => after.leads_on_rate(team, rival))
+      == (margin.balls_to_spare is some(spare) and quota - balls >= spare)
+  }
+}
+
 test "the stated margin and every greater one are enough, and no smaller one is" (
   results: [Sample; 10],
   picked: [Rival; 2],
   total: Total,
 ) {
-  league = sample_league(results, 2, 1)
-  (team, opponent) = (league.matches[9].home, league.matches[9].away)
-  rivals = picked.filter(rival => rival != team)
-  margin = needed(league, team, opponent, rivals, total)
+  expect_least_margin(sample_league(results, 2, 1), picked.map(rival => Int(rival)), total)
+}
 
-  for runs in 1..=total {
-    var after = copy league
-    play(edit after, team, innings(total), opponent, innings(total - runs, 90, is_all_out: true))
-    expect rivals.all(rival => after.leads_on_rate(team, rival))
-      == (margin.runs is some(least_runs) and runs >= least_runs)
-  }
-
-  for balls in 1..=120 {
-    if 6 * balls <= total { continue }
-    var after = copy league
-    play(edit after, opponent, innings(total), team, innings(total + 1, balls))
-    expect rivals.all(rival => after.leads_on_rate(team, rival))
-      == (margin.balls_to_spare is some(spare) and 120 - balls >= spare)
-  }
+test "a margin is the least at any number of overs, and after shortened matches" (
+  overs: WholeOvers,
+  scores: [Scores; 6],
+  picked: [Rival; 2],
+  total: Total,
+) {
+  expect_least_margin(scored_league(overs, scores, 2, 1), picked.map(rival => Int(rival)), total)
 }

@@ -1,4 +1,4 @@
-// Leagues and results for other tests. Every match is of twenty overs.
+// Leagues and results for other tests. A match is of twenty overs, unless it's given a quota.
 import ./fixtures
 import ./league { League, Outcome, Played, Team }
 import ./overs { Balls, Overs }
@@ -20,8 +20,13 @@ pub fn innings(runs: Runs, balls: Balls = 120, is_all_out: Bool = false) -> Inni
   Innings { runs, faced: Overs { balls }, is_all_out }
 }
 
-pub fn played(is_home_first: Bool, first: Innings, second: Innings) -> Outcome {
-  :played(Played { is_home_first, card: Scorecard { quota: twenty_overs, first, second } })
+pub fn played(
+  is_home_first: Bool,
+  first: Innings,
+  second: Innings,
+  quota: Overs = twenty_overs,
+) -> Outcome {
+  :played(Played { is_home_first, card: Scorecard { quota, first, second } })
 }
 
 // Enters the result of the next match between two teams, in which `a` batted first.
@@ -29,7 +34,7 @@ pub fn play(edit league: League, a: Team, first: Innings, b: Team, second: Innin
   edit found = league.matches.first_where(
     it => it.involves(a) and it.involves(b) and it.outcome is none
   ) else panic("they have a match left")
-  found.outcome = played(found.home == a, first, second)
+  found.outcome = played(found.home == a, first, second, league.quota)
 }
 
 pub fn beat(edit league: League, winner: Team, loser: Team, by_runs: Int = 10) {
@@ -55,6 +60,41 @@ pub fn Sample.outcome(self) -> Outcome {
 pub fn sample_league(results: [Sample; 10], places: Size, left: Size) -> League {
   var league = new_league(5, places)
   for at in 0..10 - left { league.matches[at].outcome = results[at].outcome() }
+  league
+}
+
+pub type WholeOvers = Int where 1 <= it <= 100
+pub type Percent = Int where 1 <= it <= 100
+
+// Scores for a match of any length. Runs are a share of twelve an over, and balls of the quota.
+pub data Scores {
+  is_home_first: Bool,
+  shortened_to: Percent?,
+  first_runs: Percent,
+  second_runs: Percent,
+  balls: Percent,
+}
+
+// The side batting second either wins the chase or is bowled out.
+pub fn Scores.outcome(self, full: Overs) -> Outcome {
+  quota = (full.balls * (@shortened_to else 100)).ceil_div(100)
+  (first, second) = (quota * @first_runs / 50, quota * @second_runs / 50)
+  card = Scorecard {
+    quota: Overs { balls: quota },
+    first: innings(first, quota),
+    second: innings(second, (quota * @balls).ceil_div(100), is_all_out: second <= first),
+  }
+
+  :played(Played { is_home_first: @is_home_first, card })
+}
+
+// Four teams, of which all but the last `left` of the six matches have these scores.
+pub fn scored_league(overs: WholeOvers, scores: [Scores; 6], places: Size, left: Size) -> League {
+  var league = League { ..new_league(4, places), quota: Overs { balls: 6 * overs } }
+  for at in 0..6 - left {
+    league.matches[at].outcome = scores[at].outcome(league.quota)
+  }
+
   league
 }
 
