@@ -1,10 +1,12 @@
 // A team's scenarios as its captain reads them, with names, match numbers and margins.
+part proofs/advice
+
 import json { Json }
-import ./league { League, Team }
+import ./league { League, Match, Team, wins_tie }
 import ./margins { Margin }
 import ./outlook
-import ./state { Tournament }
-import ./verdicts { Plan, may_end_as, qualifies }
+import ./state { Name, Tournament }
+import ./verdicts { Plan, comes_true, guarantees, may_end_as, qualifies }
 
 pub type Status = qualified | in_contention | eliminated
 
@@ -31,11 +33,15 @@ pub fn for_team(tournament: Tournament, team: Team) -> Advice {
   require 0 <= team < tournament.league.team_count
   claim result.team == tournament.teams[team]
   claim if result.status is not :in_contention {
-    every ending: [league.Match] {
+    every ending: [Match] {
       if may_end_as(tournament.league, ending) {
         qualifies(tournament.league, ending, team) == (result.status is :qualified)
       }
     }
+  }
+
+  claim every shown in result.paths {
+    shown.names_its_matches(tournament, team) and shown.is_enough(tournament, team)
   }
 
   name = tournament.teams[team]
@@ -51,9 +57,64 @@ pub fn for_team(tournament: Tournament, team: Team) -> Advice {
 }
 
 fn path(tournament: Tournament, team: Team, plan: Plan) -> Path {
+  require plan.results.size == tournament.league.matches.size
+  claim result.names_its_matches(tournament, team)
+  claim if guarantees(tournament.league, team, plan) { result.is_enough(tournament, team) }
+
+  names = tournament.teams
+  (wins, other_results) = planned_results(tournament, team, plan)
+
+  var margins = List<MarginView>(), are_margins_final = false
+  if wins.first() is some(next) and not plan.outrated.is_empty() {
+    at = next.match - 1
+    margins = margins_in(tournament.league, at, team, plan.outrated)
+    are_margins_final = (plan.outrated + [team]).all(
+      it => outlook.matches_left(tournament.league, it).all(left => left == at)
+    )
+  }
+
+  shown = Path {
+    wins,
+    other_results,
+    finish_above: plan.outrated.map(rival => names[rival]),
+    margins,
+    are_margins_final,
+  }
+
+  prove every at, rival in plan.outrated {
+    0 <= rival < names.size and shown.finish_above[at] == names[rival]
+  }
+
+  proof path_is_enough(tournament, team, plan, shown)
+  shown
+}
+
+// Returns the plan's results, as the team's own wins and the rest.
+fn planned_results(
+  tournament: Tournament,
+  team: Team,
+  plan: Plan,
+) -> (List<Win>, List<OtherResult>) {
+  claim every win in result.0 {
+    win.names_its_match(tournament, team) and win.is_in(plan, tournament, team)
+  }
+
+  claim every other in result.1 { other.names_its_match(tournament) and other.is_in(plan) }
+  claim covers(plan, result.0, result.1, tournament.league.matches.size)
+
   names = tournament.teams
   var wins = List<Win>(), other_results = List<OtherResult>()
   for at, fixture in tournament.league.matches {
+    invariant every win in wins {
+      win.names_its_match(tournament, team) and win.is_in(plan, tournament, team)
+    }
+
+    invariant every other in other_results {
+      other.names_its_match(tournament) and other.is_in(plan)
+    }
+
+    invariant covers(plan, wins, other_results, at)
+
     home_points = plan.results[at] else continue
     winner = match home_points {
       2 => some(fixture.home)
@@ -73,22 +134,7 @@ fn path(tournament: Tournament, team: Team, plan: Plan) -> Path {
     }
   }
 
-  var margins = List<MarginView>(), are_margins_final = false
-  if wins.first() is some(next) and not plan.outrated.is_empty() {
-    at = next.match - 1
-    margins = margins_in(tournament.league, at, team, plan.outrated)
-    are_margins_final = (plan.outrated + [team]).all(
-      it => outlook.matches_left(tournament.league, it).all(left => left == at)
-    )
-  }
-
-  Path {
-    wins,
-    other_results,
-    finish_above: plan.outrated.map(rival => names[rival]),
-    margins,
-    are_margins_final,
-  }
+  (wins, other_results)
 }
 
 fn margins_in(league: League, at: Int, team: Team, rivals: [Team]) -> List<MarginView> {
@@ -97,4 +143,59 @@ fn margins_in(league: League, at: Int, team: Team, rivals: [Team]) -> List<Margi
     Margin { runs, balls_to_spare, .. } = margins.needed(league, team, opponent, rivals, total)
     MarginView { first_innings: total, runs, balls_to_spare }
   })
+}
+
+// What a path means to a captain, who has only its names and match numbers to go by.
+
+// However the league ends, the team qualifies if all that the path lists has happened.
+pub spec fn Path.is_enough(self, tournament: Tournament, team: Team) -> Bool {
+  every ending: [Match] {
+    if may_end_as(tournament.league, ending)
+        and @has_its_results(ending, team)
+        and @has_its_rates(ending, team, tournament.teams) {
+      qualifies(tournament.league, ending, team)
+    }
+  }
+}
+
+spec fn Path.has_its_results(self, ending: [Match], team: Team) -> Bool {
+  (every win in @wins {
+    ending.get(win.match - 1) is some(fixture) and fixture.points(team) == 2
+  })
+    and every other in @other_results {
+      ending.get(other.match - 1) is some(fixture) and other.is_result(fixture.points(fixture.home))
+    }
+}
+
+spec fn OtherResult.is_result(self, home_points: Int) -> Bool {
+  winner = @winner else return home_points == 1
+  home_points != 1
+    and (winner == @home) == (home_points == 2)
+    and (winner == @away) == (home_points == 0)
+}
+
+spec fn Path.has_its_rates(self, ending: [Match], team: Team, names: [Name]) -> Bool {
+  every rival, name in names {
+    if @finish_above.has(name) { wins_tie(ending, team, rival) }
+  }
+}
+
+// The teams that the path gives for each match are the ones that play in it.
+pub spec fn Path.names_its_matches(self, tournament: Tournament, team: Team) -> Bool {
+  (every win in @wins { win.names_its_match(tournament, team) })
+    and every other in @other_results { other.names_its_match(tournament) }
+}
+
+spec fn Win.names_its_match(self, tournament: Tournament, team: Team) -> Bool {
+  fixture = tournament.league.matches.get(@match - 1) else return false
+  fixture.involves(team)
+    and tournament.teams.get(fixture.opponent(team)) is some(name)
+    and @against == name
+}
+
+spec fn OtherResult.names_its_match(self, tournament: Tournament) -> Bool {
+  fixture = tournament.league.matches.get(@match - 1) else return false
+  (some(home), some(away)) =
+    (tournament.teams.get(fixture.home), tournament.teams.get(fixture.away)) else return false
+  @home == home and @away == away and (@winner is none or @winner == @home or @winner == @away)
 }

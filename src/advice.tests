@@ -1,4 +1,4 @@
-import ./samples { beat, named, new_league }
+import ./samples { Sample, beat, named, new_league, sample_league }
 
 test "a win is enough, and so is help from another match" {
   var league = new_league(4, 2)
@@ -25,4 +25,35 @@ test "a margin is final only if the rates can't move again" {
   [both_matches] = for_team(named(league), 1).paths else panic("there's one path")
   expect both_matches.other_results.map(it => it.winner) == [some("Foxes")]
   expect not both_matches.margins.is_empty() and not both_matches.are_margins_final
+}
+
+type Places = Int where 1 <= it <= 4
+type Left = Int where 1 <= it <= 6
+
+// A path that could never come true would meet the claims.
+test "each plan is shown, as a path that asks for no more, and for nothing that's been settled" (
+  results: [Sample; 10],
+  places: Places,
+  left: Left,
+) {
+  tournament = named(sample_league(results, places, left))
+  league = tournament.league
+  for team in 0..5 {
+    :in_contention(plans) = outlook.of_team(league, team) else continue
+    paths = for_team(tournament, team).paths
+    expect paths.size == plans.size
+
+    for at, shown in paths {
+      numbers = shown.wins.map(win => win.match) + shown.other_results.map(other => other.match)
+      expect numbers.size == plans[at].results.count(wanted => wanted is not none)
+      expect numbers.all(number => league.matches[number - 1].outcome is none)
+      expect shown.wins.map(win => win.match - 1)
+        == outlook.matches_left(league, team).first_items(shown.wins.size)
+
+      rivals = shown.finish_above.filter_map(name => tournament.teams.find(name))
+      expect rivals == plans[at].outrated
+      expect rivals.all(rival => rival != team and not verdicts.has_won_tie(league, rival, team))
+      expect shown.margins.is_empty() == (shown.wins.is_empty() or rivals.is_empty())
+    }
+  }
 }

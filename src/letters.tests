@@ -1,4 +1,7 @@
-import ./samples { beat, innings, named, new_league, play }
+import ./league { League, Team }
+import ./samples {
+  Sample, beat, endings, innings, is_in_top, named, new_league, play, sample_league,
+}
 
 test "a captain is told the result, the margins and the table" {
   var league = new_league(3, 1)
@@ -57,4 +60,51 @@ test "each kind of condition has its words" {
         If your target is 21, no chase is fast enough.
         If your target is 91, just reach it.
     """
+}
+
+// Reads one of a path's conditions as a captain would, once the league has ended.
+fn has_happened(line: Str, final: League, team: Team) -> Bool {
+  names = named(final).teams
+  if line.strip_prefix("- You finish above ") is some(rest) {
+    return rest.trim_suffix(" on net run rate.").split_text(" and ").all(rival => {
+      final.leads_on_rate(team, names.find(rival) else panic("that isn't a team"))
+    })
+  }
+
+  (words, number) = line.trim_suffix(".").cut_text(" in match ")
+  fixture = final.matches[(number?.to_int() else panic("it names no match")) - 1]
+  (home, away) = (names[fixture.home], names[fixture.away])
+  words.replace("You", names[team]) == match fixture.points(fixture.home) {
+    2 => "- {home} beat {away}"
+    0 => "- {away} beat {home}"
+    else => "- {home} and {away} tie or have no result"
+  }
+}
+
+type Places = Int where 1 <= it <= 4
+type Left = Int where 1 <= it <= 4
+
+test "a team goes through whenever all that a path in its mail says has happened" (
+  results: [Sample; 10],
+  places: Places,
+  left: Left,
+) {
+  league = sample_league(results, places, left)
+  finals = endings(league, [:home_rout, :away_rout, :no_result])
+  for team in 0..5 {
+    told = advice.for_team(named(league), team)
+    paths = body(named(league), 0, told).split_text("\n\n").filter(it => it.starts_with("Path "))
+    expect paths.size == told.paths.size
+
+    for path in paths {
+      lines = path.lines().filter(line => line.starts_with("- "))
+      for final in finals {
+        if lines.all(line => has_happened(line, final, team)) { expect is_in_top(final, team) }
+      }
+
+      // Net run rate may need a margin that isn't among these endings, but the results can happen.
+      asked = lines.filter(line => line.contains(" in match "))
+      expect finals.any(final => asked.all(line => has_happened(line, final, team)))
+    }
+  }
 }

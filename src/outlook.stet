@@ -23,7 +23,9 @@ pub fn of_team(league: League, team: Team) -> Outlook {
   }
 
   claim if result is :in_contention(plans) {
-    every plan in plans { guarantees(league, team, plan) }
+    every plan in plans {
+      plan.results.size == league.matches.size and guarantees(league, team, plan)
+    }
   }
 
   if verdicts.is_eliminated(league, team) { return :eliminated }
