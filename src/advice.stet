@@ -2,11 +2,11 @@
 part proofs/advice
 
 import json { Json }
-import ./league { League, Match, Team, wins_tie }
+import ./league { League, Match, Role, Team, total_balls, total_runs, wins_tie }
 import ./margins { Margin }
 import ./outlook
 import ./state { Name, Tournament }
-import ./verdicts { Plan, comes_true, guarantees, may_end_as, qualifies }
+import ./verdicts { Plan, comes_true, guarantees, may_end_as, qualifies, totals_are_final }
 
 pub type Status = qualified | in_contention | eliminated
 
@@ -44,6 +44,10 @@ pub fn for_team(tournament: Tournament, team: Team) -> Advice {
     shown.names_its_matches(tournament, team) and shown.is_enough(tournament, team)
   }
 
+  claim every shown in result.paths {
+    if shown.are_margins_final { shown.are_margins_enough(tournament, team) }
+  }
+
   name = tournament.teams[team]
   match outlook.of_team(tournament.league, team) {
     :eliminated => Advice { team: name, status: :eliminated }
@@ -60,6 +64,9 @@ fn path(tournament: Tournament, team: Team, plan: Plan) -> Path {
   require plan.results.size == tournament.league.matches.size
   claim result.names_its_matches(tournament, team)
   claim if guarantees(tournament.league, team, plan) { result.is_enough(tournament, team) }
+  claim if guarantees(tournament.league, team, plan) and result.are_margins_final {
+    result.are_margins_enough(tournament, team)
+  }
 
   names = tournament.teams
   (wins, other_results) = planned_results(tournament, team, plan)
@@ -68,9 +75,8 @@ fn path(tournament: Tournament, team: Team, plan: Plan) -> Path {
   if wins.first() is some(next) and not plan.outrated.is_empty() {
     at = next.match - 1
     margins = margins_in(tournament.league, at, team, plan.outrated)
-    are_margins_final = (plan.outrated + [team]).all(
-      it => outlook.matches_left(tournament.league, it).all(left => left == at)
-    )
+    are_margins_final = is_settled_by(tournament.league, at, team)
+      and plan.outrated.all(rival => is_settled_by(tournament.league, at, rival))
   }
 
   shown = Path {
@@ -86,6 +92,12 @@ fn path(tournament: Tournament, team: Team, plan: Plan) -> Path {
   }
 
   proof path_is_enough(tournament, team, plan, shown)
+  prove if guarantees(tournament.league, team, plan) and are_margins_final {
+    shown.are_margins_enough(tournament, team)
+  } by {
+    final_margins_are_enough(tournament, team, plan, shown)
+  }
+
   shown
 }
 
@@ -138,11 +150,27 @@ fn planned_results(
 }
 
 fn margins_in(league: League, at: Int, team: Team, rivals: [Team]) -> List<MarginView> {
+  require 0 <= at < league.matches.size
+  claim every shown in result {
+    shown.margin().is_enough(league, team, league.matches[at].opponent(team), rivals)
+  }
+
   opponent = league.matches[at].opponent(team)
   margins.likely_totals(league).map(total => {
     Margin { runs, balls_to_spare, .. } = margins.needed(league, team, opponent, rivals, total)
     MarginView { first_innings: total, runs, balls_to_spare }
   })
+}
+
+// Whether the match at this position is still to be played, and no other can move the team's rate.
+fn is_settled_by(league: League, at: Int, team: Team) -> Bool {
+  claim if result { has_no_other_match(league.matches, at, team) }
+
+  for position, fixture in league.matches {
+    if fixture.involves(team) and (fixture.outcome is none) != (position == at) { return false }
+  }
+
+  true
 }
 
 // What a path means to a captain, who has only its names and match numbers to go by.
@@ -156,6 +184,25 @@ pub spec fn Path.is_enough(self, tournament: Tournament, team: Team) -> Bool {
       qualifies(tournament.league, ending, team)
     }
   }
+}
+
+// The same, with any one of its margins in its first match in place of the net run rates.
+pub spec fn Path.are_margins_enough(self, tournament: Tournament, team: Team) -> Bool {
+  next = @wins.first() else return false
+  every shown in @margins {
+    every ending: [Match] {
+      if may_end_as(tournament.league, ending)
+          and @has_its_results(ending, team)
+          and ending.get(next.match - 1) is some(fixture)
+          and shown.margin().is_met_in(fixture, team, tournament.league.quota) {
+        qualifies(tournament.league, ending, team)
+      }
+    }
+  }
+}
+
+spec fn MarginView.margin(self) -> Margin {
+  Margin { total: @first_innings, runs: @runs, balls_to_spare: @balls_to_spare }
 }
 
 spec fn Path.has_its_results(self, ending: [Match], team: Team) -> Bool {

@@ -1,4 +1,6 @@
-import ./samples { Sample, beat, named, new_league, sample_league }
+import ./samples {
+  Sample, Scores, WholeOvers, beat, named, new_league, sample_league, scored_league,
+}
 
 test "a win is enough, and so is help from another match" {
   var league = new_league(4, 2)
@@ -54,6 +56,43 @@ test "each plan is shown, as a path that asks for no more, and for nothing that'
       expect rivals == plans[at].outrated
       expect rivals.all(rival => rival != team and not verdicts.has_won_tie(league, rival, team))
       expect shown.margins.is_empty() == (shown.wins.is_empty() or rivals.is_empty())
+    }
+  }
+}
+
+type Few = Int where 1 <= it <= 3
+
+// The claims would also allow a margin that's larger than it need be, or that's never called final.
+test "a path has the least margins, and they're final whenever one match settles the rates" (
+  overs: WholeOvers,
+  scores: [Scores; 6],
+  places: Few,
+  left: Few,
+) {
+  tournament = named(scored_league(overs, scores, places, left))
+  league = tournament.league
+  for team in 0..4 {
+    for shown in for_team(tournament, team).paths {
+      if shown.margins.is_empty() {
+        expect not shown.are_margins_final
+        continue
+      }
+
+      rivals = shown.finish_above.filter_map(name => tournament.teams.find(name))
+      opponent = league.matches[shown.wins[0].match - 1].opponent(team)
+      expect shown.margins.map(it => Margin {
+        total: it.first_innings,
+        runs: it.runs,
+        balls_to_spare: it.balls_to_spare,
+      })
+        == margins.likely_totals(league)
+          .map(total => margins.needed(league, team, opponent, rivals, total))
+
+      movers = league.matches.count(it => {
+        it.outcome is none and (it.involves(team) or rivals.any(rival => it.involves(rival)))
+      })
+
+      expect shown.are_margins_final == (movers == 1)
     }
   }
 }

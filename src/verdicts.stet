@@ -272,7 +272,7 @@ proof fn others_are_above(below: Ceilings, ending: [Match], team: Team, end: Siz
   if end > 0 { others_are_above(below, ending, team, end - 1) }
 }
 
-proof fn totals_are_final(matches: [Match], ending: [Match], team: Team) {
+pub proof fn totals_are_final(matches: [Match], ending: [Match], team: Team) {
   claim if ending.size == matches.size
       and (every at, fixture in matches {
         ending[at] == fixture or not (fixture.involves(team) or ending[at].involves(team))

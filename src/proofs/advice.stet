@@ -22,14 +22,34 @@ spec fn covers(plan: Plan, wins: [Win], others: [OtherResult], end: Int) -> Bool
   }
 }
 
-proof fn path_is_enough(tournament: Tournament, team: Team, plan: Plan, shown: Path) {
-  require plan.results.size == tournament.league.matches.size
-  require every win in shown.wins {
-    win.names_its_match(tournament, team) and win.is_in(plan, tournament, team)
-  }
+spec fn Path.lists_results_of(self, plan: Plan, tournament: Tournament, team: Team) -> Bool {
+  plan.results.size == tournament.league.matches.size
+    and (every win in @wins {
+      win.names_its_match(tournament, team) and win.is_in(plan, tournament, team)
+    })
+    and (every other in @other_results { other.is_in(plan) })
+    and covers(plan, @wins, @other_results, plan.results.size)
+}
 
-  require every other in shown.other_results { other.is_in(plan) }
-  require covers(plan, shown.wins, shown.other_results, plan.results.size)
+proof fn plan_comes_true(
+  tournament: Tournament,
+  team: Team,
+  plan: Plan,
+  shown: Path,
+  ending: [Match],
+) {
+  require shown.lists_results_of(plan, tournament, team)
+  require may_end_as(tournament.league, ending), shown.has_its_results(ending, team)
+  require every rival in plan.outrated { wins_tie(ending, team, rival) }
+  claim comes_true(plan, ending, team)
+
+  prove every at, wanted in plan.results {
+    wanted is none or wanted == ending[at].outcome?.home_points()
+  }
+}
+
+proof fn path_is_enough(tournament: Tournament, team: Team, plan: Plan, shown: Path) {
+  require shown.lists_results_of(plan, tournament, team)
   require every rival in plan.outrated {
     0 <= rival < tournament.teams.size and shown.finish_above.has(tournament.teams[rival])
   }
@@ -43,10 +63,64 @@ proof fn path_is_enough(tournament: Tournament, team: Team, plan: Plan, shown: P
       comes_true(plan, ending, team)
     }
   } by {
-    prove every at, wanted in plan.results {
-      wanted is none or wanted == ending[at].outcome?.home_points()
+    plan_comes_true(tournament, team, plan, shown, ending)
+  }
+}
+
+// Why a final margin is enough: the rates straight after its match are the ones that the league
+// ends with.
+
+spec fn has_no_other_match(matches: [Match], at: Int, team: Team) -> Bool {
+  every position, fixture in matches {
+    if fixture.involves(team) { (fixture.outcome is none) == (position == at) }
+  }
+}
+
+proof fn final_margins_are_enough(tournament: Tournament, team: Team, plan: Plan, shown: Path) {
+  require shown.lists_results_of(plan, tournament, team), not shown.wins.is_empty()
+  require guarantees(tournament.league, team, plan)
+  require {
+    (league, at) = (tournament.league, shown.wins[0].match - 1)
+    0 <= at < league.matches.size
+      and has_no_other_match(league.matches, at, team)
+      and (every rival in plan.outrated { has_no_other_match(league.matches, at, rival) })
+      and every view in shown.margins {
+        view.margin().is_enough(league, team, league.matches[at].opponent(team), plan.outrated)
+      }
+  }
+
+  claim shown.are_margins_enough(tournament, team)
+
+  (league, at) = (tournament.league, shown.wins[0].match - 1)
+  prove every view in shown.margins {
+    every ending: [Match] {
+      if may_end_as(league, ending)
+          and shown.has_its_results(ending, team)
+          and view.margin().is_met_in(ending[at], team, league.quota) {
+        comes_true(plan, ending, team)
+      }
+    }
+  } by {
+    prove ending[at].involves(team)
+      and ending[at].opponent(team) == league.matches[at].opponent(team)
+    prove every rival in plan.outrated { wins_tie(league.matches + [ending[at]], team, rival) }
+    prove every rival in plan.outrated { wins_tie(ending, team, rival) } by {
+      last_match_settles_totals(league, ending, at, team)
+      last_match_settles_totals(league, ending, at, rival)
     }
 
-    prove every rival in plan.outrated { wins_tie(ending, team, rival) }
+    plan_comes_true(tournament, team, plan, shown, ending)
   }
+}
+
+proof fn last_match_settles_totals(league: League, ending: [Match], at: Int, team: Team) {
+  require may_end_as(league, ending),
+    0 <= at < ending.size,
+    has_no_other_match(league.matches, at, team)
+  claim every role: Role {
+    total_runs(ending, team, role) == total_runs(league.matches + [ending[at]], team, role)
+      and total_balls(ending, team, role) == total_balls(league.matches + [ending[at]], team, role)
+  }
+
+  totals_are_final(league.matches.with_item_at(at, ending[at]), ending, team)
 }
