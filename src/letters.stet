@@ -57,7 +57,7 @@ fn conditions(path: Path) -> List<Text> {
   if not path.margins.is_empty() {
     lines.push(
       if path.are_margins_final {
-        "  To do that:"
+        "  To do that, if match {path.wins[0].match} isn't shortened:"
       } else {
         "  Other matches will move the rates, but to go above them now, in match {path.wins[0].match}:"
       }

@@ -1,6 +1,7 @@
 import ./league { League, Team }
+import ./overs { Overs }
 import ./samples {
-  Sample, beat, endings, innings, is_in_top, named, new_league, play, sample_league,
+  Sample, beat, endings, innings, is_in_top, named, new_league, play, played, sample_league,
 }
 
 test "a captain is told the result, the margins and the table" {
@@ -18,7 +19,7 @@ test "a captain is told the result, the margins and the table" {
     Path 1. You go through if all of this happens:
     - You beat Foxes in match 1.
     - You finish above Foxes and Lions on net run rate.
-      To do that:
+      To do that, if match 1 isn't shortened:
         If you bat first and make 120, win by at least 51 runs.
         If you bat first and make 160, win by at least 51 runs.
         If you bat first and make 200, win by at least 51 runs.
@@ -60,6 +61,21 @@ test "each kind of condition has its words" {
         If your target is 21, no chase is fast enough.
         If your target is 91, just reach it.
     """
+}
+
+test "a final margin says that it's for a full-length match, since it can fall short in another" {
+  var league = new_league(3, 2)
+  beat(edit league, 0, 1, by_runs: 60)
+  beat(edit league, 2, 0, by_runs: 90)
+  mail = body(named(league), 1, advice.for_team(named(league), 1))
+  expect mail.contains("To do that, if match 1 isn't shortened:")
+  expect mail.contains("If you bat first and make 120, win by at least 31 runs.")
+
+  for (balls, is_enough) in [(120, true), (60, false)] {
+    league.matches[0].outcome =
+      played(league.matches[0].home == 1, innings(120, balls), innings(89, balls), Overs { balls })
+    expect is_in_top(league, 1) == is_enough
+  }
 }
 
 // Reads one of a path's conditions as a captain would, once the league has ended.
