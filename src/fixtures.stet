@@ -4,6 +4,10 @@ import ./league { Match }
 // Returns matches in which each pair of teams meets `meetings` times. They come in rounds, so
 // that no team gets far ahead of the others.
 pub fn round_robin(team_count: Size, meetings: Size) -> List<Match> {
+  claim every it in result {
+    0 <= it.home < team_count and 0 <= it.away < team_count and it.outcome is none
+  }
+
   // One seat stays put while the others go round it. With an odd number of teams it's a bye.
   circle = team_count.round_up(2) - 1
   var matches = List<Match>()

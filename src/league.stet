@@ -22,6 +22,24 @@ pub fn Match.opponent(self, team: Team) -> Team {
   if team == @home { @away } else { @home }
 }
 
+pub fn League.has_only_its_teams(self) -> Bool {
+  @matches.all(fixture => 0 <= fixture.home < @team_count and 0 <= fixture.away < @team_count)
+}
+
+pub fn League.has_possible_results(self) -> Bool {
+  claim result == every fixture in @matches {
+    if fixture.outcome is some(outcome) { outcome.is_possible(@quota) }
+  }
+
+  @matches.all(fixture => fixture.outcome?.is_possible(@quota) else true)
+}
+
+// Whether these scores could have happened in a match of at most `quota` overs.
+pub fn Outcome.is_possible(self, quota: Overs) -> Bool {
+  :played(Played { card, .. }) = self else return true
+  card.fault() is none and card.quota.balls <= quota.balls
+}
+
 pub fn Outcome.home_points(self) -> Share {
   :played(Played { is_home_first, card }) = self else return 1
   if card.first.runs == card.second.runs { return 1 }

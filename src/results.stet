@@ -32,7 +32,24 @@ fn SentInnings.innings(self) -> Innings {
   Innings { runs: @runs, faced: @overs, is_all_out: @all_out }
 }
 
+spec fn SentInnings.is_entered_as(self, innings: Innings) -> Bool {
+  innings.runs == @runs and innings.faced == @overs and innings.is_all_out == @all_out
+}
+
 fn SentResult.outcome(self, tournament: Tournament, fixture: Match) -> Outcome {
+  claim if succeeds { result.is_possible(tournament.league.quota) }
+
+  // The scorecard has just what was sent, for the side that it was sent for.
+  claim if succeeds and result is :played(Played { is_home_first, card }) {
+    @first is some(first)
+      and @second is some(second)
+      and first.is_entered_as(card.first)
+      and second.is_entered_as(card.second)
+      and card.quota == (@overs else tournament.league.quota)
+      and find_team(tournament.teams, first.team)
+        == if is_home_first { fixture.home } else { fixture.away }
+  }
+
   if self == SentResult { no_result: true } { return :no_result }
   (some(first), some(second), false) = (@first, @second, @no_result)
     else fail error.bad_request("Send either `first` and `second`, or just `no_result`.")

@@ -23,6 +23,18 @@ pub data Tournament {
   revision: Int = 0,
 } where teams.size == league.team_count
 
+// Whether the two have the same teams, overs, places and schedule.
+fn Tournament.has_same_format(self, other: Tournament) -> Bool {
+  (ours, theirs) = (@league.matches, other.league.matches)
+  @teams == other.teams
+    and @league.quota == other.league.quota
+    and @league.places == other.league.places
+    and ours.size == theirs.size
+    and every at, fixture in ours {
+      fixture.home == theirs[at].home and fixture.away == theirs[at].away
+    }
+}
+
 pub fn find_team(teams: [Name], name: Str) -> Team? {
   key = unicode.name_key(name)
   teams.find_where(team => unicode.name_key(team) == key)
@@ -64,7 +76,9 @@ pub State is saved_state.Stored {
       else => (was else now)?.organizer == tx.user_id
     })
 
-    tx.guard_rule("only its organizer or one of its scorers changes a tournament", is_allowed)
+    kept_is_allowed =
+      tx.keeps_rule("only its organizer or one of its scorers changes a tournament", is_allowed)
+    proved require kept_is_allowed
 
     // Cached scenarios would be stale if this broke.
     is_counted = tournaments.all_changes(before.tournaments, (_, was, now) => {
@@ -72,13 +86,58 @@ pub State is saved_state.Stored {
       later == earlier or later.revision > earlier.revision
     })
 
-    tx.guard_rule("each change to a tournament raises its revision", is_counted)
+    kept_is_counted = tx.keeps_rule("each change to a tournament raises its revision", is_counted)
+    proved require kept_is_counted
+
+    teams_are_known = tournaments.all_changes(before.tournaments, (_, was, now) => {
+      (none, some(created)) = (was, now) else return true
+      created.league.has_only_its_teams()
+    })
+
+    kept_teams_are_known =
+      tx.keeps_rule("a new tournament's matches are between its teams", teams_are_known)
+    proved require kept_teams_are_known
+
+    is_fixed = tournaments.all_changes(before.tournaments, (_, was, now) => {
+      (some(earlier), some(later)) = (was, now) else return true
+      later.has_same_format(earlier)
+    })
+
+    kept_is_fixed =
+      tx.keeps_rule("a tournament's teams, overs, places and schedule never change", is_fixed)
+    proved require kept_is_fixed
+
+    scores_are_possible = tournaments.all_changes(before.tournaments, (_, was, now) => {
+      later = now else return true
+      later.league.has_possible_results()
+        or (was is some(earlier) and not earlier.league.has_possible_results())
+    })
+
+    kept_scores_are_possible =
+      tx.keeps_rule("a result is only saved if it could have happened", scores_are_possible)
+    proved require kept_scores_are_possible
 
     own_captains = captains.all_changes(before.captains, ((id, _), _, _) => {
       (tournaments.get(id) else before.tournaments.get(id))?.organizer == tx.user_id
     })
 
-    tx.guard_rule("only its organizer changes a tournament's captains", own_captains)
+    kept_own_captains =
+      tx.keeps_rule("only its organizer changes a tournament's captains", own_captains)
+    proved require kept_own_captains
+
+    // A mail can't be sent without an address. Either table's change could break this.
+    starts_with_captains = tournaments.all_changes(before.tournaments, (id, was, now) => {
+      (none, some(created)) = (was, now) else return true
+      every team in 0..created.teams.size { captains.has((id, team)) }
+    })
+
+    keeps_captains = captains.all_changes(
+      before.captains,
+      ((id, _), _, now) => now is not none or not tournaments.has(id),
+    )
+    kept_captains =
+      tx.keeps_rule("each team has a captain", starts_with_captains and keeps_captains)
+    proved require kept_captains
 
     within_quota = tournaments.count_by(it => it.organizer, tx.user_id) <= 1_000
     tx.guard_rule(

@@ -1,19 +1,26 @@
 // These tests break each rule in `State.rules` on purpose. The routes never do, so nothing else
 // would notice if a rule were weakened or removed.
-import ./samples { named, new_league }
+import ./league { Outcome }
+import ./overs { Overs }
+import ./samples { innings, named, new_league, played }
 
 // Returns whether the rules let `user_id` make this edit to a State in which Ann has a tournament.
 fn is_allowed(user_id: Str, make_edit: fn(edit State)) -> Bool {
+  broken_rule(user_id, make_edit) is none
+}
+
+fn broken_rule(user_id: Str, make_edit: fn(edit State)) -> Text? {
   var before = State {}
   add_tournament(edit before, "cup")
   var after = copy before, tx = saved_state.fake_tx(user_id, Moment.epoch())
   make_edit(edit after)
   saved_state.run_rules(before, after, edit tx)
-  tx.broken_rule is none
+  tx.broken_rule.map(rule => "{rule.text()}")
 }
 
 fn add_tournament(edit state: State, id: Str) {
   state.tournaments.insert(id, named(new_league(2, 1)))
+  for team in 0..2 { state.captains.insert((id, team), "captain@example.com") }
 }
 
 fn abandon_match(edit state: State, revision: Int) {
@@ -45,4 +52,56 @@ test "each change to a tournament raises its revision" {
 test "an organizer has at most 1,000 tournaments" {
   expect is_allowed("ann", state => for i in 1..1_000 { add_tournament(edit state, "{i}") })
   expect not is_allowed("ann", state => for i in 1..1_001 { add_tournament(edit state, "{i}") })
+}
+
+// Returns the rule that Ann would break by this edit of her tournament.
+fn broken_by(change: fn(edit Tournament)) -> Text? {
+  broken_rule("ann", state => {
+    _ = state.tournaments.update("cup", cup => {
+      change(edit cup)
+      cup.revision += 1
+    })
+  })
+}
+
+test "a new tournament's matches are between its teams" {
+  (home, away) = each((0, 2), (2, 0), (-1, 0), (0, -1))
+  expect broken_rule("ann", state => {
+    add_tournament(edit state, "shield")
+    _ = state.tournaments.update("shield", shield => {
+      shield.league.matches[0] = league.Match { home, away }
+    })
+  }) == "a new tournament's matches are between its teams"
+}
+
+test "a tournament's format never changes" {
+  rule = "a tournament's teams, overs, places and schedule never change"
+  expect broken_by(cup => cup.teams.swap(0, 1)) == rule
+  expect broken_by(cup => cup.league.quota = Overs { balls: 60 }) == rule
+  expect broken_by(cup => cup.league.places = 2) == rule
+  expect broken_by(cup => cup.league.matches.clear()) == rule
+  expect broken_by(cup => cup.league.matches[0].home = 2) == rule
+  expect broken_by(cup => cup.league.matches[0].away = 2) == rule
+}
+
+test "a result is only saved if it could have happened" {
+  expect broken_by(cup => cup.league.matches[0].outcome = played(true, innings(9), innings(8)))
+    is none
+
+  outcome: Outcome = each(
+    played(true, innings(9), innings(8, 0, is_all_out: true)),
+    played(true, innings(9), innings(8, 119)),
+    played(true, innings(9, 126), innings(8, 126), Overs { balls: 126 }),
+  )
+  expect broken_by(cup => cup.league.matches[0].outcome = outcome)
+    == "a result is only saved if it could have happened"
+}
+
+test "each team has a captain" {
+  rule = "each team has a captain"
+  expect broken_rule("ann", state => state.captains.remove(("cup", 1))) == rule
+  expect broken_rule("ann", state => {
+    add_tournament(edit state, "shield")
+    state.captains.remove(("shield", each(0, 1)))
+  }) == rule
 }

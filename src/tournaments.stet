@@ -9,7 +9,7 @@ import ./access
 import ./fixtures
 import ./league { League, Match }
 import ./overs
-import ./state { Email, Name, Tournament, database, find_team }
+import ./state { Email, Name, State, Tournament, database, find_team }
 import ./views
 
 pub fn add_routes(edit router: http.Router<Text>) {
@@ -39,6 +39,12 @@ data NewTournament is Json {
 }
 
 fn NewTournament.schedule(self, teams: [Name]) -> List<Match> {
+  claim if succeeds {
+    every it in result {
+      0 <= it.home < teams.size and 0 <= it.away < teams.size and it.outcome is none
+    }
+  }
+
   pairings = @matches else return fixtures.round_robin(teams.size, @meetings)
   matches = pairings.map(pairing => {
     home = error.check_field("matches", find_team(teams, pairing.home), "has an unknown team")
@@ -54,26 +60,47 @@ fn NewTournament.schedule(self, teams: [Name]) -> List<Match> {
   matches
 }
 
-fn create(caller: SignedIn<Text>, request: Request, new: NewTournament) -> Response {
-  teams = new.teams.map(team => team.name)
+// A tournament that's ready to be saved. Checking a long schedule is slow, so that's done before
+// other writers have to wait.
+type Checked { name: Name, teams: List<Name>, captains: List<Email>, league: League }
+  claim @captains.size == @teams.size
+  claim @league.has_only_its_teams() and @league.has_possible_results()
+
+fn NewTournament.checked(self) -> Checked {
+  teams = @teams.map(team => team.name)
   error.check(
     Set.of(teams.map(name => unicode.name_key(name))).size == teams.size,
     "Two teams have the same name.",
   )
-  error.check(new.qualifiers < teams.size, "There have to be more teams than qualifiers.")
+  error.check(@qualifiers < teams.size, "There have to be more teams than qualifiers.")
 
   league = League {
     team_count: teams.size,
-    places: new.qualifiers,
-    quota: overs.from_parts(new.overs, 0) else panic("WholeOvers is in range"),
-    matches: new.schedule(teams),
+    places: @qualifiers,
+    quota: overs.from_parts(@overs, 0) else panic("WholeOvers is in range"),
+    matches: @schedule(teams),
   }
 
+  Checked { name: @name, teams, captains: @teams.map(team => team.captain), league }
+}
+
+fn Checked.add_to(self, edit state: State, id: Str, organizer: Str) -> Tournament {
+  tournament = Tournament { organizer, name: @name, teams: @teams, league: @league }
+  state.tournaments.insert(id, tournament)
+  for team, captain in @captains {
+    invariant every earlier in 0..team { state.captains.row((id, earlier)) is not none }
+
+    state.captains.insert((id, team), captain)
+  }
+
+  tournament
+}
+
+fn create(caller: SignedIn<Text>, request: Request, new: NewTournament) -> Response {
+  checked = new.checked()
   database.write(request, caller, (state, tx) => {
     id = tx.new_id()
-    tournament = Tournament { organizer: tx.user_id, name: new.name, teams, league }
-    state.tournaments.insert(id, tournament)
-    for team, entrant in new.teams { state.captains.insert((id, team), entrant.captain) }
+    tournament = checked.add_to(edit state, id, tx.user_id)
     Created(views.of_tournament(id, tournament)).respond()
   })
 }
