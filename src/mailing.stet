@@ -23,10 +23,26 @@ Notices is jobs.Queue {
   Value = Notice
 }
 
-// Call this in the change that saves the result, so that neither is kept without the other.
-pub fn notify_captains(edit tx: Tx, id: Str, tournament: Tournament, at: Int) {
-  for team in 0..tournament.teams.size { Notices {}.add(edit tx, id, Notice { id, at, team }) }
+// Queues a mail to each captain for each result that differs. `State.add_to_change` calls this in
+// every change, so no route can save a result without its mail.
+pub fn notify_captains(edit tx: Tx, id: Str, earlier: Tournament, later: Tournament) {
+  claim every at, fixture in later.league.matches {
+    if earlier.league.matches.get(at) != some(fixture) {
+      every team in 0..later.teams.size { queue(_, id, at, team) called }
+    }
+  }
+
+  for at, fixture in later.league.matches {
+    if earlier.league.matches.get(at) == some(fixture) { continue }
+    for team in 0..later.teams.size { queue(edit tx, id, at, team) }
+  }
 }
+
+fn queue(edit tx: Tx, id: Str, at: Int, team: Team) {
+  Notices {}.add(edit tx, id, Notice { id, at, team })
+}
+
+pub fn count_waiting(tx: Tx, id: Str) -> Int { Notices {}.count_for(tx, id) }
 
 pub type Mailer { relay: mail.Relay, sender: smtp.Address }
 

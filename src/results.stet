@@ -5,7 +5,6 @@ import server/http { Request, Response, SignedIn }
 import server/verbs { Verbs }
 import ./access
 import ./league { Match, Outcome, Played }
-import ./mailing
 import ./overs { Overs }
 import ./scorecard { Fault, Innings, Runs, Scorecard }
 import ./state { Tournament, database, find_team }
@@ -112,7 +111,6 @@ fn set_outcome(
       tournament.league.matches[number - 1].outcome = outcome
       tournament.revision += 1
       state.tournaments.put(id, tournament)
-      mailing.notify_captains(edit tx, id, tournament, number - 1)
     }
 
     http.json_of(200, views.of_tournament(id, tournament))

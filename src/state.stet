@@ -5,6 +5,7 @@ import server/api_keys
 import server/saved_state { Tx }
 import server/store
 import ./league { League, Team }
+import ./mailing
 
 // A tournament's or a team's name. It's one line, since it's also put in plain-text mail.
 pub type Name = Text
@@ -57,6 +58,10 @@ pub State is store.Tables
 
 pub const database = saved_state.Database<State>.new()
 
+fn State.has_captains(self, id: Str, team_count: Size) -> Bool {
+  every team in 0..team_count { @captains.has((id, team)) }
+}
+
 // Whether the change is made with one of this tournament's keys. The library refuses a change whose
 // key has been revoked.
 pub fn is_scorer(tx: Tx, id: Str) -> Bool {
@@ -66,6 +71,16 @@ pub fn is_scorer(tx: Tx, id: Str) -> Bool {
 pub State is saved_state.Stored {
   keeps_members = true
   keeps_jobs = true
+
+  fn add_to_change(before: State, edit after: State, edit tx: Tx) {
+    _ = after.tournaments.all_changes(before.tournaments, (id, was, now) => {
+      if (was, now) is (some(earlier), some(later)) {
+        mailing.notify_captains(edit tx, id, earlier, later)
+      }
+
+      true
+    })
+  }
 
   fn rules(before: State, after: State, edit tx: Tx) {
     State { tournaments, captains } = after  // A new table won't compile until it's listed here.
@@ -117,6 +132,15 @@ pub State is saved_state.Stored {
       tx.keeps_rule("a result is only saved if it could have happened", scores_are_possible)
     proved require kept_scores_are_possible
 
+    // A rule can only count the queue, so older mail that's still waiting counts too.
+    is_mailed = tournaments.all_changes(before.tournaments, (id, was, now) => {
+      (some(earlier), some(later)) = (was, now) else return true
+      later.league.matches == earlier.league.matches
+        or mailing.count_waiting(tx, id) >= later.teams.size
+    })
+
+    tx.guard_rule("a change of results leaves a mail waiting for each captain", is_mailed)
+
     own_captains = captains.all_changes(before.captains, ((id, _), _, _) => {
       (tournaments.get(id) else before.tournaments.get(id))?.organizer == tx.user_id
     })
@@ -125,19 +149,22 @@ pub State is saved_state.Stored {
       tx.keeps_rule("only its organizer changes a tournament's captains", own_captains)
     proved require kept_own_captains
 
-    // A mail can't be sent without an address. Either table's change could break this.
-    starts_with_captains = tournaments.all_changes(before.tournaments, (id, was, now) => {
+    // A mail can't be sent without an address.
+    has_captains = tournaments.all_changes(before.tournaments, (id, was, now) => {
       (none, some(created)) = (was, now) else return true
-      every team in 0..created.teams.size { captains.has((id, team)) }
+      after.has_captains(id, created.teams.size)
     })
 
-    keeps_captains = captains.all_changes(
+    kept_has_captains = tx.keeps_rule("each team starts with a captain", has_captains)
+    proved require kept_has_captains
+
+    captains_stay = captains.all_changes(
       before.captains,
       ((id, _), _, now) => now is not none or not tournaments.has(id),
     )
-    kept_captains =
-      tx.keeps_rule("each team has a captain", starts_with_captains and keeps_captains)
-    proved require kept_captains
+    kept_captains_stay =
+      tx.keeps_rule("a captain is only removed with the tournament", captains_stay)
+    proved require kept_captains_stay
 
     within_quota = tournaments.count_by(it => it.organizer, tx.user_id) <= 1_000
     tx.guard_rule(

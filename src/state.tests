@@ -98,10 +98,26 @@ test "a result is only saved if it could have happened" {
 }
 
 test "each team has a captain" {
-  rule = "each team has a captain"
-  expect broken_rule("ann", state => state.captains.remove(("cup", 1))) == rule
+  expect broken_rule("ann", state => state.captains.remove(("cup", 1)))
+    == "a captain is only removed with the tournament"
   expect broken_rule("ann", state => {
     add_tournament(edit state, "shield")
     state.captains.remove(("shield", each(0, 1)))
-  }) == rule
+  }) == "each team starts with a captain"
+}
+
+test "any change queues a mail to each captain for each result that it edits, and no other mail" {
+  var before = State {}
+  for id in ["cup", "shield"] { before.tournaments.insert(id, named(new_league(3, 1))) }
+
+  edited = each(0..=3)
+  var after = copy before, tx = saved_state.fake_tx("ann", Moment.epoch())
+  _ = after.tournaments.update("cup", cup => {
+    for at in 0..edited { cup.league.matches[at].outcome = :no_result }
+    cup.revision += 1
+  })
+
+  saved_state.run_rules(before, after, edit tx)
+  expect tx.broken_rule is none
+  expect mailing.count_waiting(tx, "cup") == 3 * edited and mailing.count_waiting(tx, "shield") == 0
 }
