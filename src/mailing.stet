@@ -69,10 +69,7 @@ pub fn Mailer.send_queued(self) {
 // Returns the tournament and the captain's address, or none if the tournament has been deleted.
 fn look_up(notice: Notice) -> (Tournament, Text)? {
   state = database.state()
-  (
-    try state.tournaments.get(notice.id),
-    state.captains.get((notice.id, notice.team)) else panic("each team has a captain"),
-  )
+  (try state.tournaments.get(notice.id), state.address_to_mail(notice.id, notice.team))
 }
 
 fn Mailer.send(self, notice: Notice) {

@@ -11,6 +11,7 @@ import server/members
 import server/saved_state
 import ./accounts
 import ./mailing { Mailer }
+import ./privacy
 import ./results
 import ./scorers
 import ./spectators

@@ -3,6 +3,7 @@ import json
 import tasks
 import server/access_test { Customer }
 import server/request_search
+import server/two_worlds
 import server/scenarios {
   Checkpoint, Reply, TestClient, anonymous, as_user, becomes_true, checkpoint, consistently, kill,
   last_as_reply, mail_relay_address, move_clock, power_loss, set_peer, start, stored_rows, wait,
@@ -396,6 +397,40 @@ test "only the organizer sees or changes a captain, and waiting mail goes to the
     set_peer("smtp", :ok)
     expect becomes_true(10m, () => since.outgoing_calls("MAIL").size == 4)
     expect mail_counts(since) == [1, 0, 1, 1] and last_mail(since, "new").contains("Owls are")
+  })
+}
+
+test "nobody else can tell which addresses a tournament was created with, or was later given" {
+  set_time_limit(5m)
+  is_changed_later = each(false, true)
+  two_worlds.run(with_server, worlds => {
+    (ann, bo) = (new_organizer("ann"), new_organizer("bo"))
+    _ = create_cup(bo)
+    outsiders = [bo, log_in("root"), anonymous()]
+
+    // The secret address is longer, is at another host, and is shared by two captains.
+    secret = "a.much.longer.address@elsewhere.example"
+    other_cup = cup.replace("lions@example.com", secret).replace("owls@example.com", secret)
+    created = worlds.secretly_either(
+      owner: ann,
+      outsiders: outsiders,
+      () => ann.post("/tournaments", cup),
+      () => ann.post("/tournaments", if is_changed_later { cup } else { other_cup }),
+    )
+
+    path = "/tournaments/{created.text_at("id")}"
+    (sam, _) = new_scorer(ann, path, "sam")
+    if is_changed_later {
+      change = json.object().put("name", "Owls").put("captain", secret).finish()
+      _ = worlds.secretly(
+        owner: ann,
+        outsiders: outsiders + [sam],
+        () => ann.put("{path}/captains", change),
+      )
+    }
+
+    expect enter(sam, path, 1, win("Lions", "Owls")).status() == 200
+    expect sam.get("{path}/captains").status() == 401
   })
 }
 

@@ -1,5 +1,4 @@
 // What anyone who has a tournament's id can read.
-import error
 import json { Json }
 import server/http { Anyone }
 import server/page
@@ -7,8 +6,8 @@ import server/updates
 import server/verbs { Verbs }
 import ./advice { Advice }
 import ./current
-import ./state { Tournament, database }
-import ./table_page
+import ./replies
+import ./state { database }
 import ./views { TournamentView }
 
 const live_script: Literal = embed "live.js"
@@ -23,14 +22,14 @@ pub fn add_routes(edit router: http.Router<Text>) {
   })
 }
 
-fn find(id: Str) -> Tournament { error.found(database.state().tournaments.get(id)) }
+fn show(_: Anyone, id: Str) -> TournamentView { replies.tournament(database.state(), id) }
 
-fn show(_: Anyone, id: Str) -> TournamentView { views.of_tournament(id, find(id)) }
-
-fn show_page(_: Anyone, id: Str) -> http.Response { page.html(200, table_page.render(find(id))) }
+fn show_page(_: Anyone, id: Str) -> http.Response {
+  page.html(200, replies.page(database.state(), id))
+}
 
 fn watch(_: Anyone, edit out: http.Stream, id: Str, request: http.Request) {
-  _ = find(id)
+  _ = replies.find(database.state(), id)
 
   // The spectators at one ground may all share an address.
   options = updates.Options { max_per_caller: 1_000 }
@@ -39,7 +38,7 @@ fn watch(_: Anyone, edit out: http.Stream, id: Str, request: http.Request) {
     "",
     edit out,
     options,
-    () => database.state().tournaments.get(id)?.revision,
+    () => replies.revision(database.state(), id),
   )
 }
 
@@ -47,7 +46,7 @@ data Scenarios is Json { teams: List<Advice> }
 
 // The teams are in the table's order.
 fn show_scenarios(_: Anyone, id: Str) -> Scenarios {
-  tournament = find(id)
+  tournament = replies.find(database.state(), id)
   Scenarios {
     teams: tournament.league.standings().map(row => current.advice_for(id, tournament, row.team)),
   }

@@ -1,7 +1,11 @@
 // The stored data, and the rules that every change to it follows.
+part captains
+
+import error
 import smtp
 import unicode
 import server/api_keys
+import server/http { SignedIn }
 import server/saved_state { Tx }
 import server/store
 import ./league { League, Team }
@@ -50,8 +54,8 @@ pub TournamentIndexes is store.Indexes<Text, Tournament> {
 pub type State {
   pub tournaments: store.Table<Text, Tournament, store.InMemory, TournamentIndexes> = store.Table(),
 
-  // By tournament and team. They're kept apart so that no view of a tournament can show them.
-  pub captains: store.Table<(Text, Team), Email> = store.Table(),
+  // By tournament and team. Other modules only reach them through captains.stet.
+  captains: store.Table<(Text, Team), Email> = store.Table(),
 }
 
 pub State is store.Tables

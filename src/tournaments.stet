@@ -9,6 +9,7 @@ import ./access
 import ./fixtures
 import ./league { League, Match }
 import ./overs
+import ./replies { Entrant }
 import ./state { Email, Name, State, Tournament, database, find_team }
 import ./views
 
@@ -20,7 +21,6 @@ pub fn add_routes(edit router: http.Router<Text>) {
   router.write("PUT /tournaments/:id/captains", change_captain)
 }
 
-data Entrant is Json { name: Name, captain: Email }
 data Pairing is Json { home: Text, away: Text }
 
 // The search for scenarios takes a second or two for each team at this size, and minutes at 20.
@@ -88,9 +88,9 @@ fn Checked.add_to(self, edit state: State, id: Str, organizer: Str) -> Tournamen
   tournament = Tournament { organizer, name: @name, teams: @teams, league: @league }
   state.tournaments.insert(id, tournament)
   for team, captain in @captains {
-    invariant every earlier in 0..team { state.captains.row((id, earlier)) is not none }
+    invariant every earlier in 0..team { state.has_captain(id, earlier) }
 
-    state.captains.insert((id, team), captain)
+    state.set_captain(id, team, captain)
   }
 
   tournament
@@ -124,23 +124,14 @@ fn delete(caller: SignedIn<Text>, request: Request, id: Str) -> Response {
   database.write(request, caller, (state, tx) => {
     _ = access.as_organizer(state, tx.user_id, id)
     state.tournaments.remove(id)
-    _ = state.captains.remove_range(:under(id))
+    state.remove_captains(id)
     api_keys.revoke_team_keys(edit tx, id)
     http.empty(204)
   })
 }
 
-data Captains is Json { teams: List<Entrant> }
-
-fn list_captains(caller: SignedIn<Text>, id: Str) -> Captains {
-  state = database.state()
-  tournament = access.as_organizer(state, caller.id, id)
-  Captains {
-    teams: state.captains.all()
-      .under(id)
-      .to_list()
-      .map((((_, team), captain)) => Entrant { name: tournament.teams[team], captain }),
-  }
+fn list_captains(caller: SignedIn<Text>, id: Str) -> replies.Captains {
+  replies.captains(database.state(), caller, id)
 }
 
 fn change_captain(caller: SignedIn<Text>, request: Request, id: Str, entrant: Entrant) -> Response {
@@ -151,7 +142,7 @@ fn change_captain(caller: SignedIn<Text>, request: Request, id: Str, entrant: En
       find_team(tournament.teams, entrant.name),
       "isn't in this tournament",
     )
-    state.captains.put((id, team), entrant.captain)
+    state.set_captain(id, team, entrant.captain)
     http.empty(204)
   })
 }

@@ -1,0 +1,71 @@
+// Proves that what's read of a tournament doesn't depend on any captain's address, unless the
+// caller is that captain's organizer. Nothing calls this code.
+import error
+import markup
+import server/http { SignedIn }
+import ./league { Team }
+import ./replies
+import ./state { Email, State, Tournament }
+import ./views { TournamentView }
+
+type Outcome<T> = replied(T) | refused(error.Error)
+
+fn outcome<T>(reply: fn() -> T fails error.Error) -> Outcome<T> {
+  :replied(reply() catch refusal { return :refused(refusal) })
+}
+
+// Add a field for each new public route. Scenarios are worked out from `found` alone.
+type Public {
+  found: Outcome<Tournament>,
+  tournament: Outcome<TournamentView>,
+  page: Outcome<Html>,
+  revision: Int?,
+}
+
+fn public_replies(state: State, id: Str) -> Public {
+  Public {
+    found: outcome(() => replies.find(state, id)),
+    tournament: outcome(() => replies.tournament(state, id)),
+    page: outcome(() => replies.page(state, id)),
+    revision: replies.revision(state, id),
+  }
+}
+
+pub fn address_changes_no_public_reply(
+  edit state: State,
+  asked_id: Str,
+  id: Str,
+  team: Team,
+  address: Email,
+) -> ProofOnly<Bool> fails nothing {
+  claim result
+
+  before = public_replies(state, asked_id)
+  state.set_captain(id, team, address)
+  proof_only(identical(before, public_replies(state, asked_id)))
+}
+
+// `captains_for` is the only way in which a route can read an address, so this covers new ones too.
+pub fn address_is_hidden_from_other_organizers(
+  edit state: State,
+  caller: SignedIn<Text>,
+  asked_id: Str,
+  id: Str,
+  team: Team,
+  address: Email,
+) -> ProofOnly<Bool> fails nothing {
+  claim result
+
+  if state.tournaments.get(id)?.organizer == caller.id { return proof_only(true) }
+
+  before = (
+    outcome(() => state.captains_for(caller, asked_id)),
+    outcome(() => replies.captains(state, caller, asked_id)),
+  )
+  state.set_captain(id, team, address)
+  after = (
+    outcome(() => state.captains_for(caller, asked_id)),
+    outcome(() => replies.captains(state, caller, asked_id)),
+  )
+  proof_only(identical(before, after))
+}
