@@ -13,7 +13,9 @@ async function refresh() {
 
     const shown = document.querySelector("main");
     if (response.ok) {
-      shown.replaceWith(new DOMParser().parseFromString(text, "text/html").querySelector("main"));
+      const fresh = new DOMParser().parseFromString(text, "text/html").querySelector("main");
+      if (!fresh) throw new Error("another page answered, such as a Wi-Fi login");
+      shown.replaceWith(fresh);
     } else {
       shown.textContent = "This tournament has been deleted.";
     }
