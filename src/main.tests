@@ -8,6 +8,11 @@ import server/scenarios {
   Checkpoint, Reply, TestClient, anonymous, as_user, becomes_true, checkpoint, consistently, kill,
   last_as_reply, mail_relay_address, move_clock, power_loss, set_peer, start, stored_rows, wait,
 }
+import ./advice
+import ./league { Match }
+import ./letters
+import ./samples { Sample, named, new_league }
+import ./state { Tournament }
 
 with scenarios
 
@@ -277,6 +282,83 @@ test "each result mails every captain their own scenarios, and a repeat mails no
     expect becomes_true(1m, () => mail_counts(since) == [6, 6, 6, 6])
     expect last_mail(since, "bears").contains("Match 4, Owls v Bears: the result was withdrawn.")
     expect last_mail(since, "bears").header("subject") == "Cup: Bears are still in contention"
+  })
+}
+
+type Cup = first | second
+type Number = Int where 1 <= it <= 6
+type Winner = home | away | neither
+type Action = set_result(Cup, Number, Winner?) | crash
+type Actions = List<Action> where it.size <= 8
+
+const pairings: [(Int, Int); 6] = [(0, 1), (2, 3), (0, 2), (1, 3), (0, 3), (1, 2)]
+
+// The model of a cup is who won each match, always by ten runs.
+fn modeled(winners: [Winner?]) -> Tournament {
+  var model = named(new_league(4, 2))
+  for at, (home, away) in pairings {
+    outcome = winners[at].map(winner => match winner {
+      :home => Sample.home_by_ten.outcome()
+      :away => Sample.away_by_ten.outcome()
+      :neither => Sample.no_result.outcome()
+    })
+
+    model.league.matches[at] = Match { home, away, outcome }
+  }
+
+  model
+}
+
+fn send_result(ann: TestClient, path: Str, number: Int, winner: Winner?) -> Reply {
+  names = modeled(List.filled(6, none)).teams
+  (home, away) = pairings[number - 1]
+  side = winner else return ann.delete("{path}/matches/{number}/result")
+  match side {
+    :home => enter(ann, path, number, win(names[home], names[away]))
+    :away => enter(ann, path, number, win(names[away], names[home]))
+    :neither => enter(ann, path, number, `{"no_result":true}`)
+  }
+}
+
+// The proofs stop at `advice.for_team`. This follows its answers through the cache and the queue.
+test "what's shown and mailed is each team's own advice for the results as they stand" (
+  actions: Actions,
+) {
+  set_time_limit(5m)
+  with_server(() => {
+    ann = new_organizer("ann")
+    paths = [create_cup(ann), create_cup(ann)]
+    var cups: List<List<Winner?>> = List.filled(2, List.filled(6, none))
+
+    // Verdicts only come late in a season.
+    opening =
+      List.filled_by(8, at => Action.set_result(Cup.all[at % 2], at / 2 + 1, Winner.all[at % 2]))
+    for action in opening + actions {
+      :set_result(chosen, number, winner) = action else {
+        kill()
+        start([])
+        continue
+      }
+
+      which = Int(chosen)
+      since = checkpoint()
+      is_news = replace(edit cups[which][number - 1], winner) != winner
+      expect send_result(ann, paths[which], number, winner).status() == 200
+      wait(5s)
+      expect mail_counts(since) == List.filled(4, if is_news { 1 } else { 0 })
+
+      model = modeled(cups[which])
+      shown = anonymous().get("{paths[which]}/scenarios")
+      for place, row in model.league.standings() {
+        told = advice.for_team(model, row.team)
+        expect shown.json_at("teams.{place}") == json.encode(told)
+        if not is_news { continue }
+
+        mail = last_mail(since, captains[row.team])
+        expect mail.header("subject") == letters.subject(model, told)
+        expect mail.body.lines() == letters.body(model, number - 1, told).lines()
+      }
+    }
   })
 }
 
