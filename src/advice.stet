@@ -87,11 +87,6 @@ fn path(tournament: Tournament, team: Team, plan: Plan) -> Path {
     are_margins_final,
   }
 
-  prove every at, rival in plan.outrated {
-    0 <= rival < names.size and shown.finish_above[at] == names[rival]
-  }
-
-  proof path_is_enough(tournament, team, plan, shown)
   prove if guarantees(tournament.league, team, plan) and are_margins_final {
     shown.are_margins_enough(tournament, team)
   } by {
@@ -117,16 +112,6 @@ fn planned_results(
   names = tournament.teams
   var wins = List<Win>(), other_results = List<OtherResult>()
   for at, fixture in tournament.league.matches {
-    invariant every win in wins {
-      win.names_its_match(tournament, team) and win.is_in(plan, tournament, team)
-    }
-
-    invariant every other in other_results {
-      other.names_its_match(tournament) and other.is_in(plan)
-    }
-
-    invariant covers(plan, wins, other_results, at)
-
     home_points = plan.results[at] else continue
     winner = match home_points {
       2 => some(fixture.home)

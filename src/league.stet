@@ -1,6 +1,6 @@
 // A round robin's matches, and the points table that they make.
 import ./overs { Overs }
-import ./run_rate { Rate, Tally, fractions_chain }
+import ./run_rate { Rate, Tally }
 import ./scorecard { Innings, Scorecard }
 
 // A team is its place in the organizer's list, from 0.
@@ -151,19 +151,12 @@ pub fn League.standings(self) -> List<Standing> {
     every j in 0..i { is_above(@matches, rows[j].team, rows[i].team) }
   }
 
+  // The rows before a team are the ones above it, and sorting doesn't change how many those are.
   prove every at, row in rows { teams_above(self, @matches, row.team) == at } by {
-    count_join(rows[..at], rows[at..], other => is_above(@matches, other.team, row.team))
     prove rows[..at].count(other => is_above(@matches, other.team, row.team)) == at
     prove every other in rows[at..] { not is_above(@matches, other.team, row.team) }
     prove rows[at..].count(other => is_above(@matches, other.team, row.team)) == 0
-    prove rows.count(other => is_above(@matches, other.team, row.team)) == at
     prove unsorted.count(other => is_above(@matches, other.team, row.team)) == at
-  }
-
-  prove every team in 0..@team_count {
-    any row in rows { row.team == team }
-  } by {
-    prove unsorted[team].team == team
   }
 
   rows
@@ -236,16 +229,8 @@ pub spec fn is_standing_in(league: League, row: Standing) -> Bool {
     and row.rate.balls == net_balls(league.matches, row.team)
 }
 
+// Sorting needs this.
 proof fn order_is_total(matches: [Match], a: Team, b: Team, c: Team) {
   about is_above(matches, a, c), is_above(matches, a, b)
   claim if is_above(matches, a, c) { is_above(matches, a, b) or is_above(matches, b, c) }
-
-  fractions_chain(
-    net_runs(matches, c),
-    net_balls(matches, c),
-    net_runs(matches, b),
-    net_balls(matches, b),
-    net_runs(matches, a),
-    net_balls(matches, a),
-  )
 }

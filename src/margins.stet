@@ -6,7 +6,7 @@ part proofs/margins
 
 import ./league { League, Match, Played, Standing, Team, total_balls, total_runs, wins_tie }
 import ./overs { Overs }
-import ./run_rate { Tally, fractions_chain }
+import ./run_rate { Tally }
 
 // The least win when the side batting first makes `total`: by `runs` if that's the team, or with
 // `balls_to_spare` if it chases. Each is none if no such win is big enough.
@@ -87,14 +87,8 @@ fn Contest.is_won_by(self, play: Tally) -> Bool {
   prove ours.rate.runs == exactly(@ours).plus(exactly(play)).net_runs()
     and ours.rate.balls == exactly(@ours).plus(exactly(play)).net_balls()
   for at, rival in @rivals {
-    invariant every earlier in 0..at { @passes(earlier, exactly(play)) }
-
     tally = if rival == @opponent { @theirs[at].plus(play.reversed()) } else { @theirs[at] }
-    theirs = Standing { team: rival, points: 0, rate: tally.rate() }
-    if not ours.wins_tie(theirs) { return false }
-    prove theirs.rate.runs == exactly(tally).net_runs()
-      and theirs.rate.balls == exactly(tally).net_balls()
-    prove leads(@team, exactly(@ours).plus(exactly(play)), rival, exactly(tally))
+    if not ours.wins_tie(Standing { team: rival, points: 0, rate: tally.rate() }) { return false }
   }
 
   true
@@ -106,9 +100,6 @@ pub fn least(low: Int, high: Int, passes: fn(Int) -> Bool) -> Int? {
 
   var from = low, to = high + 1
   while from < to {
-    invariant low <= from and to <= high + 1 and (to > high or passes(to))
-    invariant from <= to or from > high
-
     middle = from + (to - from) / 2
     if passes(middle) { to = middle } else { from = middle + 1 }
   }

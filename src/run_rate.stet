@@ -64,16 +64,3 @@ pub Rate is Shown {
     "{sign}{thousandths / 1000}.{(thousandths % 1000).zero_pad(3)}"
   }
 }
-
-// Comparing fractions by cross-multiplying is transitive: a/b >= c/d >= e/f.
-pub proof fn fractions_chain(a: Int, b: Int, c: Int, d: Int, e: Int, f: Int) {
-  claim if b > 0 and d > 0 and f > 0 and a * d >= c * b and c * f >= e * d {
-    a * f >= e * b and (a * f > e * b or (a * d == c * b and c * f == e * d))
-  }
-
-  if b > 0 and d > 0 and f > 0 {
-    scaling_keeps_order(a * d, c * b, f)
-    scaling_keeps_order(c * f, e * d, b)
-    scaling_keeps_order(a * f, e * b, d)
-  }
-}

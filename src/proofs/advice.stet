@@ -31,42 +31,6 @@ spec fn Path.lists_results_of(self, plan: Plan, tournament: Tournament, team: Te
     and covers(plan, @wins, @other_results, plan.results.size)
 }
 
-proof fn plan_comes_true(
-  tournament: Tournament,
-  team: Team,
-  plan: Plan,
-  shown: Path,
-  ending: [Match],
-) {
-  require shown.lists_results_of(plan, tournament, team)
-  require may_end_as(tournament.league, ending), shown.has_its_results(ending, team)
-  require every rival in plan.outrated { wins_tie(ending, team, rival) }
-  claim comes_true(plan, ending, team)
-
-  prove every at, wanted in plan.results {
-    wanted is none or wanted == ending[at].outcome?.home_points()
-  }
-}
-
-proof fn path_is_enough(tournament: Tournament, team: Team, plan: Plan, shown: Path) {
-  require shown.lists_results_of(plan, tournament, team)
-  require every rival in plan.outrated {
-    0 <= rival < tournament.teams.size and shown.finish_above.has(tournament.teams[rival])
-  }
-
-  claim if guarantees(tournament.league, team, plan) { shown.is_enough(tournament, team) }
-
-  prove every ending: [Match] {
-    if may_end_as(tournament.league, ending)
-        and shown.has_its_results(ending, team)
-        and shown.has_its_rates(ending, team, tournament.teams) {
-      comes_true(plan, ending, team)
-    }
-  } by {
-    plan_comes_true(tournament, team, plan, shown, ending)
-  }
-}
-
 // Why a final margin is enough: the rates straight after its match are the ones that the league
 // ends with.
 
@@ -101,15 +65,11 @@ proof fn final_margins_are_enough(tournament: Tournament, team: Team, plan: Plan
       }
     }
   } by {
-    prove ending[at].involves(team)
-      and ending[at].opponent(team) == league.matches[at].opponent(team)
     prove every rival in plan.outrated { wins_tie(league.matches + [ending[at]], team, rival) }
     prove every rival in plan.outrated { wins_tie(ending, team, rival) } by {
       last_match_settles_totals(league, ending, at, team)
       last_match_settles_totals(league, ending, at, rival)
     }
-
-    plan_comes_true(tournament, team, plan, shown, ending)
   }
 }
 

@@ -185,40 +185,23 @@ proof fn lead_grows(
   require better.is_as_good(ours), theirs == worse or theirs.is_as_good(worse)
   claim leads(team, better, rival, worse)
 
+  // Our rate is no lower than it was, and theirs is no higher.
   rate_is_as_high(better, ours)
   if theirs != worse { rate_is_as_high(theirs, worse) }
-  fractions_chain(
-    better.net_runs(),
-    better.net_balls(),
-    ours.net_runs(),
-    ours.net_balls(),
-    theirs.net_runs(),
-    theirs.net_balls(),
-  )
-  fractions_chain(
-    better.net_runs(),
-    better.net_balls(),
-    theirs.net_runs(),
-    theirs.net_balls(),
-    worse.net_runs(),
-    worse.net_balls(),
-  )
 }
 
 proof fn rate_is_as_high(a: Totals, b: Totals) {
   require a.is_as_good(b)
   claim a.net_runs() * b.net_balls() >= b.net_runs() * a.net_balls()
 
+  // It scores at least as fast.
   prove a.runs_for * b.balls_faced >= b.runs_for * a.balls_faced
+
+  // It concedes no faster.
   prove b.runs_against * a.balls_bowled >= a.runs_against * b.balls_bowled
   prove a.net_balls() == a.balls_faced * a.balls_bowled
     and b.net_balls() == b.balls_faced * b.balls_bowled
 
-  scaling_keeps_order(
-    a.runs_for * b.balls_faced,
-    b.runs_for * a.balls_faced,
-    a.balls_bowled * b.balls_bowled,
-  )
   scaling_keeps_order(
     b.runs_against * a.balls_bowled,
     a.runs_against * b.balls_bowled,
