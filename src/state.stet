@@ -76,6 +76,7 @@ pub State is saved_state.Stored {
   keeps_members = true
   keeps_jobs = true
 
+  // Every change passes through here, whichever route made it.
   fn add_to_change(before: State, edit after: State, edit tx: Tx) {
     _ = after.tournaments.all_changes(before.tournaments, (id, was, now) => {
       if (was, now) is (some(earlier), some(later)) {
