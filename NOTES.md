@@ -8,11 +8,12 @@ SPEC.md leaves these open. Each says what the service does today.
 
 ## Rules that must always hold
 1. A team is never told that it's eliminated while some combination of the remaining results lets it qualify.
-2. A team that's told it has qualified, or that does all that one of its paths asks, does qualify.
+2. A team that's told it has qualified, or that does all that one of its paths asks, does qualify. A margin that's called final can stand in for the path's net run rates.
 3. 19.4 overs is 118 balls, and a ball digit above five is refused.
 4. A side that's bowled out is charged its full quota of overs, and net run rate comes from exact ball counts.
 5. After each result, every captain is mailed their own scenarios, even if the server or the mail relay fails in between.
 6. Only a tournament's organizer and its scorers can change its results, and only the organizer can see its captains' addresses.
+7. The table is in the order that decides who qualifies, and no saved result is one that couldn't have happened.
 
 ## Other rules
 Results

@@ -60,24 +60,54 @@ The spectators' page is http://127.0.0.1:8080/tournaments/ID/table.
 
 ## How sure it is
 
+The proofs are about calls that return. Those about stored data take the server library's word for
+what it saves, and for who has signed in.
+
 Proved:
-- A team whose status is worked out as eliminated misses the top places however the remaining matches
-  end, with any scores. One that's worked out as qualified reaches them however they end. Caching
-  that status, and putting it in the right mail, are only tested.
-- Whole overs and a ball digit convert exactly to balls, and a digit above five is refused. Splitting
-  the text at its point is only tested.
-- A side that's bowled out is charged its match's full quota, and net run rate is the exact fraction
-  of a team's total runs and balls. Rounding it for display and sorting the table are only tested.
+- **Verdicts.** A team whose status is worked out as eliminated misses the top places however the
+  remaining matches end, with any scores. One that's worked out as qualified reaches them however they
+  end.
+- **Paths.** A team qualifies if the `wins`, `other_results` and `finish_above` of one of its paths all
+  come true, read by their names and match numbers. That holds for the path as it's shown, given a
+  check of the plan behind it, which is below.
+- **Margins.** If a path's margins are final, its results and a win by one of those margins or more
+  qualify the team, at any number of overs. The match has to be full-length, and have just that
+  first-innings total. Any margin passes the rivals that it was worked out for, as the rates would
+  stand straight after the match.
+- **Overs.** The text of an overs figure is accepted just when it's in balls notation, with a ball digit
+  up to five and at most 100 overs, and it converts exactly to balls. A scorecard has the figures that
+  were sent. Reading them out of the JSON is only tested.
+- **The table.** A side that's bowled out is charged its match's full quota, and net run rate is the
+  exact fraction of a team's total runs and balls. Each team's row has its own points and totals, and
+  is at the place that the verdicts are about. The rate is rounded to the nearest thousandth. Writing
+  it as text, counting wins and losses, and drawing the page are only tested.
+- **Stored data,** for every route, and also checked at each change. Only a tournament's organizer or
+  one of its scorers changes it, and only the organizer changes its captains. Its matches are between
+  its own teams, each team has a captain, and its teams, overs, places and schedule never change. No
+  saved scorecard has a fault, or more overs than the tournament. Which scores count as a fault, and
+  which keys are a tournament's, are only tested.
+- **Addresses.** Changing a captain's address makes no difference to any tournament's table, page,
+  events, or the data that its scenarios come from. Nor does it to the captains, or the refusal, that
+  another organizer gets. That's the only way in which a route can read an address, since `stet check`
+  keeps the other for the mailer. The proof is in src/privacy.stet, and leaves out writes, timing and
+  what the mailer does.
 
 Checked at run time:
-- Each path is checked, whenever it's worked out, by a test that's proved to pass it only if it
-  guarantees a place. Turning it into names and words is only tested.
-- Every change to the data is checked for coming from the tournament's organizer or one of its scorers.
+- The plan behind each path is checked, whenever it's worked out, by a test that's proved to pass it
+  only if it guarantees a place.
+- Every change that edits a result queues the captains' mail, by a function that's proved to queue one
+  for each team. A change is refused if it leaves fewer mails waiting than there are captains.
 
 Only tested:
 - That a team is told it's out or through as soon as the rules in NOTES.md allow, and that one in
-  contention has a path. These are compared with trying every result.
-- That each margin is the least that's enough, compared with entering every possible win.
-- That every captain is mailed, through crashes, disk faults and relay outages.
-- That only the organizer sees captains' addresses, and that spectators are told of each change. The
-  page's own script has no test.
+  contention has a path whose results can happen. These are compared with trying every result.
+- That each margin is the least that's enough, compared with entering every possible win at 1 to 100
+  overs. Also that a path has margins for its own rivals, and calls them final whenever they are.
+- That the cache and the mail give each team its own current scenarios, and that the mail's words say
+  what the path does.
+- That every captain's mail is delivered, through crashes, disk faults and relay outages.
+- That a valid request is accepted, and that no reply to an outsider, even to a write, differs between
+  two runs with different addresses.
+- That spectators are told of each change, and that the page's script shows it, through slow or bad
+  replies and a crash. test/table_page.sh runs the script with a stand-in for a browser, so nothing
+  tests how the page looks. It's skipped unless Node.js is there, as `nodejs` or as named by `NODE`.
