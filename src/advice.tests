@@ -96,3 +96,22 @@ test "a path has the least margins, and they're final whenever one match settles
     }
   }
 }
+
+test "a team that has finished is asked to pass its nearest rival, and not the first that's listed" {
+  // The Lions have finished 10 runs up. The Owls are 104 up and the Foxes 15, on the same points.
+  var league = new_league(5, 2)
+  for (winner, loser, by_runs) in [
+    (0, 3, 10),
+    (0, 4, 10),
+    (1, 0, 5),
+    (2, 0, 5),
+    (1, 2, 100),
+    (2, 4, 110),
+    (4, 1, 1),
+    (4, 3, 1),
+  ] {
+    beat(edit league, winner, loser, by_runs)
+  }
+
+  expect for_team(named(league), 0).paths.map(it => it.finish_above.join(", ")) == ["Foxes"]
+}
