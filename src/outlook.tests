@@ -37,6 +37,49 @@ test "a team in contention has a plan, and each plan that comes true puts it in 
   }
 }
 
+// Whether one of these endings puts the team through, if of the ties on points that aren't settled
+// it wins just those with `outrated`.
+fn has_way_through(league: League, finals: [League], team: Team, outrated: [Team]) -> Bool {
+  finals.any(final => {
+    ours = final.standing(team).points
+    above = final.standings().count(row => {
+      is_passed = outrated.has(row.team) or verdicts.has_won_tie(league, team, row.team)
+      row.team != team and (row.points > ours or (row.points == ours and not is_passed))
+    })
+
+    above < league.places
+  })
+}
+
+// Whether no ending would spare the team one of the plan's rivals. A team that has finished can
+// only wait, so it would also rather have any rivals with lower rates in that one's place.
+fn has_easiest_rivals(plan: Plan, league: League, finals: [League], team: Team) -> Bool {
+  plan.outrated.all(rival => {
+    easier = List.filled_by(league.team_count, other => other).filter(other => {
+      verdicts.has_finished(league, team)
+        and league.leads_on_rate(rival, other)
+        and not verdicts.has_won_tie(league, other, team)
+    })
+
+    not has_way_through(league, finals, team, plan.outrated.filter(it => it != rival) + easier)
+  })
+}
+
+// The claims would allow a plan that's enough but out of reach, in place of one that isn't.
+test "a team is shown the way through that asks the least of its net run rate" (
+  results: [Sample; 10],
+  places: Places,
+) {
+  for left in 1..=4 {
+    league = sample_league(results, places, left)
+    finals = endings(league, [:home_by_ten, :away_by_ten])
+    for team in 0..5 {
+      :in_contention(plans) = of_team(league, team) else continue
+      expect plans.any(plan => has_easiest_rivals(plan, league, finals, team))
+    }
+  }
+}
+
 test "through a whole season, a verdict is never taken back" {
   var rng = random.new(each(1, 2, 3)), league = new_league(8, 4)
   var verdicts_so_far: List<Outlook?> = List.filled(8, none)
