@@ -57,8 +57,9 @@ fn Planner.plans(self) -> List<Plan> {
   if enough_wins is some(wins) {
     plans.push(@winning(wins))
   } else {
-    by_margin = Plan { ..@winning(@left.size), outrated: rivals }
-    if @is_enough(by_margin) { plans.push(@with_fewest_rivals(by_margin)) }
+    winning_all = @winning(@left.size)
+    passed = fewest_rivals(rivals, outrated => @is_enough(Plan { ..winning_all, outrated }))
+    if passed is some(outrated) { plans.push(Plan { ..winning_all, outrated }) }
     plans.push_unique(
       @with_help(@left.size, rivals) else panic("a team that isn't out has a way through")
     )
@@ -88,13 +89,16 @@ fn Planner.winning(self, wins: Int) -> Plan {
 }
 
 // Returns the rivals that the team might still finish above on net run rate. Those whose rates
-// won't move again come early, since a margin over them is certain.
+// won't move again come early, since a margin over them is certain. Where margins don't separate
+// two rivals, as when the team has finished, the one with the lower rate comes first.
 fn Planner.rivals_easiest_first(self) -> List<Team> {
-  rivals = List
+  var rivals = List
     .filled_by(@league.team_count, rival => rival)
     .filter(rival => rival != @team and not verdicts.has_won_tie(@league, rival, @team))
+  rivals.sort_with((a, b) => @league.leads_on_rate(b, a))
+
   par = margins.par_total(@league)
-  var keyed = rivals.map(rival => {
+  rivals.sorted_by(rival => {
     next = @left.first()
     runs = if next is some(at) {
       margins.needed(@league, @team, @league.matches[at].opponent(@team), [rival], par).runs
@@ -105,11 +109,8 @@ fn Planner.rivals_easiest_first(self) -> List<Team> {
     }
 
     plays_on = matches_left(@league, rival).any(at => some(at) != next)
-    (runs is none, plays_on, runs else 0, rival)
+    (runs is none, plays_on, runs else 0)
   })
-
-  keyed.sort()
-  keyed.map(key => key.3)
 }
 
 // Returns a plan in which the team wins its next `wins` matches, and other results go its way. It
@@ -121,22 +122,20 @@ fn Planner.with_help(self, wins: Int, rivals: [Team]) -> Plan? {
 
   // Ties and washouts are rare, so they're the last resort.
   for may_share in [false, true] {
-    passed = margins.least(
-      0,
-      rivals.size,
-      n => @helpful_results(games, rivals[..n], may_share) is not none,
+    outrated = fewest_rivals(
+      rivals,
+      passed => @helpful_results(games, passed, may_share) is not none,
     ) else continue
-    results =
-      @helpful_results(games, rivals[..passed], may_share) else panic("it found these before")
+    results = @helpful_results(games, outrated, may_share) else panic("it found these before")
 
-    var plan = Plan { ..@winning(wins), outrated: copy rivals[..passed] }
+    var plan = Plan { ..@winning(wins), outrated }
     for at, fixture in @league.matches {
       if fixture.outcome is none and not fixture.involves(@team) {
         plan.results[at] = results[at].home_points
       }
     }
 
-    return @with_fewest_results(@with_fewest_rivals(plan))
+    return @with_fewest_results(plan)
   }
 
   none
@@ -156,12 +155,15 @@ fn Planner.helpful_results(self, games: [Game], outrated: [Team], may_share: Boo
   below.results_holding(try below.find_held(@league.team_count - @league.places))
 }
 
-// Drops each rival that the plan is enough without, starting with the hardest to pass.
-fn Planner.with_fewest_rivals(self, take plan: Plan) -> Plan {
-  var kept = plan
-  for at in reverse 0..kept.outrated.size {
-    rival = kept.outrated.remove(at)
-    if not @is_enough(kept) { kept.outrated.insert(at, rival) }
+// Drops each rival that the team needn't pass, starting with the last, which is the hardest.
+// Returns none if passing them all wouldn't do.
+fn fewest_rivals(rivals: [Team], will_do: fn([Team]) -> Bool) -> List<Team>? {
+  if not will_do(rivals) { return none }
+
+  var kept = copy rivals
+  for at in reverse 0..kept.size {
+    rival = kept.remove(at)
+    if not will_do(kept) { kept.insert(at, rival) }
   }
 
   kept
