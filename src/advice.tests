@@ -115,3 +115,15 @@ test "a team that has finished is asked to pass its nearest rival, and not the f
 
   expect for_team(named(league), 0).paths.map(it => it.finish_above.join(", ")) == ["Foxes"]
 }
+
+test "a team that only a tie or a washout can save is told so" {
+  // The Lions have finished 48 runs down. Whoever wins the last match draws level, well above that.
+  var league = new_league(4, 1)
+  for (winner, loser, by_runs) in [(0, 1, 1), (0, 2, 1), (3, 0, 50), (1, 3, 60), (2, 3, 60)] {
+    beat(edit league, winner, loser, by_runs)
+  }
+
+  expect for_team(named(league), 0).paths.any(shown => {
+    shown.finish_above.is_empty() and shown.other_results.map(it => it.winner) == [none]
+  })
+}
