@@ -51,18 +51,33 @@ fn has_way_through(league: League, finals: [League], team: Team, outrated: [Team
   })
 }
 
+fn rivals_in_reach(league: League, team: Team) -> List<Team> {
+  List
+    .filled_by(league.team_count, rival => rival)
+    .filter(rival => rival != team and not verdicts.has_won_tie(league, rival, team))
+}
+
 // Whether no ending would spare the team one of the plan's rivals. A team that has finished can
 // only wait, so it would also rather have any rivals with lower rates in that one's place.
 fn has_easiest_rivals(plan: Plan, league: League, finals: [League], team: Team) -> Bool {
   plan.outrated.all(rival => {
-    easier = List.filled_by(league.team_count, other => other).filter(other => {
-      verdicts.has_finished(league, team)
-        and league.leads_on_rate(rival, other)
-        and not verdicts.has_won_tie(league, other, team)
-    })
-
+    easier = rivals_in_reach(league, team)
+      .filter(other => verdicts.has_finished(league, team) and league.leads_on_rate(rival, other))
     not has_way_through(league, finals, team, plan.outrated.filter(it => it != rival) + easier)
   })
+}
+
+fn has_needless_tie(plan: Plan, league: League, team: Team) -> Bool {
+  for at, wanted in plan.results {
+    if wanted != 1 { continue }
+    for home_points in [0, 2] {
+      var with_winner = copy plan
+      with_winner.results[at] = home_points
+      if is_enough(league, team, with_winner) { return true }
+    }
+  }
+
+  false
 }
 
 // The claims would allow a plan that's enough but out of reach, in place of one that isn't.
@@ -72,10 +87,20 @@ test "a team is shown the way through that asks the least of its net run rate" (
 ) {
   for left in 1..=4 {
     league = sample_league(results, places, left)
-    finals = endings(league, [:home_by_ten, :away_by_ten])
+    by_wins = endings(league, [:home_by_ten, :away_by_ten])
+    by_any_result = endings(league, [:home_by_ten, :away_by_ten, :no_result])
     for team in 0..5 {
       :in_contention(plans) = of_team(league, team) else continue
-      expect plans.any(plan => has_easiest_rivals(plan, league, finals, team))
+      expect plans.any(plan => has_easiest_rivals(plan, league, by_any_result, team))
+
+      // Ties are rare, so the best way without one is shown too, and none is asked for needlessly.
+      if has_way_through(league, by_wins, team, rivals_in_reach(league, team)) {
+        expect plans.any(
+          plan => not plan.results.has(1) and has_easiest_rivals(plan, league, by_wins, team)
+        )
+      }
+
+      expect not plans.any(plan => has_needless_tie(plan, league, team))
     }
   }
 }
