@@ -27,7 +27,7 @@ Scenarios
 - A team's next match is its first unplayed one in the schedule. Results may be entered in any order.
 - A team is shown the fewest wins, from its next match on, that are enough by themselves. If there's no such number, it's shown a path by net run rate alone where there is one, and a path with help. A team that's one win away is also shown a path without winning, if there's one that doesn't need it to overtake anyone on net run rate. There may be other ways through.
 - Where there's a choice of rivals to pass on net run rate, a path takes those that a win in the next match could pass, then those that have finished, then those that need the smaller margin, and then those with the lower rate. It names no rival that it could do without.
-- A path asks for a tie or a washout only if wins can't do the job.
+- A path asks for a tie or a washout only where neither side's win would do. If that spares the team a rival on net run rate, it's shown after the path with help from wins alone.
 - A margin is for a full-length match and a stated first-innings total: the tournament's average to the nearest ten, and a quarter less and more. It's certain only if no other match can move those teams' rates and the match isn't shortened, and the mail says both.
 - A chase is taken to end exactly on its target. So a winning boundary may be enough with fewer balls to spare than the margin asks, or where the mail says that no chase is fast enough.
 

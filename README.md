@@ -100,7 +100,9 @@ Checked at run time:
 
 Only tested:
 - That a team is told it's out or through as soon as the rules in NOTES.md allow, and that one in
-  contention has a path whose results can happen. These are compared with trying every result.
+  contention has a path whose results can happen, and one that names no rival on net run rate that
+  other results would spare it. These are compared with trying every result. Nothing shows that the
+  net run rates that a path asks for are within reach.
 - That each margin is the least that's enough, compared with entering every possible win at 1 to 100
   overs. Also that a path has margins for its own rivals, and calls them final whenever they are.
 - That the cache and the mail give each team its own current scenarios, and that the mail's words say

@@ -60,19 +60,30 @@ fn Planner.plans(self) -> List<Plan> {
     winning_all = @winning(@left.size)
     passed = fewest_rivals(rivals, outrated => @is_enough(Plan { ..winning_all, outrated }))
     if passed is some(outrated) { plans.push(Plan { ..winning_all, outrated }) }
-    plans.push_unique(
-      @with_help(@left.size, rivals) else panic("a team that isn't out has a way through")
-    )
+    for plan in @helped_plans(rivals) { plans.push_unique(plan) }
   }
 
   // A team that's one win away will want to know what happens if it loses. A defeat won't take it
   // past anyone on net run rate.
   if (enough_wins else @left.size) == 1 {
     behind = rivals.filter(rival => @league.leads_on_rate(@team, rival))
-    if @with_help(0, behind) is some(plan) { plans.push(plan) }
+    helped = @with_help(0, behind, may_share: false) else @with_help(0, behind, may_share: true)
+    if helped is some(plan) { plans.push(plan) }
   }
 
   plans
+}
+
+// Returns the plans in which the team wins every match that it has left, and needs help too. Ties
+// and washouts are rare, but a rival may be out of reach, so both are shown if a tie avoids one.
+fn Planner.helped_plans(self, rivals: [Team]) -> List<Plan> {
+  by_wins = @with_help(@left.size, rivals, may_share: false)
+  if by_wins is some(plan) and plan.outrated.is_empty() { return [plan] }
+
+  by_any_result = @with_help(@left.size, rivals, may_share: true)
+    else panic("a team that isn't out has a way through")
+  likelier = by_wins else return [by_any_result]
+  if likelier.outrated == by_any_result.outrated { [likelier] } else { [likelier, by_any_result] }
 }
 
 fn Planner.is_enough(self, plan: Plan) -> Bool { is_enough(@league, @team, plan) }
@@ -114,31 +125,25 @@ fn Planner.rivals_easiest_first(self) -> List<Team> {
 }
 
 // Returns a plan in which the team wins its next `wins` matches, and other results go its way. It
-// passes as few of the rivals on net run rate as it can.
-fn Planner.with_help(self, wins: Int, rivals: [Team]) -> Plan? {
+// passes as few of the rivals on net run rate as it can. `may_share` allows ties and washouts.
+fn Planner.with_help(self, wins: Int, rivals: [Team], may_share: Bool) -> Plan? {
   var own = @winning(wins)
   for at in @left[wins..] { own.results[at] = @home_points(at, is_win: false) }
   games = verdicts.games_under(@league, own)
 
-  // Ties and washouts are rare, so they're the last resort.
-  for may_share in [false, true] {
-    outrated = fewest_rivals(
-      rivals,
-      passed => @helpful_results(games, passed, may_share) is not none,
-    ) else continue
-    results = @helpful_results(games, outrated, may_share) else panic("it found these before")
+  outrated =
+    try fewest_rivals(rivals, passed => @helpful_results(games, passed, may_share) is not none)
+  results = @helpful_results(games, outrated, may_share) else panic("it found these before")
 
-    var plan = Plan { ..@winning(wins), outrated }
-    for at, fixture in @league.matches {
-      if fixture.outcome is none and not fixture.involves(@team) {
-        plan.results[at] = results[at].home_points
-      }
+  var plan = Plan { ..@winning(wins), outrated }
+  for at, fixture in @league.matches {
+    if fixture.outcome is none and not fixture.involves(@team) {
+      plan.results[at] = results[at].home_points
     }
-
-    return @with_fewest_results(plan)
   }
 
-  none
+  while @with_one_tie_fewer(plan) is some(likelier) { plan = likelier }
+  @with_fewest_results(plan)
 }
 
 // Returns results for the open games that put the team through, if it's above `outrated` on rate.
@@ -167,6 +172,20 @@ fn fewest_rivals(rivals: [Team], will_do: fn([Team]) -> Bool) -> List<Team>? {
   }
 
   kept
+}
+
+// Returns the plan with a winner in place of one of its ties, if that's still enough.
+fn Planner.with_one_tie_fewer(self, plan: Plan) -> Plan? {
+  for at, wanted in plan.results {
+    if wanted != 1 { continue }
+    for home_points in [2, 0] {
+      var decided = copy plan
+      decided.results[at] = home_points
+      if @is_enough(decided) { return decided }
+    }
+  }
+
+  none
 }
 
 // Drops each result between other teams that the plan is enough without.
