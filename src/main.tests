@@ -201,6 +201,23 @@ test "a result that can't be right is refused, and changes nothing" {
   })
 }
 
+test "a chase that goes on long after the match was won is refused" {
+  with_server(() => {
+    ann = new_organizer("ann")
+    path = create_cup(ann)
+    lions = innings("Lions", 150)
+
+    // The scorer meant 151.
+    mistyped = enter(ann, path, 1, scores(lions, innings("Owls", 251, "15")))
+    expect mistyped.status() == 400 and mistyped.text_at("error") == "beyond_target"
+    expect enter(ann, path, 1, scores(lions, innings("Owls", 156, "15"))).status() == 200
+
+    // Rain ended this one after 15 overs, when the Owls were 40 ahead of the par score.
+    by_par = scores(innings("Lions", 90, "15"), innings("Owls", 130, "15"))
+    expect enter(ann, path, 1, by_par.replace(`{"first"`, `{"overs":15,"first"`)).status() == 200
+  })
+}
+
 const first_results: List<(Text, Text)> = [
   ("Lions", "Owls"),
   ("Foxes", "Bears"),
