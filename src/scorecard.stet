@@ -28,6 +28,19 @@ pub fn Scorecard.fault(self) -> Fault? {
       and (@second.runs > @first.runs or @balls_charged(@second) == @quota.balls)
   }
 
+  // An innings only stops early when it's all out, or on the ball that wins the match.
+  claim if result is none and @second.faced != @quota and not @second.is_all_out {
+    1 <= @second.runs - @first.runs <= 12
+  }
+
+  // A chase that does end that way is never refused.
+  claim if @first.faced == @quota
+      and 1 <= @second.faced.balls <= @quota.balls
+      and not @second.is_all_out
+      and 1 <= @second.runs - @first.runs <= 12 {
+    result is none
+  }
+
   if @first.faced.balls == 0 or @second.faced.balls == 0 { return :no_balls }
   if max(@first.faced.balls, @second.faced.balls) > @quota.balls { return :over_quota }
 
