@@ -17,7 +17,7 @@ SPEC.md leaves these open. Each says what the service does today.
 
 ## Other rules
 Results
-- An innings that ends early has to be all out or a successful chase, and has to have at least one ball. A side that was all out can't have won the chase.
+- An innings that ends early has to be all out or a successful chase, and has to have at least one ball. A side that was all out can't have won the chase, and a chase that ends early can't finish more than 12 runs ahead, which is the most that one ball can bring. A result that's already saved isn't checked again.
 - A shortened match has one reduced quota for both sides, and that's what a side that's bowled out is charged. For a revised target, enter the first side's par score in the second side's overs.
 - A match with no result adds nothing to net run rate, and a team with no completed match has a rate of zero.
 - Rates are shown to three places, but compared exactly. Team names are matched without regard to case.

@@ -84,8 +84,9 @@ Proved:
 - **Stored data,** for every route, and also checked at each change. Only a tournament's organizer or
   one of its scorers changes it, and only the organizer changes its captains. Its matches are between
   its own teams, each team has a captain, and its teams, overs, places and schedule never change. No
-  saved scorecard has a fault, or more overs than the tournament. Which scores count as a fault, and
-  which keys are a tournament's, are only tested.
+  change saves a scorecard that has a fault, or more overs than the tournament. It's a fault if a chase
+  stops early without being all out or 1 to 12 runs ahead. The other faults, and which keys are a
+  tournament's, are only tested.
 - **Addresses.** Changing a captain's address makes no difference to any tournament's table, page,
   events, or the data that its scenarios come from. Nor does it to the captains, or the refusal, that
   another organizer gets. That's the only way in which a route can read an address, since `stet check`

@@ -78,6 +78,7 @@ table explain(fault: Fault) -> error.Sentence {
   :over_quota         => "An innings can't be longer than the match's overs."
   :unfinished_innings => "An innings ended early. Set its `all_out`, or the match's reduced `overs`."
   :winner_all_out     => "A side that was all out can't have won the chase. Check who batted first."
+  :beyond_target      => "The chase went on after the match was won. Check both sides' runs."
 }
 
 fn enter(

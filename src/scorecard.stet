@@ -16,7 +16,10 @@ pub fn Scorecard.balls_charged(self, innings: Innings) -> Balls {
   if innings.is_all_out { @quota.balls } else { innings.faced.balls }
 }
 
-pub type Fault = no_balls | over_quota | unfinished_innings | winner_all_out
+pub type Fault = no_balls | over_quota | unfinished_innings | winner_all_out | beyond_target
+
+// A six, a no-ball and five penalty runs.
+const most_runs_from_a_ball = 12
 
 // Returns why these scores can't be right. Refusing an unfinished innings catches a scorer who
 // forgot to say that a side was all out, which would flatter its run rate.
@@ -47,6 +50,12 @@ pub fn Scorecard.fault(self) -> Fault? {
   is_chased = @second.runs > @first.runs
   if is_chased and @second.is_all_out { return :winner_all_out }
   if not @has_ended(@first) or not (is_chased or @has_ended(@second)) { return :unfinished_innings }
+
+  // A side that used all its overs may have been stopped by rain, far ahead of the par score.
+  if not @has_ended(@second) and @second.runs - @first.runs > most_runs_from_a_ball {
+    return :beyond_target
+  }
+
   none
 }
 

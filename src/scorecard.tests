@@ -20,4 +20,5 @@ test "scores that can't have happened are refused" {
   expect fault_of(innings(150, 119), innings(151, 60)) == :unfinished_innings
   expect fault_of(innings(150, 120), innings(150, 119)) == :unfinished_innings
   expect fault_of(innings(150, 120), innings(151, 119, true)) == :winner_all_out
+  expect fault_of(innings(150, 120), innings(163, 119)) == :beyond_target
 }

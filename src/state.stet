@@ -40,6 +40,13 @@ fn Tournament.has_same_format(self, other: Tournament) -> Bool {
     }
 }
 
+fn Tournament.has_only_possible_changes(self, earlier: Tournament) -> Bool {
+  every at, fixture in @league.matches {
+    earlier.league.matches.get(at) == some(fixture)
+      or (fixture.outcome?.is_possible(@league.quota) else true)
+  }
+}
+
 pub fn find_team(teams: [Name], name: Str) -> Team? {
   key = unicode.name_key(name)
   teams.find_where(team => unicode.name_key(team) == key)
@@ -127,10 +134,11 @@ pub State is saved_state.Stored {
       tx.keeps_rule("a tournament's teams, overs, places and schedule never change", is_fixed)
     proved require kept_is_fixed
 
+    // A result that an earlier release accepted stays until it's corrected.
     scores_are_possible = tournaments.all_changes(before.tournaments, (_, was, now) => {
       later = now else return true
-      later.league.has_possible_results()
-        or (was is some(earlier) and not earlier.league.has_possible_results())
+      earlier = was else return later.league.has_possible_results()
+      later.has_only_possible_changes(earlier)
     })
 
     kept_scores_are_possible =

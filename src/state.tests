@@ -97,6 +97,21 @@ test "a result is only saved if it could have happened" {
     == "a result is only saved if it could have happened"
 }
 
+test "a result that an earlier release accepted may stay, but excuses no other" {
+  mistyped = played(true, innings(150), innings(251, 90))
+  var before = State {}, cup = named(new_league(3, 1))
+  cup.league.matches[0].outcome = mistyped
+  before.tournaments.insert("cup", cup)
+
+  outcome: Outcome = each(:no_result, mistyped)
+  var after = copy before, tx = saved_state.fake_tx("ann", Moment.epoch())
+  cup.league.matches[1].outcome = outcome
+  cup.revision += 1
+  after.tournaments.put("cup", cup)
+  saved_state.run_rules(before, after, edit tx)
+  expect (tx.broken_rule is none) == (outcome is :no_result)
+}
+
 test "each team has a captain" {
   expect broken_rule("ann", state => state.captains.remove(("cup", 1)))
     == "a captain is only removed with the tournament"
