@@ -199,6 +199,8 @@ const tests = {
       async () => Promise.reject(new TypeError("offline")),
       async () => new Response("<main>Busy</main>", { status: 503 }),
       async () => new Response("<p>Log in to the ground's Wi-Fi</p>"),
+      async () => new Response("<main>Log in to the ground's Wi-Fi</main>"),
+      async () => new Response("404 page not found", { status: 404 }),
     ];
     for (const [at, badReply] of badReplies.entries()) {
       const before = tab.main.textContent;
