@@ -42,7 +42,11 @@ async function until(what, isTrue) {
   }
 }
 
-const mainOf = (html) => html.match(/<main>.*<\/main>/s)?.[0];
+const mainOf = (html) => html.match(/<main[ >].*<\/main>/s)?.[0];
+
+// Whether a selector, which is "main" or an id, finds this <main>.
+const selects = (selector, main) =>
+  selector === "main" || main.startsWith(`<main id="${selector.replace(/^#/, "")}">`);
 
 // A page whose only element is its <main>. Each of `nextFetches` replaces one of its requests.
 class Tab {
@@ -67,21 +71,21 @@ class Tab {
     vm.runInNewContext(await script.text(), this.globals());
   }
 
-  element(textContent) {
-    return { textContent, replaceWith: (other) => (this.main = other) };
+  element(html) {
+    return { html, textContent: html, replaceWith: (other) => (this.main = other) };
   }
 
   globals() {
     const tab = this;
     return {
       location: this.url,
-      document: { querySelector: (name) => (name === "main" ? this.main : null) },
+      document: { querySelector: (name) => (selects(name, this.main.html) ? this.main : null) },
       setTimeout: (action) => this.timers.push(action),
       fetch: (path, options) => (this.nextFetches.shift() ?? fetch)(new URL(path, this.url), options),
       DOMParser: class {
         parseFromString(html) {
           const main = mainOf(html);
-          return { querySelector: (name) => (name === "main" && main ? tab.element(main) : null) };
+          return { querySelector: (name) => (main && selects(name, main) ? tab.element(main) : null) };
         }
       },
       EventSource: class extends EventStream {
@@ -194,22 +198,22 @@ const tests = {
     assert.ok(tab.shows("+1.000"));
   },
 
-  async "it keeps the table through a bad reply, and tries again"({ tab, win }) {
-    const badReplies = [
-      async () => Promise.reject(new TypeError("offline")),
-      async () => new Response("<main>Busy</main>", { status: 503 }),
-      async () => new Response("<p>Log in to the ground's Wi-Fi</p>"),
-      async () => new Response("<main>Log in to the ground's Wi-Fi</main>"),
-      async () => new Response("404 page not found", { status: 404 }),
-    ];
+  // Any of these may come from a proxy or a Wi-Fi login, whatever the status.
+  async "it keeps the table through any reply that isn't the server's, and tries again"({ tab, win }) {
+    const bodies = ["", "null", '{"error":"no_route"}', "<p>Log in</p>", '<main id="app">Log in</main>'];
+    const badReplies = [200, 403, 404, 503].flatMap((status) =>
+      bodies.map((body) => async () => new Response(body, { status })),
+    );
+    badReplies.push(async () => Promise.reject(new TypeError("offline")));
+    badReplies.push(async () => new Response("<main>Log in to the ground's Wi-Fi</main>"));
     for (const [at, badReply] of badReplies.entries()) {
       const before = tab.main.textContent;
       tab.nextFetches.push(badReply);
-      await win(20 * (at + 1));
+      await win(at + 1);
       await until("it plans another try", () => tab.timers.length === 1);
       assert.equal(tab.main.textContent, before);
       tab.runTimers();
-      await tab.untilShows(`+${at + 1}.000`);
+      await tab.untilShows(`+${((at + 1) / 20).toFixed(3)}`);
     }
   },
 
