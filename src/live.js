@@ -7,17 +7,18 @@ async function refresh() {
   const mine = ++newest;
   try {
     const response = await fetch(location.pathname, { cache: "no-store" });
-    if (!response.ok && response.status !== 404) throw new Error(`status ${response.status}`);
     const text = await response.text();
     if (mine !== newest) return; // A later fetch has newer news.
 
-    const shown = document.querySelector("main");
-    if (response.ok) {
-      const fresh = new DOMParser().parseFromString(text, "text/html").querySelector("main");
-      if (!fresh) throw new Error("another page answered, such as a Wi-Fi login");
+    // Something else may have answered, such as a proxy or a Wi-Fi login, so a status isn't enough.
+    const shown = document.querySelector("#points-table");
+    const fresh = new DOMParser().parseFromString(text, "text/html").querySelector("#points-table");
+    if (fresh) {
       shown.replaceWith(fresh);
-    } else {
+    } else if (response.status === 404 && JSON.parse(text).error === "not_found") {
       shown.textContent = "This tournament has been deleted.";
+    } else {
+      throw new Error(`an unexpected reply, with status ${response.status}`);
     }
   } catch {
     setTimeout(() => mine === newest && refresh(), retryDelay);

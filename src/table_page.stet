@@ -17,7 +17,7 @@ pub fn render(tournament: Tournament) -> Html {
     <title>{tournament.name}</title>
     {style}
     <script src="/live.js" defer></script>
-    <main>
+    <main id="points-table">
       <h1>{tournament.name}</h1>
       <p>After {played} of {league.matches.size} matches. The top {league.places} will reach the knockouts.</p>
       <table>
