@@ -4,7 +4,12 @@
 SPEC.md leaves these open. Each says what the service does today.
 - **What is a result worth?** A win is 2 points. A tie or a match with no result is 1 point each. There are no super overs, walkovers, bonus points or penalties.
 - **What separates teams that are level on points?** Net run rate, and then the order in which the organizer listed the teams. Head-to-head results and the number of wins don't count.
-- **Who may organize?** The service mails any address that an organizer gives it, so nobody can sign themselves up. The operator's admin adds each organizer.
+- **Who may organize?** The service mails any address that an organizer gives it, so nobody can sign themselves up. The operator's admin adds each organizer, but can't remove one or reset their password. Nothing limits how often a scorer changes a result, though each change mails every captain.
+- **Should a mail that was given up be sent later?** It isn't, even once the relay is back or the organizer has corrected the address. So a captain can miss the last mail of the season, and the organizer isn't told.
+- **Should a team be shown every way through?** It's shown a few, chosen by the rules under Scenarios. Their net run rates can be out of reach, and once in a while that's so when another way isn't.
+- **Should a margin count on a winning boundary?** It doesn't: a chase is taken to end exactly on its target. A team that's told to leave 35 balls may get through with 32 by ending on a six, and one that's told that no chase is fast enough may just manage it that way.
+- **Should scores that are only absurd be refused?** They aren't, so 151 runs off one ball is accepted, and it's up to the scorer to correct it.
+- **Are 16 teams enough?** More are refused, since the scenarios would take minutes at 20.
 
 ## Rules that must always hold
 1. A team is never told that it's eliminated while some combination of the remaining results lets it qualify.
@@ -13,7 +18,7 @@ SPEC.md leaves these open. Each says what the service does today.
 4. A side that's bowled out is charged its full quota of overs, and net run rate comes from exact ball counts.
 5. After each result, every captain is mailed their own scenarios, even if the server or the mail relay fails in between.
 6. Only a tournament's organizer and its scorers can change its results, and only the organizer can see its captains' addresses.
-7. The table is in the order that decides who qualifies, and no saved result is one that couldn't have happened.
+7. The table is in the order that decides who qualifies, and no result is saved that the rules under Results refuse.
 
 ## Other rules
 Results
@@ -29,7 +34,6 @@ Scenarios
 - Where there's a choice of rivals to pass on net run rate, a path takes those that a win in the next match could pass, then those that have finished, then those that need the smaller margin, and then those with the lower rate. It names no rival that it could do without.
 - A path asks for a tie or a washout only where neither side's win would do. If that spares the team a rival on net run rate, it's shown after the path with help from wins alone.
 - A margin is for a full-length match and a stated first-innings total: the tournament's average to the nearest ten, and a quarter less and more. It's certain only if no other match can move those teams' rates and the match isn't shortened, and the mail says both.
-- A chase is taken to end exactly on its target. So a winning boundary may be enough with fewer balls to spare than the margin asks, or where the mail says that no chase is fast enough.
 
 Mail
 - Correcting or withdrawing a result mails every captain too. Sending the same result again mails nobody.

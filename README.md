@@ -96,8 +96,8 @@ Proved:
 Checked at run time:
 - The plan behind each path is checked, whenever it's worked out, by a test that's proved to pass it
   only if it guarantees a place.
-- Every change that edits a result queues the captains' mail, by a function that's proved to queue one
-  for each team. A change is refused if it leaves fewer mails waiting than there are captains.
+- Every change that edits a result queues the captains' mail, and is refused if it leaves fewer mails
+  waiting than there are captains. That each captain has one of them is only tested.
 
 Only tested:
 - That a team is told it's out or through as soon as the rules in NOTES.md allow, and that one in
@@ -108,7 +108,8 @@ Only tested:
   overs. Also that a path has margins for its own rivals, and calls them final whenever they are.
 - That the cache and the mail give each team its own current scenarios, and that the mail's words say
   what the path does.
-- That every captain's mail is delivered, through crashes, disk faults and relay outages.
+- That every captain's mail is delivered, through crashes, disk faults and relay outages. After three
+  days of those, or a refusal of the address, it's given up.
 - That a valid request is accepted, and that no reply to an outsider, even to a write, differs between
   two runs with different addresses.
 - That spectators are told of each change, and that the page's script shows it, through slow or bad
