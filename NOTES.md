@@ -2,14 +2,8 @@
 
 ## Open questions
 SPEC.md leaves these open. Each says what the service does today.
-- **What is a result worth?** A win is 2 points. A tie or a match with no result is 1 point each. There are no super overs, walkovers, bonus points or penalties.
-- **What separates teams that are level on points?** Net run rate, and then the order in which the organizer listed the teams. Head-to-head results and the number of wins don't count.
-- **Who may organize?** The service mails any address that an organizer gives it, so nobody can sign themselves up. The operator's admin adds each organizer, but can't remove one or reset their password. Nothing limits how often a scorer changes a result, though each change mails every captain.
 - **Should a mail that was given up be sent later?** It isn't, even once the relay is back or the organizer has corrected the address. So a captain can miss the last mail of the season, and the organizer isn't told.
-- **Should a team be shown every way through?** It's shown a few, chosen by the rules under Scenarios. Their net run rates can be out of reach, and once in a while that's so when another way isn't.
-- **Should a margin count on a winning boundary?** It doesn't: a chase is taken to end exactly on its target. A team that's told to leave 35 balls may get through with 32 by ending on a six, and one that's told that no chase is fast enough may just manage it that way.
 - **Should scores that are only absurd be refused?** They aren't, so 151 runs off one ball is accepted, and it's up to the scorer to correct it.
-- **Are 16 teams enough?** More are refused, since the scenarios would take minutes at 20.
 
 ## Rules that must always hold
 1. A team is never told that it's eliminated while some combination of the remaining results lets it qualify.
@@ -21,6 +15,13 @@ SPEC.md leaves these open. Each says what the service does today.
 7. The table is in the order that decides who qualifies, and no result is saved that the rules under Results refuse.
 
 ## Other rules
+Organizers
+- The service mails any address that an organizer gives it, so nobody can sign themselves up. The operator's admin adds each organizer, but can't remove one or reset their password.
+
+The table
+- A win is 2 points. A tie or a match with no result is 1 point each. There are no super overs, walkovers, bonus points or penalties.
+- Teams that are level on points are separated by net run rate, and then by the order in which the organizer listed them. Head-to-head results and the number of wins don't count.
+
 Results
 - An innings that ends early has to be all out or a successful chase, and has to have at least one ball. A side that was all out can't have won the chase, and a chase that ends early can't finish more than 12 runs ahead, which is the most that one ball can bring. A result that's already saved isn't checked again.
 - A shortened match has one reduced quota for both sides, and that's what a side that's bowled out is charged. For a revised target, enter the first side's par score in the second side's overs.
@@ -30,13 +31,15 @@ Results
 Scenarios
 - A tie on points counts as able to go either way until both teams have played all their matches. So a team can stay in contention when only a freak margin would save it, and isn't told that it has qualified while one could put it out.
 - A team's next match is its first unplayed one in the schedule. Results may be entered in any order.
-- A team is shown the fewest wins, from its next match on, that are enough by themselves. If there's no such number, it's shown a path by net run rate alone where there is one, and a path with help. A team that's one win away is also shown a path without winning, if there's one that doesn't need it to overtake anyone on net run rate. There may be other ways through.
+- A team is shown the fewest wins, from its next match on, that are enough by themselves. If there's no such number, it's shown a path by net run rate alone where there is one, and a path with help. A team that's one win away is also shown a path without winning, if there's one that doesn't need it to overtake anyone on net run rate.
+- There may be other ways through than the few that are shown. A path's net run rates can be out of reach, and once in a while that's so when another way's aren't.
 - Where there's a choice of rivals to pass on net run rate, a path takes those that a win in the next match could pass, then those that have finished, then those that need the smaller margin, and then those with the lower rate. It names no rival that it could do without.
 - A path asks for a tie or a washout only where neither side's win would do. If that spares the team a rival on net run rate, it's shown after the path with help from wins alone.
 - A margin is for a full-length match and a stated first-innings total: the tournament's average to the nearest ten, and a quarter less and more. It's certain only if no other match can move those teams' rates and the match isn't shortened, and the mail says both.
+- A margin takes a chase to end exactly on its target. A team that's told to leave 35 balls may get through with 32 by ending on a six, and one that's told that no chase is fast enough may just manage it that way.
 
 Mail
-- Correcting or withdrawing a result mails every captain too. Sending the same result again mails nobody.
+- Correcting or withdrawing a result mails every captain too, and nothing limits how often that's done. Sending the same result again mails nobody.
 - A mail has the scenarios as they are when it's sent, so mails that were held up may all say the same.
 - A mail can arrive twice after a crash. One that the relay won't take is given up after three days, or at once if it refuses the address, and that's only logged.
 
