@@ -1,4 +1,5 @@
 // These tests run the real server on a simulated network, disk and clock.
+import io
 import json
 import tasks
 import server/access_test { Customer }
@@ -6,7 +7,8 @@ import server/request_search
 import server/two_worlds
 import server/scenarios {
   Checkpoint, Reply, TestClient, anonymous, as_user, becomes_true, checkpoint, consistently, kill,
-  last_as_reply, mail_relay_address, move_clock, power_loss, set_peer, start, stored_rows, wait,
+  last_as_reply, mail_relay_address, main_host, move_clock, power_loss, run_command, set_peer,
+  start, stored_rows, wait,
 }
 import ./advice
 import ./league { Match }
@@ -27,6 +29,14 @@ fn with_server(scene: fn()) {
     ],
     scene,
   )
+}
+
+test "without MAIL_FROM, the service stops before it makes its data folder" {
+  scenarios.run(main, autostart: false, () => {
+    ended = run_command("DATA=new SMTP=log")
+    expect ended.exit_code == 2 and ended.stderr.contains("MAIL_FROM")
+    expect not main_host().run_function(() => io.exists("new"))
+  })
 }
 
 fn login_of(name: Str) -> Text {
