@@ -35,12 +35,16 @@ fn sign_in(request: http.SignInRequest) -> auth.SignIn<Text> {
 }
 
 fn main() {
+  // Opening the data may upgrade it, and that can't be undone, so the settings are checked first.
+  claim before saved_state.Database.open(_, _) {
+    http.Config.validate returned _ and mailing.from_settings returned _
+  }
+
   system.private_file_modes()  // so that this machine's other users can't read what it saves
   host = settings.host("HOST") else "127.0.0.1"
   port = settings.port("PORT") else 8080
   http_config = http.Config { max_body: 262_144, logged_params: ["id", "number"], staff_role: 1 }
 
-  // Check the settings first, since opening the data may upgrade it, and that can't be undone.
   http_config.validate(host)
   with saved_state.Store = database.open() {
     members.add_admin_from_env("ADMIN_NAME", "ADMIN_PASSWORD", database)

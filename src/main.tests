@@ -31,10 +31,20 @@ fn with_server(scene: fn()) {
   )
 }
 
-test "without MAIL_FROM, the service stops before it makes its data folder" {
+test "with a bad mail setting, the service stops before it makes its data folder" {
+  (given, wrong) = each(
+    ("SMTP=log", "MAIL_FROM"),
+    ("SMTP=log MAIL_FROM=scores", "MAIL_FROM"),
+    ("MAIL_FROM=a@league.example", "SMTP"),
+    ("MAIL_FROM=a@league.example SMTP=relay.example", "SMTP"),
+    ("MAIL_FROM=a@league.example SMTP=log HOSTS=league.example", "SMTP"),
+    ("MAIL_FROM=a@league.example SMTP=relay.example:587 SMTP_LOGIN=ann", "SMTP_LOGIN"),
+  )
+
   scenarios.run(main, autostart: false, () => {
-    ended = run_command("DATA=new SMTP=log")
-    expect ended.exit_code == 2 and ended.stderr.contains("MAIL_FROM")
+    ended = run_command("DATA=new {given}")
+    expect ended.exit_code == if wrong == "MAIL_FROM" { 2 } else { 1 }
+    expect ended.stderr.contains(wrong)
     expect not main_host().run_function(() => io.exists("new"))
   })
 }
