@@ -21,6 +21,8 @@ NOTES.md has the rules of the competition that it assumes.
 | `HOST`, `PORT`, `HOSTS` | Where it listens (127.0.0.1:8080), and the names that it answers to |
 | `DATA` | The folder for its data (`data`) |
 
+If a mail setting is missing or malformed, it stops before it opens its data.
+
 Log in, create a tournament and make a scorer's key. Each reply has the TOKEN, ID or KEY for the
 later steps.
 
@@ -92,6 +94,8 @@ Proved:
   another organizer gets. That's the only way in which a route can read an address, since `stet check`
   keeps the other for the mailer. The proof is in src/privacy.stet, and leaves out writes, timing and
   what the mailer does.
+- **Starting.** The data is only opened once the mail settings have been read without an error. Which
+  settings are errors is only tested.
 
 Checked at run time:
 - The plan behind each path is checked, whenever it's worked out, by a test that's proved to pass it

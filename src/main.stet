@@ -46,6 +46,7 @@ fn main() {
   http_config = http.Config { max_body: 262_144, logged_params: ["id", "number"], staff_role: 1 }
 
   http_config.validate(host)
+  _ = mailing.from_settings()  // Each core then makes its own mailer.
   with saved_state.Store = database.open() {
     members.add_admin_from_env("ADMIN_NAME", "ADMIN_PASSWORD", database)
     cores.each(config.core_count(port), _ => {
