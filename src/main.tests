@@ -322,6 +322,62 @@ test "each result mails every captain their own scenarios, and a repeat mails no
   })
 }
 
+const village_cup = `
+  {"name":"Village Cup","overs":20,"qualifiers":1,
+   "teams":[{"name":"Lions","captain":"ann@example.com"}, {"name":"Owls","captain":"bo@example.com"},
+            {"name":"Foxes","captain":"cy@example.com"}],
+   "matches":[{"home":"Lions","away":"Owls"}, {"home":"Foxes","away":"Lions"},
+              {"home":"Owls","away":"Foxes"}]}
+  `
+
+// Enters match 2 of a new village cup, and returns "saved" or the refusal's code. A refusal has to
+// save nothing and mail nobody.
+fn answer_to(ann: TestClient, foxes: Str, lions: Str, overs: Str? = none) -> Text {
+  path = create_cup(ann, village_cup)
+  before = anonymous().get(path).body
+  since = checkpoint()
+  quota = overs.map(given => "\"overs\":\"{given}\",") else ""
+  reply = enter(ann, path, 2, scores(foxes, lions).replace(`"first"`, quota + `"first"`))
+  wait(5s)
+  if reply.status() == 200 { return "saved" }
+
+  expect reply.status() == 400 and anonymous().get(path).body == before
+  expect since.outgoing_calls("MAIL").is_empty()
+  reply.text_at("error")
+}
+
+test "an innings has at most 6 runs for each ball that it faced, plus 36" {
+  with_server(() => {
+    ann = new_organizer("ann")
+
+    // The scorer meant 15 overs.
+    (foxes, mistyped) = (innings("Foxes", 150), innings("Lions", 151, "1.5"))
+    expect answer_to(ann, foxes, mistyped) == "too_many_runs"
+    expect enter(ann, create_cup(ann, village_cup), 2, scores(foxes, mistyped))
+      .contains("Check the runs and the overs.")
+    expect answer_to(ann, innings("Foxes", 101), innings("Lions", 102, "1.5")) == "saved"
+    expect answer_to(ann, innings("Foxes", 102), innings("Lions", 103, "1.5")) == "too_many_runs"
+
+    lions = innings("Lions", 100)
+    expect answer_to(ann, innings("Foxes", 756), lions) == "saved"
+    expect answer_to(ann, innings("Foxes", 757), lions) == "too_many_runs"
+    expect answer_to(ann, innings("Foxes", 96, "1.4", all_out: true), lions) == "saved"
+    expect answer_to(ann, innings("Foxes", 97, "1.4", all_out: true), lions) == "too_many_runs"
+  })
+}
+
+test "a chase that uses every ball is only over 12 runs ahead in a shortened match" {
+  with_server(() => {
+    ann = new_organizer("ann")
+    foxes = innings("Foxes", 150)
+    expect answer_to(ann, foxes, innings("Lions", 162)) == "saved"
+    expect answer_to(ann, foxes, innings("Lions", 163)) == "beyond_target"
+    expect answer_to(ann, foxes, innings("Lions", 163), overs: "20") == "beyond_target"
+    expect answer_to(ann, innings("Foxes", 80, "12"), innings("Lions", 120, "12"), overs: "12")
+      == "saved"
+  })
+}
+
 type Cup = first | second
 type Number = Int where 1 <= it <= 6
 type Winner = home | away | neither
