@@ -36,6 +36,8 @@ pub fn League.has_possible_results(self) -> Bool {
 
 // Whether these scores could have happened in a match of at most `quota` overs.
 pub fn Outcome.is_possible(self, quota: Overs) -> Bool {
+  claim if self is :played(Played { card, .. }) { result == card.could_have_happened(quota) }
+
   :played(Played { card, .. }) = self else return true
   card.fault() is none and card.quota.balls <= quota.balls
 }

@@ -50,6 +50,18 @@ fn SentResult.outcome(self, tournament: Tournament, fixture: Match) -> Outcome {
         == if is_home_first { fixture.home } else { fixture.away }
   }
 
+  // Scores that could have happened are never refused, if they're for this match's teams.
+  claim if @first is some(first) and @second is some(second) and not @no_result {
+    full = tournament.league.quota
+    card = Scorecard { quota: @overs else full, first: first.innings(), second: second.innings() }
+    (a, b) = (find_team(tournament.teams, first.team), find_team(tournament.teams, second.team))
+    if card.could_have_happened(full)
+        and ((a == fixture.home and b == fixture.away)
+          or (a == fixture.away and b == fixture.home)) {
+      succeeds
+    }
+  }
+
   if self == SentResult { no_result: true } { return :no_result }
   (some(first), some(second), false) = (@first, @second, @no_result)
     else fail error.bad_request("Send either `first` and `second`, or just `no_result`.")

@@ -62,3 +62,25 @@ pub fn Scorecard.fault(self) -> Fault? {
 fn Scorecard.has_ended(self, innings: Innings) -> Bool {
   innings.is_all_out or innings.faced == @quota
 }
+
+// Whether both innings fit the quota, and each came to an end in a way that cricket allows.
+pub spec fn Scorecard.is_complete(self) -> Bool {
+  1 <= @first.faced.balls <= @quota.balls
+    and 1 <= @second.faced.balls <= @quota.balls
+    and (@first.is_all_out or @first.faced == @quota)
+    and if @second.runs > @first.runs {
+      not @second.is_all_out
+    } else {
+      @second.is_all_out or @second.faced == @quota
+    }
+}
+
+// The line that README.md gives, in a tournament whose matches have `full` overs.
+pub spec fn Scorecard.could_have_happened(self, full: Overs) -> Bool {
+  is_by_par_score = @quota.balls < full.balls and @second.faced == @quota
+  @is_complete()
+    and @quota.balls <= full.balls
+    and @first.runs <= 6 * @first.faced.balls + 36
+    and @second.runs <= 6 * @second.faced.balls + 36
+    and (@second.runs <= @first.runs + 12 or is_by_par_score)
+}
