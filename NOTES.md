@@ -3,7 +3,6 @@
 ## Open questions
 SPEC.md leaves these open. Each says what the service does today.
 - **Should a mail that was given up be sent later?** It isn't, even once the relay is back or the organizer has corrected the address. So a captain can miss the last mail of the season, and the organizer isn't told.
-- **Should scores that are only absurd be refused?** They aren't, so 151 runs off one ball is accepted, and it's up to the scorer to correct it.
 
 ## Rules that must always hold
 1. A team is never told that it's eliminated while some combination of the remaining results lets it qualify.
@@ -12,7 +11,7 @@ SPEC.md leaves these open. Each says what the service does today.
 4. A side that's bowled out is charged its full quota of overs, and net run rate comes from exact ball counts.
 5. After each result, every captain is mailed their own scenarios, even if the server or the mail relay fails in between.
 6. Only a tournament's organizer and its scorers can change its results, and only the organizer can see its captains' addresses.
-7. The table is in the order that decides who qualifies, and no result is saved that the rules under Results refuse.
+7. The table is in the order that decides who qualifies, and no result is saved that couldn't have happened, by the line in README.md. None within that line is refused.
 
 ## Other rules
 Organizers
@@ -23,7 +22,8 @@ The table
 - Teams that are level on points are separated by net run rate, and then by the order in which the organizer listed them. Head-to-head results and the number of wins don't count.
 
 Results
-- An innings that ends early has to be all out or a successful chase, and has to have at least one ball. A side that was all out can't have won the chase, and a chase that ends early can't finish more than 12 runs ahead, which is the most that one ball can bring. A result that's already saved isn't checked again.
+- A result that's already saved stays, even if it's over the line, and can be corrected or withdrawn. Sending it again as it is gets the refusal.
+- A chase with too many runs that's also too far ahead gets `beyond_target` if it ended early, and `too_many_runs` if it used all its overs.
 - A shortened match has one reduced quota for both sides, and that's what a side that's bowled out is charged. For a revised target, enter the first side's par score in the second side's overs.
 - A match with no result adds nothing to net run rate, and a team with no completed match has a rate of zero.
 - Rates are shown to three places, but compared exactly. Team names are matched without regard to case.
@@ -44,5 +44,5 @@ Mail
 - A mail can arrive twice after a crash. One that the relay won't take is given up after three days, or at once if it refuses the address, and that's only logged.
 
 Limits
-- A tournament has 2 to 16 teams, which meet once or twice, and 1 to 100 overs a side. An innings has at most 9,999 runs, and a name 80 characters. The teams and the schedule can't be changed afterward.
+- A tournament has 2 to 16 teams, which meet once or twice, and 1 to 100 overs a side. A name has at most 80 characters. The teams and the schedule can't be changed afterward.
 - An organizer has at most 1,000 tournaments, and a tournament 100 keys. One address may have 1,000 table pages live at once.

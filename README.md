@@ -60,6 +60,20 @@ The spectators' page is http://127.0.0.1:8080/tournaments/ID/table.
 | `GET /tournaments/ID/scenarios` | Anyone | Each team's `status` and `paths` |
 | `GET /tournaments/ID/table`, `…/events` | Anyone | The page, and its stream of `changed` events |
 
+## Which scores are refused
+
+A result that couldn't have happened gets a 400, with one of these codes.
+
+| Code | The line |
+|-|-|
+| `no_balls`, `over_quota` | An innings has at least one ball, and no more than the match's overs, which are at most the tournament's |
+| `unfinished_innings` | An innings only ends early if it's all out, or a successful chase |
+| `winner_all_out` | A side that was all out can't have won the chase |
+| `too_many_runs` | An innings has at most 6 runs for each ball that it really faced, plus 36 |
+| `beyond_target` | A chase finishes at most 12 runs ahead, which is the most that one ball can bring. Only one that uses all the overs of a shortened match may be further ahead, of a par score |
+
+A typo within that line passes, such as 180 for 160, and it's up to the scorer to correct it.
+
 ## How sure it is
 
 The proofs are about calls that return. Those about stored data take the server library's word for
@@ -85,10 +99,10 @@ Proved:
   it as text, counting wins and losses, and drawing the page are only tested.
 - **Stored data,** for every route, and also checked at each change. Only a tournament's organizer or
   one of its scorers changes it, and only the organizer changes its captains. Its matches are between
-  its own teams, each team has a captain, and its teams, overs, places and schedule never change. No
-  change saves a scorecard that has a fault, or more overs than the tournament. It's a fault if a chase
-  stops early without being all out or 1 to 12 runs ahead. The other faults, and which keys are a
-  tournament's, are only tested.
+  its own teams, each team has a captain, and its teams, overs, places and schedule never change. Which
+  keys are a tournament's is only tested.
+- **Scores.** No route saves a result that's over the line above, and the check of a sent result passes
+  any that's within it and names the match's teams. Which code a refusal gets is only tested.
 - **Addresses.** Changing a captain's address makes no difference to any tournament's table, page,
   events, or the data that its scenarios come from. Nor does it to the captains, or the refusal, that
   another organizer gets. That's the only way in which a route can read an address, since `stet check`

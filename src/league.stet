@@ -39,7 +39,7 @@ pub fn Outcome.is_possible(self, quota: Overs) -> Bool {
   claim if self is :played(Played { card, .. }) { result == card.could_have_happened(quota) }
 
   :played(Played { card, .. }) = self else return true
-  card.fault() is none and card.quota.balls <= quota.balls
+  card.fault(quota) is none and card.quota.balls <= quota.balls
 }
 
 pub fn Outcome.home_points(self) -> Share {

@@ -81,7 +81,10 @@ fn SentResult.outcome(self, tournament: Tournament, fixture: Match) -> Outcome {
   }
 
   card = Scorecard { quota, first: first.innings(), second: second.innings() }
-  if card.fault() is some(fault) { fail error.bad_request(explain(fault), code: "{fault}") }
+  if card.fault(tournament.league.quota) is some(fault) {
+    fail error.bad_request(explain(fault), code: "{fault}")
+  }
+
   :played(Played { is_home_first, card })
 }
 
@@ -91,6 +94,7 @@ table explain(fault: Fault) -> error.Sentence {
   :unfinished_innings => "An innings ended early. Set its `all_out`, or the match's reduced `overs`."
   :winner_all_out     => "A side that was all out can't have won the chase. Check who batted first."
   :beyond_target      => "The chase went on after the match was won. Check both sides' runs."
+  :too_many_runs      => "An innings has more runs than its balls allow. Check the runs and the overs."
 }
 
 fn enter(

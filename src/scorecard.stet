@@ -16,14 +16,28 @@ pub fn Scorecard.balls_charged(self, innings: Innings) -> Balls {
   if innings.is_all_out { @quota.balls } else { innings.faced.balls }
 }
 
-pub type Fault = no_balls | over_quota | unfinished_innings | winner_all_out | beyond_target
+pub type Fault =
+  | no_balls
+  | over_quota
+  | unfinished_innings
+  | winner_all_out
+  | beyond_target
+  | too_many_runs
 
 // A six, a no-ball and five penalty runs.
 const most_runs_from_a_ball = 12
 
-// Returns why these scores can't be right. Refusing an unfinished innings catches a scorer who
-// forgot to say that a side was all out, which would flatter its run rate.
-pub fn Scorecard.fault(self) -> Fault? {
+// What no-balls, wides and penalties may add to a six off every ball of an innings.
+const most_extra_runs = 36
+
+fn Innings.has_too_many_runs(self) -> Bool { @runs > 6 * @faced.balls + most_extra_runs }
+
+// Returns why these scores can't be right, in a tournament whose matches have `full` overs.
+// Refusing an unfinished innings catches a scorer who forgot to say that a side was all out, which
+// would flatter its run rate.
+pub fn Scorecard.fault(self, full: Overs) -> Fault? {
+  claim if @quota.balls <= full.balls { (result is none) == @could_have_happened(full) }
+
   // Only a successful chase is ever charged less than the quota, and nobody is charged more.
   claim if result is none {
     @balls_charged(@first) == @quota.balls
@@ -36,14 +50,6 @@ pub fn Scorecard.fault(self) -> Fault? {
     1 <= @second.runs - @first.runs <= 12
   }
 
-  // A chase that does end that way is never refused.
-  claim if @first.faced == @quota
-      and 1 <= @second.faced.balls <= @quota.balls
-      and not @second.is_all_out
-      and 1 <= @second.runs - @first.runs <= 12 {
-    result is none
-  }
-
   if @first.faced.balls == 0 or @second.faced.balls == 0 { return :no_balls }
   if max(@first.faced.balls, @second.faced.balls) > @quota.balls { return :over_quota }
 
@@ -51,10 +57,12 @@ pub fn Scorecard.fault(self) -> Fault? {
   if is_chased and @second.is_all_out { return :winner_all_out }
   if not @has_ended(@first) or not (is_chased or @has_ended(@second)) { return :unfinished_innings }
 
-  // A side that used all its overs may have been stopped by rain, far ahead of the par score.
-  if not @has_ended(@second) and @second.runs - @first.runs > most_runs_from_a_ball {
-    return :beyond_target
-  }
+  is_far_ahead = @second.runs - @first.runs > most_runs_from_a_ball
+  if is_far_ahead and not @has_ended(@second) { return :beyond_target }
+  if @first.has_too_many_runs() or @second.has_too_many_runs() { return :too_many_runs }
+
+  // In a shortened match, the chase may have been stopped by rain, far ahead of the par score.
+  if is_far_ahead and @quota == full { return :beyond_target }
 
   none
 }

@@ -3,12 +3,13 @@ fn innings(runs: Runs, balls: Balls, is_all_out: Bool = false) -> Innings {
 }
 
 fn fault_of(first: Innings, second: Innings) -> Fault? {
-  Scorecard { quota: Overs { balls: 120 }, first, second }.fault()
+  full = Overs { balls: 120 }
+  Scorecard { quota: full, first, second }.fault(full)
 }
 
 test "a chase, a defence and a tie are accepted" {
   first = each(innings(150, 120), innings(150, 87, true), innings(150, 120, true))
-  second = each(innings(151, 1), innings(156, 120), innings(150, 120), innings(0, 10, true))
+  second = each(innings(151, 20), innings(156, 120), innings(150, 120), innings(0, 10, true))
   expect fault_of(first, second) is none
 }
 
@@ -21,4 +22,15 @@ test "scores that can't have happened are refused" {
   expect fault_of(innings(150, 120), innings(150, 119)) == :unfinished_innings
   expect fault_of(innings(150, 120), innings(151, 119, true)) == :winner_all_out
   expect fault_of(innings(150, 120), innings(163, 119)) == :beyond_target
+  expect fault_of(innings(150, 120), innings(163, 120)) == :beyond_target
+  expect fault_of(innings(150, 120), innings(151, each(1, 19))) == :too_many_runs
+}
+
+test "too many runs comes after any other fault, except a lead that took all the overs" {
+  expect fault_of(innings(1_600, 121), innings(150, 120)) == :over_quota
+  expect fault_of(innings(150, 0, true), innings(151, 60)) == :no_balls
+  expect fault_of(innings(150, 12), innings(151, 60)) == :unfinished_innings
+  expect fault_of(innings(150, 120), innings(1_600, 120, true)) == :winner_all_out
+  expect fault_of(innings(150, 120), innings(1_600, 119)) == :beyond_target
+  expect fault_of(innings(150, 120), innings(1_600, 120)) == :too_many_runs
 }

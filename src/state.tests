@@ -91,6 +91,8 @@ test "a result is only saved if it could have happened" {
   outcome: Outcome = each(
     played(true, innings(9), innings(8, 0, is_all_out: true)),
     played(true, innings(9), innings(8, 119)),
+    played(true, innings(757), innings(8)),
+    played(true, innings(9), innings(22)),
     played(true, innings(9, 126), innings(8, 126), Overs { balls: 126 }),
   )
   expect broken_by(cup => cup.league.matches[0].outcome = outcome)
@@ -98,7 +100,7 @@ test "a result is only saved if it could have happened" {
 }
 
 test "a result that an earlier release accepted may stay, but excuses no other" {
-  mistyped = played(true, innings(150), innings(251, 90))
+  mistyped = played(true, innings(150), each(innings(251, 90), innings(151, 11), innings(241)))
   var before = State {}, cup = named(new_league(3, 1))
   cup.league.matches[0].outcome = mistyped
   before.tournaments.insert("cup", cup)

@@ -17,6 +17,7 @@ data Scenarios is Json { teams: List<Advice> }
 
 const team_count = 16
 const qualifiers = 8
+const most_runs = 6 * 600 + 36
 
 // Starts the server, and waits until it says that it's ready.
 fn start() -> exec.Child {
@@ -53,9 +54,11 @@ fn create(api: web.Client) -> Tournament {
 }
 
 fn enter(api: web.Client, id: Str, fixture: Fixture, edit rng: random.Rng) {
+  total = most_runs - 12 * rng.below(9)
+  chase = min(total + 12 - rng.below(25), most_runs)
   body = json.object()
-    .put("first", Innings { team: fixture.home, runs: 9_999 - rng.below(100) })
-    .put("second", Innings { team: fixture.away, runs: 9_999 - rng.below(100) })
+    .put("first", Innings { team: fixture.home, runs: total })
+    .put("second", Innings { team: fixture.away, runs: chase })
   _ = api.request("/tournaments/{id}/matches/{fixture.number}/result", web.Request {
     method: "PUT",
     body: :json(body.finish()),
