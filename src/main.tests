@@ -6,9 +6,9 @@ import server/access_test { Customer }
 import server/request_search
 import server/two_worlds
 import server/scenarios {
-  Checkpoint, Reply, TestClient, anonymous, as_user, becomes_true, checkpoint, consistently, kill,
-  last_as_reply, mail_relay_address, main_host, move_clock, power_loss, run_command, set_peer,
-  start, stored_rows, wait,
+  Behavior, Checkpoint, Reply, TestClient, anonymous, as_user, becomes_true, checkpoint,
+  consistently, kill, last_as_reply, mail_relay_address, main_host, move_clock, power_loss,
+  run_command, set_peer, set_peer_behavior, start, stored_rows, wait,
 }
 import ./advice
 import ./league { Match }
@@ -510,6 +510,52 @@ test "whatever fails, a result is saved if and only if every captain is mailed" 
     } else {
       expect consistently(1m, () => mail_counts(since) == [0, 0, 0, 0])
     }
+  })
+}
+
+const bad_address = "bo@exmaple.com"
+
+fn refuse_bad_address() {
+  set_peer_behavior("smtp", Behavior { response: :status(550), path: bad_address }, optional: true)
+}
+
+fn enter_first_result(scorer: TestClient, path: Str) {
+  body = scores(innings("Lions", 160), innings("Owls", 130, "19.4", all_out: true))
+  expect enter(scorer, path, 1, body).status() == 200
+}
+
+fn put_address(organizer: TestClient, path: Str, team: Str, address: Str) {
+  body = json.object().put("name", team).put("captain", address).finish()
+  expect organizer.put("{path}/captains", body).status() == 204
+}
+
+// Returns each team's `mail`, as in "sent failed sent".
+fn mail_shown(organizer: TestClient, path: Str) -> Text {
+  shown = organizer.get("{path}/captains")
+  List.filled_by(shown.int_at("teams.size"), at => shown.text_at("teams.{at}.mail")).join(" ")
+}
+
+test "a captain whose address was refused is mailed once it's corrected" {
+  with_server(() => {
+    ann = new_organizer("ann")
+    path = create_cup(ann, village_cup.replace("bo@example.com", bad_address))
+    refuse_bad_address()
+    enter_first_result(ann, path)
+    wait(5s)
+    expect mail_shown(ann, path) == "sent failed sent"
+    kill()
+    start([])
+    expect mail_shown(ann, path) == "sent failed sent"
+
+    since = checkpoint()
+    put_address(ann, path, "Owls", "bo@example.com")
+    expect becomes_true(1m, () => mail_shown(ann, path) == "sent sent sent")
+    mail = last_mail(since, "bo")
+    expect mail.header("subject") == "Village Cup: Owls are still in contention"
+    expect mail.body.starts_with("After 1 of 3 matches, Owls are still in contention.")
+
+    put_address(ann, path, "Owls", "bo@example.com")
+    expect consistently(1m, () => since.outgoing_calls("MAIL").size == 1)
   })
 }
 
