@@ -559,6 +559,99 @@ test "a captain whose address was refused is mailed once it's corrected" {
   })
 }
 
+type Side = Int where 0 <= it < 3
+type Address = usual | other | bad
+
+type MailStep = change_result | put(Side, Address) | switch_relay | lose_power | pass_three_days
+
+type MailSteps = List<MailStep> where it.size <= 10
+
+// A captain as the ticket describes one. `has_heard` is whether the relay has accepted a mail that
+// was written since the last change to a result or to their address.
+data Captain { address: Address = :usual, has_heard: Bool = false, waiting: Int = 0 }
+
+fn Captain.mail(self, has_begun: Bool) -> Text {
+  if not has_begun { return "none" }
+  if @has_heard { return "sent" }
+  if @waiting > 0 { "waiting" } else { "failed" }
+}
+
+fn address_of(side: Int, address: Address) -> Text {
+  match address {
+    :usual => "{["ann", "bo", "cy"][side]}@example.com"
+    :other => "other{side}@example.com"
+    :bad => bad_address
+  }
+}
+
+test "whatever happens to a captain's mail, the organizer is shown it and can send it again" (
+  steps: MailSteps,
+) {
+  set_time_limit(5m)
+  with_server(() => {
+    ann = new_organizer("ann")
+    path = create_cup(ann, village_cup)
+    refuse_bad_address()
+    var model = List.filled(3, Captain {}), changes = 0, is_relay_up = true
+    for step in steps {
+      since = checkpoint()
+      match step {
+        :change_result => {
+          changes += 1
+          if changes % 2 == 1 {
+            enter_first_result(ann, path)
+          } else {
+            expect ann.delete("{path}/matches/1/result").status() == 200
+          }
+
+          for edit captain in model {
+            captain.has_heard = false
+            captain.waiting += 1
+          }
+        }
+        :put(side, address) => {
+          put_address(ann, path, ["Lions", "Owls", "Foxes"][side], address_of(side, address))
+          edit captain = model[side]
+          if changes > 0 and (address != captain.address or captain.mail(true) == "failed") {
+            captain.has_heard = false
+            captain.waiting += 1
+          }
+
+          captain.address = address
+        }
+        :switch_relay => {
+          is_relay_up = not is_relay_up
+          set_peer("smtp", if is_relay_up { :ok } else { :down }, optional: true)
+          if is_relay_up { refuse_bad_address() }
+          wait(30m, jumps: 10)
+        }
+        :lose_power => {
+          power_loss()
+          start([])
+        }
+        :pass_three_days => {
+          wait(75h, jumps: 20)
+          for edit captain in model { captain.waiting = 0 }
+        }
+      }
+
+      wait(10s)
+      var mails = 0
+      for side, edit captain in model {
+        if not is_relay_up { continue }
+        sent = replace(edit captain.waiting, 0)
+        if sent == 0 or captain.address is :bad { continue }
+        expect since.outgoing_calls("MAIL {address_of(side, captain.address)}").size == sent
+        captain.has_heard = true
+        mails += sent
+      }
+
+      expect since.outgoing_calls("MAIL").size == mails
+      expect mail_shown(ann, path) == model.map(captain => captain.mail(changes > 0)).join(" ")
+    }
+  })
+}
+
 // Returns a client that has a new key, and the key's path.
 fn new_scorer(organizer: TestClient, path: Str, name: Str) -> (TestClient, Text) {
   made = organizer.post("{path}/keys", json.object().put("label", name).finish())
