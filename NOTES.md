@@ -1,8 +1,7 @@
 # Notes
 
 ## Open questions
-SPEC.md leaves these open. Each says what the service does today.
-- **Should a mail that was given up be sent later?** It isn't, even once the relay is back or the organizer has corrected the address. So a captain can miss the last mail of the season, and the organizer isn't told.
+None.
 
 ## Rules that must always hold
 1. A team is never told that it's eliminated while some combination of the remaining results lets it qualify.
@@ -10,8 +9,9 @@ SPEC.md leaves these open. Each says what the service does today.
 3. 19.4 overs is 118 balls, and a ball digit above five is refused.
 4. A side that's bowled out is charged its full quota of overs, and net run rate comes from exact ball counts.
 5. After each result, every captain is mailed their own scenarios, even if the server or the mail relay fails in between.
-6. Only a tournament's organizer and its scorers can change its results, and only the organizer can see its captains' addresses.
+6. Only a tournament's organizer and its scorers can change its results, and only the organizer can see its captains' addresses or their `mail`.
 7. The table is in the order that decides who qualifies, and no result is saved that couldn't have happened, by the line in README.md. None within that line is refused.
+8. An organizer is never shown `sent` unless the relay has accepted that team's present scenarios for its present address.
 
 ## Other rules
 Organizers
@@ -41,7 +41,9 @@ Scenarios
 Mail
 - Correcting or withdrawing a result mails every captain too, and nothing limits how often that's done. Sending the same result again mails nobody.
 - A mail has the scenarios as they are when it's sent, so mails that were held up may all say the same.
-- A mail can arrive twice after a crash. One that the relay won't take is given up after three days, or at once if it refuses the address, and that's only logged.
+- A mail can arrive twice after a crash. One that the relay won't take is given up after three days, or at once if it refuses the address. The reason is only logged, and it isn't sent again until the organizer asks or a result changes.
+- Mail that's waiting goes to a captain's new address, as well as the mail for the change. Any change to an address's spelling, even to its case, is a change.
+- In a tournament from before `mail` was kept, mail that was already queued shows `none` until it's accepted, and isn't shown as `waiting` or `failed`.
 
 Limits
 - A tournament has 2 to 16 teams, which meet once or twice, and 1 to 100 overs a side. A name has at most 80 characters. The teams and the schedule can't be changed afterward.

@@ -53,12 +53,27 @@ The spectators' page is http://127.0.0.1:8080/tournaments/ID/table.
 | `POST /tournaments` | Organizers | Without `matches` it makes the schedule. `"meetings": 2` is a double round robin |
 | `GET /tournaments` | Organizers | Lists their own |
 | `DELETE /tournaments/ID` | Its organizer | Also ends its keys and its waiting mail |
-| `GET`, `PUT /tournaments/ID/captains` | Its organizer | `PUT` takes one team's `name` and `captain` |
+| `GET`, `PUT /tournaments/ID/captains` | Its organizer | `GET` has each team's `name`, `captain` and `mail`. `PUT` takes one team's `name` and `captain` |
 | `POST`, `GET /tournaments/ID/keys`, `DELETE …/keys/KEY_ID` | Its organizer | Ten minutes after logging in, `POST` needs `password` too |
 | `PUT`, `DELETE /tournaments/ID/matches/N/result` | Its organizer and scorers | Enter, correct or withdraw a result. Add `overs` for a shortened match, or send just `{"no_result": true}` |
 | `GET /tournaments/ID` | Anyone | The table and the matches |
 | `GET /tournaments/ID/scenarios` | Anyone | Each team's `status` and `paths` |
 | `GET /tournaments/ID/table`, `…/events` | Anyone | The page, and its stream of `changed` events |
+
+## Did the captain hear?
+
+In the list of captains, a team's `mail` is the first of these that applies.
+
+| `mail` | Meaning |
+|-|-|
+| `none` | No result has ever been entered. A tournament from an earlier release may also show this, until that captain's next mail |
+| `sent` | The relay has accepted a mail that was written since the last change to any result or to that address. `SMTP=log` counts as accepting |
+| `waiting` | A mail is still being tried |
+| `failed` | It was given up, for a refused address or after three days |
+
+Once a result has ever been entered, `PUT /tournaments/ID/captains` mails that captain their present
+scenarios, unless the address is unchanged and its `mail` is `sent` or `waiting`. So to send a failed
+mail again, put the same address.
 
 ## Which scores are refused
 

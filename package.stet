@@ -7,5 +7,6 @@ limits src/main.stet
   // `including` lets an operator link a subfolder to another disk, which they name in MORE_DATA.
   may edit ($DATA or data) including $MORE_DATA
   may connect to $SMTP
-  // Any other code has to show that it acts for the organizer before it reads an address.
-  only src/mailing may use src/state.State.address_to_mail
+  // Any other code has to show that it acts for the organizer before it reads an address, or
+  // what became of its mail.
+  only src/mailing may use src/state.State.address_to_mail, src/state.State.delivery, src/state.State.edit_delivery

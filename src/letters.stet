@@ -7,14 +7,13 @@ pub fn subject(tournament: Tournament, advice: Advice) -> Text {
   "{tournament.name}: {advice.team} {headline(advice.status)}"
 }
 
-// `at` is the position of the match whose result led to this mail.
-pub fn body(tournament: Tournament, at: Int, advice: Advice) -> Text {
+// `at` is the position of the match whose result led to this mail, if one did.
+pub fn body(tournament: Tournament, at: Int?, advice: Advice) -> Text {
   matches = tournament.league.matches
   played = matches.count(fixture => fixture.outcome is not none)
-  var parts: List<Text> = [
-    news(tournament, at),
-    "After {played} of {matches.size} matches, {advice.team} {headline(advice.status)}.",
-  ]
+  var parts = List<Text>()
+  if at is some(position) { parts.push(news(tournament, position)) }
+  parts.push("After {played} of {matches.size} matches, {advice.team} {headline(advice.status)}.")
 
   for number, path in advice.paths {
     parts.push(

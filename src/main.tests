@@ -705,11 +705,13 @@ test "only the organizer sees or changes a captain, and waiting mail goes to the
     expect bo.put("{path}/captains", change).status() == 403
     expect ann.put("{path}/captains", change.replace("Owls", "Moles")).status() == 400
     expect ann.put("{path}/captains", change).status() == 204
-    expect ann.get("{path}/captains").json_at("teams.1") == change
+    expect ann.get("{path}/captains").json_at("teams.1")
+      == `{"name":"Owls","captain":"new@example.com","mail":"waiting"}`
 
     since = checkpoint()
     set_peer("smtp", :ok)
-    expect becomes_true(10m, () => since.outgoing_calls("MAIL").size == 4)
+    expect becomes_true(10m, () => since.outgoing_calls("MAIL").size == 5)
+    expect since.outgoing_calls("MAIL new@example.com").size == 2  // for the result and the change
     expect mail_counts(since) == [1, 0, 1, 1] and last_mail(since, "new").contains("Owls are")
   })
 }
@@ -761,8 +763,10 @@ test "deleting a tournament ends its keys and its mail, and forgets its captains
     since = checkpoint()
     set_peer("smtp", :ok)
     expect anonymous().get(path).status() == 404 and stored_rows("captains").is_empty()
+    expect stored_rows("deliveries").is_empty()
     expect enter(sam, path, 1, win("Lions", "Owls")).status() == 401
     expect consistently(3m, () => since.outgoing_calls("MAIL").is_empty())
+    expect stored_rows("deliveries").is_empty() and stored_rows("kit_jobs").is_empty()
   })
 }
 

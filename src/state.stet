@@ -8,6 +8,7 @@ import server/api_keys
 import server/http { SignedIn }
 import server/saved_state { Tx }
 import server/store
+import ./deliveries { Delivery, MailStatus }
 import ./league { League, Team }
 import ./mailing
 
@@ -27,6 +28,9 @@ pub data Tournament {
   league: League,
   revision: Int = 0,
 } where teams.size == league.team_count
+
+// It may since have been withdrawn.
+pub fn Tournament.has_had_result(self) -> Bool { @revision > 0 }
 
 // Whether the two have the same teams, overs, places and schedule.
 fn Tournament.has_same_format(self, other: Tournament) -> Bool {
@@ -63,6 +67,7 @@ pub type State {
 
   // By tournament and team. Other modules only reach them through captains.stet.
   captains: store.Table<(Text, Team), Email> = store.Table(),
+  deliveries: store.Table<(Text, Team), Delivery> = store.Table(),
 }
 
 pub State is store.Tables
@@ -71,6 +76,11 @@ pub const database = saved_state.Database<State>.new()
 
 fn State.has_captains(self, id: Str, team_count: Size) -> Bool {
   every team in 0..team_count { @captains.has((id, team)) }
+}
+
+fn State.has_new_mail(self, before: State, id: Str, team: Team) -> Bool {
+  delivery = @delivery(id, team)
+  delivery.queued > before.delivery(id, team).queued and delivery.status() is :waiting
 }
 
 // Whether the change is made with one of this tournament's keys. The library refuses a change whose
@@ -85,9 +95,10 @@ pub State is saved_state.Stored {
 
   // Every change passes through here, whichever route made it.
   fn add_to_change(before: State, edit after: State, edit tx: Tx) {
-    _ = after.tournaments.all_changes(before.tournaments, (id, was, now) => {
+    tournaments = copy after.tournaments
+    _ = tournaments.all_changes(before.tournaments, (id, was, now) => {
       if (was, now) is (some(earlier), some(later)) {
-        mailing.notify_captains(edit tx, id, earlier, later)
+        mailing.notify_captains(edit after, edit tx, id, earlier, later)
       }
 
       true
@@ -95,7 +106,8 @@ pub State is saved_state.Stored {
   }
 
   fn rules(before: State, after: State, edit tx: Tx) {
-    State { tournaments, captains } = after  // A new table won't compile until it's listed here.
+    // A new table won't compile until it's listed here.
+    State { tournaments, captains, deliveries } = after
 
     is_allowed = tournaments.all_changes(before.tournaments, (id, was, now) => match (was, now) {
       (some(earlier), some(later)) => later.organizer == earlier.organizer
@@ -153,6 +165,31 @@ pub State is saved_state.Stored {
     })
 
     tx.guard_rule("a change of results leaves a mail waiting for each captain", is_mailed)
+
+    // Otherwise the organizer could be shown `sent` for old scenarios, or for an old address.
+    results_are_news = tournaments.all_changes(before.tournaments, (id, was, now) => {
+      (some(earlier), some(later)) = (was, now) else return true
+      later.league.matches == earlier.league.matches
+        or every team in 0..later.teams.size { after.has_new_mail(before, id, team) }
+    })
+
+    addresses_are_news = captains.all_changes(before.captains, ((id, team), was, now) => {
+      was is none
+        or now is none
+        or tournaments.get(id)?.has_had_result() != true
+        or after.has_new_mail(before, id, team)
+    })
+
+    tx.guard_rule(
+      "a change of results or of address puts a captain's earlier mail out of date",
+      results_are_news and addresses_are_news,
+    )
+
+    are_captains = deliveries.all_changes(
+      before.deliveries,
+      (key, _, now) => (now is not none) == captains.has(key),
+    )
+    tx.guard_rule("a captain's mail is on record for as long as the captain is", are_captains)
 
     own_captains = captains.all_changes(before.captains, ((id, _), _, _) => {
       (tournaments.get(id) else before.tournaments.get(id))?.organizer == tx.user_id

@@ -18,9 +18,9 @@ fn broken_rule(user_id: Str, make_edit: fn(edit State)) -> Text? {
   tx.broken_rule.map(rule => "{rule.text()}")
 }
 
-fn add_tournament(edit state: State, id: Str) {
-  state.tournaments.insert(id, named(new_league(2, 1)))
-  for team in 0..2 { state.captains.insert((id, team), "captain@example.com") }
+fn add_tournament(edit state: State, id: Str, cup: Tournament = named(new_league(2, 1))) {
+  state.tournaments.insert(id, cup)
+  for team in 0..cup.teams.size { state.captains.insert((id, team), "captain@example.com") }
 }
 
 fn abandon_match(edit state: State, revision: Int) {
@@ -103,7 +103,7 @@ test "a result that an earlier release accepted may stay, but excuses no other" 
   mistyped = played(true, innings(150), each(innings(251, 90), innings(151, 11), innings(241)))
   var before = State {}, cup = named(new_league(3, 1))
   cup.league.matches[0].outcome = mistyped
-  before.tournaments.insert("cup", cup)
+  add_tournament(edit before, "cup", cup)
 
   outcome: Outcome = each(:no_result, mistyped)
   var after = copy before, tx = saved_state.fake_tx("ann", Moment.epoch())
@@ -125,7 +125,7 @@ test "each team has a captain" {
 
 test "any change queues a mail to each captain for each result that it edits, and no other mail" {
   var before = State {}
-  for id in ["cup", "shield"] { before.tournaments.insert(id, named(new_league(3, 1))) }
+  for id in ["cup", "shield"] { add_tournament(edit before, id, named(new_league(3, 1))) }
 
   edited = each(0..=3)
   var after = copy before, tx = saved_state.fake_tx("ann", Moment.epoch())
@@ -137,4 +137,21 @@ test "any change queues a mail to each captain for each result that it edits, an
   saved_state.run_rules(before, after, edit tx)
   expect tx.broken_rule is none
   expect mailing.count_waiting(tx, "cup") == 3 * edited and mailing.count_waiting(tx, "shield") == 0
+}
+
+test "once there's been a result, an address can't change without a new mail" {
+  (revision, is_mailed) = (each(0, 1), each(false, true))
+  var before = State {}
+  add_tournament(edit before, "cup", Tournament { ..named(new_league(2, 1)), revision })
+
+  var after = copy before, tx = saved_state.fake_tx("ann", Moment.epoch())
+  after.set_captain("cup", 1, "new@example.com")
+  after.edit_delivery("cup", if is_mailed { 1 } else { 0 }, delivery => delivery.add_mail())
+  saved_state.run_rules(before, after, edit tx)
+  expect (tx.broken_rule is none) == (revision == 0 or is_mailed)
+}
+
+test "no mail is on record for a captain who isn't there" {
+  expect broken_rule("ann", state => state.edit_delivery("shield", 0, it => it.add_mail()))
+    == "a captain's mail is on record for as long as the captain is"
 }

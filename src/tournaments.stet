@@ -8,8 +8,9 @@ import server/verbs { Verbs }
 import ./access
 import ./fixtures
 import ./league { League, Match }
+import ./mailing
 import ./overs
-import ./replies { Entrant }
+import ./replies
 import ./state { Email, Name, State, Tournament, database, find_team }
 import ./views
 
@@ -21,6 +22,7 @@ pub fn add_routes(edit router: http.Router<Text>) {
   router.write("PUT /tournaments/:id/captains", change_captain)
 }
 
+data Entrant is Json { name: Name, captain: Email }
 data Pairing is Json { home: Text, away: Text }
 
 // The search for scenarios takes a second or two for each team at this size, and minutes at 20.
@@ -142,7 +144,7 @@ fn change_captain(caller: SignedIn<Text>, request: Request, id: Str, entrant: En
       find_team(tournament.teams, entrant.name),
       "isn't in this tournament",
     )
-    state.set_captain(id, team, entrant.captain)
+    mailing.readdress(edit state, edit tx, id, team, entrant.captain)
     http.empty(204)
   })
 }
