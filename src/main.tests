@@ -6,9 +6,9 @@ import server/access_test { Customer }
 import server/request_search
 import server/two_worlds
 import server/scenarios {
-  Behavior, Checkpoint, Reply, TestClient, anonymous, as_user, becomes_true, checkpoint,
-  consistently, kill, last_as_reply, mail_relay_address, main_host, move_clock, power_loss,
-  run_command, set_peer, set_peer_behavior, start, stored_rows, wait,
+  Behavior, Checkpoint, PeerResponse, Reply, TestClient, anonymous, as_user, becomes_true,
+  checkpoint, consistently, day, kill, last_as_reply, mail_relay_address, main_host, move_clock,
+  power_loss, run_command, set_peer, set_peer_behavior, start, stored_rows, wait,
 }
 import ./advice
 import ./league { Match }
@@ -556,6 +556,157 @@ test "a captain whose address was refused is mailed once it's corrected" {
 
     put_address(ann, path, "Owls", "bo@example.com")
     expect consistently(1m, () => since.outgoing_calls("MAIL").size == 1)
+  })
+}
+
+test "before any result, a change of address mails nobody" {
+  with_server(() => {
+    ann = new_organizer("ann")
+    path = create_cup(ann, village_cup)
+    since = checkpoint()
+    expect mail_shown(ann, path) == "none none none"
+    put_address(ann, path, "Owls", bad_address)
+    expect consistently(1m, () => since.outgoing_calls("").is_empty())
+    expect mail_shown(ann, path) == "none none none"
+  })
+}
+
+test "mail that's given up after three days can be sent again, to one captain" {
+  outage: PeerResponse = each(:down, :stall, :status(451))
+  with_server(() => {
+    ann = new_organizer("ann")
+    path = create_cup(ann, village_cup)
+    set_peer("smtp", outage)
+    enter_first_result(ann, path)
+    put_address(ann, path, "Owls", "bo@example.com")
+    expect stored_rows("kit_jobs").size == 3
+
+    // The three days count from the first failure, which takes a stalled relay ten minutes. Its
+    // tries are twenty minutes apart, so with one of these waits the days end during a try.
+    wait(1h)
+    wait(70h + each(0m, 7m, 14m))
+    expect mail_shown(ann, path) == "waiting waiting waiting"
+    wait(2h)
+    expect mail_shown(ann, path) == "failed failed failed"
+
+    since = checkpoint()
+    set_peer("smtp", :ok)
+    put_address(ann, path, "Owls", "bo@example.com")
+    wait(30m)
+    expect mail_shown(ann, path) == "failed sent failed"
+    expect since.outgoing_calls("MAIL").size == 1 and last_mail(since, "bo").contains("Owls are")
+
+    expect enter(ann, path, 2, win("Foxes", "Lions")).status() == 200
+    expect becomes_true(1m, () => mail_shown(ann, path) == "sent sent sent")
+  })
+}
+
+test "the mail for a new address outlasts an outage and a crash, and spectators hear nothing" {
+  with_server(() => {
+    ann = new_organizer("ann")
+    path = create_cup(ann, village_cup)
+    enter_first_result(ann, path)
+    expect becomes_true(1m, () => mail_shown(ann, path) == "sent sent sent")
+    (shown, since) = (anonymous().get(path).body, checkpoint())
+
+    // A stream's first event only says that it's open.
+    watcher = anonymous().stream("{path}/events")
+    set_peer("smtp", :down)
+    put_address(ann, path, "Lions", "new@example.com")
+    expect watcher.read_for(5s).size == 1 and mail_shown(ann, path) == "waiting sent sent"
+
+    kill()
+    start([])
+    returned = anonymous().stream("{path}/events")
+    expect mail_shown(ann, path) == "waiting sent sent"
+    set_peer("smtp", :ok)
+    expect becomes_true(10m, () => mail_shown(ann, path) == "sent sent sent")
+    expect since.outgoing_calls("MAIL").size == 1 and last_mail(since, "new").contains("Lions are")
+    expect returned.read_for(5s).size == 1 and anonymous().get(path).body == shown
+  })
+}
+
+test "a mail that the relay confirms after a change doesn't count as sent" {
+  change = each("result", "address", "address and back")
+  with_server(() => {
+    ann = new_organizer("ann")
+    path = create_cup(ann, village_cup)
+    since = checkpoint()
+    set_peer("smtp", :slow(10s))
+    enter_first_result(ann, path)
+    wait(5s)
+
+    // The relay has the first mails, but hasn't said so yet. It puts off any later ones.
+    set_peer("smtp", :status(451))
+    if change == "result" {
+      expect ann.delete("{path}/matches/1/result").status() == 200
+    } else {
+      put_address(ann, path, "Owls", "new@example.com")
+      if change == "address and back" { put_address(ann, path, "Owls", "bo@example.com") }
+    }
+
+    wait(1m)
+    expect last_mail(since, "bo").contains("After 1 of 3 matches")
+    expect mail_shown(ann, path)
+      == if change == "result" { "waiting waiting waiting" } else { "sent waiting sent" }
+  })
+}
+
+test "a captain's mail is only shown as failed once none is still being tried" {
+  with_server(() => {
+    ann = new_organizer("ann")
+    path = create_cup(ann, village_cup)
+    set_peer("smtp", :down)
+    enter_first_result(ann, path)
+    wait(day * 2)
+    put_address(ann, path, "Owls", "new@example.com")
+    wait(day * 2)
+    expect mail_shown(ann, path) == "failed waiting failed"
+    wait(day * 2)
+    expect mail_shown(ann, path) == "failed failed failed"
+  })
+}
+
+test "several requests at once to send a failed mail again send just one" {
+  with_server(() => {
+    ann = new_organizer("ann")
+    path = create_cup(ann, village_cup)
+    set_peer("smtp", :status(550))
+    since = checkpoint()
+    enter_first_result(ann, path)
+    expect becomes_true(1m, () => mail_shown(ann, path) == "failed failed failed")
+    expect since.was_logged("550") and not since.places_reached("bo@example.com").has(:log)
+
+    set_peer("smtp", :ok)
+    simulate(only: [], () => {
+      _ = tasks.map_index(3, _ => put_address(ann, path, "Owls", "bo@example.com"))
+    })
+
+    wait(1m)
+    expect since.outgoing_calls("MAIL").size == 1 and mail_shown(ann, path) == "failed sent failed"
+  })
+}
+
+test "whatever fails as a result and an address change together, `sent` is true and comes at last" {
+  with_server(() => {
+    ann = new_organizer("ann")
+    path = create_cup(ann, village_cup)
+    since = checkpoint()
+    enter_first_result(ann, path)
+    expect becomes_true(1m, () => mail_shown(ann, path) == "sent sent sent")
+
+    simulate(() => {
+      _ = tasks.all(
+        () => enter(ann, path, 2, win("Foxes", "Lions")),
+        () => ann.put("{path}/captains", `{"name":"Owls","captain":"new@example.com"}`),
+      )
+      wait(2s)
+    })
+
+    expect becomes_true(30m, () => mail_shown(ann, path) == "sent sent sent")
+    address = ann.get("{path}/captains").text_at("teams.1.captain")
+    played = if anonymous().get(path).contains(`"team":"Foxes","runs"`) { 2 } else { 1 }
+    expect since.outgoing_calls("MAIL {address}").any(it => it.contains("After {played} of 3"))
   })
 }
 
