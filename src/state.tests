@@ -155,3 +155,15 @@ test "no mail is on record for a captain who isn't there" {
   expect broken_rule("ann", state => state.edit_delivery("shield", 0, it => it.add_mail()))
     == "a captain's mail is on record for as long as the captain is"
 }
+
+test "a captain from before mail was on record can be mailed without a change of address" {
+  var state = State {}, tx = saved_state.fake_tx("ann", Moment.epoch())
+  add_tournament(edit state, "cup", Tournament { ..named(new_league(2, 1)), revision: 1 })
+  expect state.delivery("cup", 1).status() is :unqueued
+
+  for _ in 0..2 {
+    mailing.readdress(edit state, edit tx, "cup", 1, "captain@example.com")
+  }
+
+  expect state.delivery("cup", 1).status() is :waiting and mailing.count_waiting(tx, "cup") == 1
+}
