@@ -118,11 +118,14 @@ Proved:
   keys are a tournament's is only tested.
 - **Scores.** No route saves a result that's over the line above, and the check of a sent result passes
   any that's within it and names the match's teams. Which code a refusal gets is only tested.
-- **Addresses.** Changing a captain's address makes no difference to any tournament's table, page,
-  events, or the data that its scenarios come from. Nor does it to the captains, or the refusal, that
-  another organizer gets. That's the only way in which a route can read an address, since `stet check`
-  keeps the other for the mailer. The proof is in src/privacy.stet, and leaves out writes, timing and
-  what the mailer does.
+- **Addresses.** Changing a captain's address or `mail` makes no difference to any tournament's table,
+  page, events, or the data that its scenarios come from. Nor does it to the captains, or the refusal,
+  that another organizer gets. That list is the only way in which a route can read either, since
+  `stet check` keeps the others for the mailer. The proof is in src/privacy.stet, and leaves out
+  writes, timing and what the mailer does.
+- **Mail.** A try only counts as accepted if the relay accepted it. Recording how a mail ended only
+  turns `mail` to `sent` if it was accepted, and is marked as written since that captain's latest mail
+  was queued. That it's marked rightly, and recorded for the right captain, is only tested.
 - **Starting.** The data is only opened once the mail settings have been read without an error. Which
   settings are errors is only tested.
 
@@ -131,6 +134,8 @@ Checked at run time:
   only if it guarantees a place.
 - Every change that edits a result queues the captains' mail, and is refused if it leaves fewer mails
   waiting than there are captains. That each captain has one of them is only tested.
+- A change is refused unless each captain whose results or address it edits has a new mail on record,
+  and shows `waiting`. Before the first result, an address can change without one.
 
 Only tested:
 - That a team is told it's out or through as soon as the rules in NOTES.md allow, and that one in
@@ -143,6 +148,8 @@ Only tested:
   what the path does.
 - That every captain's mail is delivered, through crashes, disk faults and relay outages. After three
   days of those, or a refusal of the address, it's given up.
+- That `mail` shows the right one of its four values, and that putting an address mails just whom it
+  should. These are compared with a model, through refusals, outages and power failures.
 - That a valid request is accepted, and that no reply to an outsider, even to a write, differs between
   two runs with different addresses.
 - That spectators are told of each change, and that the page's script shows it, through slow or bad

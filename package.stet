@@ -9,4 +9,5 @@ limits src/main.stet
   may connect to $SMTP
   // Any other code has to show that it acts for the organizer before it reads an address, or
   // what became of its mail.
-  only src/mailing may use src/state.State.address_to_mail, src/state.State.delivery, src/state.State.edit_delivery
+  only src/mailing may use src/state.State.address_to_mail, src/state.State.delivery
+  only src/mailing, src/privacy may use src/state.State.edit_delivery

@@ -134,6 +134,8 @@ fn work_out(notice: Notice, tournament: Tournament) -> Advice {
 
 // Returns none if the mail has to be written again, and fails if it's worth another try.
 fn Mailer.send(self, notice: Notice) -> Ending? {
+  claim if succeeds and result is some(:accepted(_)) { mail.try_send_smtp_if returned :done(_) }
+
   facts = look_up(notice) else return :given_up
   advice = work_out(notice, facts.tournament)
   address = smtp.Address.parse_international(facts.captain) else panic("a saved address is valid")

@@ -1,8 +1,9 @@
-// Proves that what's read of a tournament doesn't depend on any captain's address, unless the
-// caller is that captain's organizer. Nothing calls this code.
+// Proves that what's read of a tournament doesn't depend on any captain's address or mail, unless
+// the caller is that captain's organizer. Nothing calls this code.
 import error
 import markup
 import server/http { SignedIn }
+import ./deliveries { Delivery }
 import ./league { Team }
 import ./replies
 import ./state { Email, State, Tournament }
@@ -31,28 +32,31 @@ fn public_replies(state: State, id: Str) -> Public {
   }
 }
 
-pub fn address_changes_no_public_reply(
+pub fn captain_changes_no_public_reply(
   edit state: State,
   asked_id: Str,
   id: Str,
   team: Team,
   address: Email,
+  delivery: Delivery,
 ) -> ProofOnly<Bool> fails nothing {
   claim result
 
   before = public_replies(state, asked_id)
   state.set_captain(id, team, address)
+  state.edit_delivery(id, team, it => it = delivery)
   proof_only(identical(before, public_replies(state, asked_id)))
 }
 
-// `captains_for` is the only way in which a route can read an address, so this covers new ones too.
-pub fn address_is_hidden_from_other_organizers(
+// `captains_for` is the only way in which a route can read either, so this covers new ones too.
+pub fn captain_is_hidden_from_other_organizers(
   edit state: State,
   caller: SignedIn<Text>,
   asked_id: Str,
   id: Str,
   team: Team,
   address: Email,
+  delivery: Delivery,
 ) -> ProofOnly<Bool> fails nothing {
   claim result
 
@@ -63,6 +67,7 @@ pub fn address_is_hidden_from_other_organizers(
     outcome(() => replies.captains(state, caller, asked_id)),
   )
   state.set_captain(id, team, address)
+  state.edit_delivery(id, team, it => it = delivery)
   after = (
     outcome(() => state.captains_for(caller, asked_id)),
     outcome(() => replies.captains(state, caller, asked_id)),
