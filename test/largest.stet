@@ -3,6 +3,7 @@ import exec
 import json { Json }
 import random
 import settings
+import tasks
 import web
 
 data Joined is Json { token: Text }
@@ -14,6 +15,8 @@ data Tournament is Json { id: Text, table: List<Row>, matches: List<Fixture> }
 data Path is Json {}
 data Advice is Json { team: Text, status: Text, paths: List<Path> }
 data Scenarios is Json { teams: List<Advice> }
+data Contact is Json { mail: Text }
+data Captains is Json { teams: List<Contact> }
 
 const team_count = 16
 const qualifiers = 8
@@ -65,6 +68,19 @@ fn enter(api: web.Client, id: Str, fixture: Fixture, edit rng: random.Rng) {
   })
 }
 
+// Changes one address, and waits until every captain has heard.
+fn change_captain(api: web.Client, id: Str, team: Str) {
+  path: Url = "/tournaments/{id}/captains"
+  body = json.encode(Entrant { name: team, captain: "new@example.com" })
+  _ = api.request(path, web.Request { method: "PUT", body: :json(body) })
+  for _ in 0..600 {
+    if api.get_json<Captains>(path).teams.count(it => it.mail == "sent") == team_count { return }
+    _ = tasks.sleep(100ms)
+  }
+
+  panic("a captain's mail wasn't sent")
+}
+
 fn main() {
   url = settings.url("URL") else panic("URL isn't set")
   var api = web.Client { site: web.site(url), timeout: 2m }, server = start(), rng = random.new(1)
@@ -96,5 +112,6 @@ fn main() {
     }
   }
 
+  change_captain(api, cup.id, cup.table[0].team)
   if exec.stop(server, :term, 30s) is not :exited(0) { panic("the server didn't stop cleanly") }
 }
