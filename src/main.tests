@@ -8,7 +8,7 @@ import server/two_worlds
 import server/scenarios {
   Behavior, Checkpoint, PeerResponse, Reply, TestClient, anonymous, as_user, becomes_true,
   checkpoint, consistently, day, kill, last_as_reply, mail_relay_address, main_host, move_clock,
-  power_loss, run_command, set_peer, set_peer_behavior, start, stored_rows, wait,
+  power_loss, run_command, set_disk_fault, set_peer, set_peer_behavior, start, stored_rows, wait,
 }
 import ./advice
 import ./league { Match }
@@ -707,6 +707,24 @@ test "whatever fails as a result and an address change together, `sent` is true 
     address = ann.get("{path}/captains").text_at("teams.1.captain")
     played = if anonymous().get(path).contains(`"team":"Foxes","runs"`) { 2 } else { 1 }
     expect since.outgoing_calls("MAIL {address}").any(it => it.contains("After {played} of 3"))
+  })
+}
+
+test "mail that a full disk holds up is sent once, and shown as sent, when there's room" {
+  with_server(() => {
+    ann = new_organizer("ann")
+    path = create_cup(ann, village_cup)
+    set_peer("smtp", :down)
+    for by_runs in 1..=10 { _ = enter(ann, path, 1, win("Lions", "Owls", by_runs)) }
+    set_disk_fault(:full)
+    expect enter(ann, path, 2, win("Foxes", "Lions")).status() == 507
+
+    since = checkpoint()
+    set_peer("smtp", :ok)
+    expect consistently(2m, () => mail_shown(ann, path) == "waiting waiting waiting")
+    set_disk_fault(:ok)
+    wait(10m)
+    expect since.outgoing_calls("MAIL").size == 30 and mail_shown(ann, path) == "sent sent sent"
   })
 }
 
