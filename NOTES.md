@@ -23,7 +23,7 @@ The table
 
 Results
 - A result that's already saved stays, even if it's over the line, and can be corrected or withdrawn. Sending it again as it is gets the refusal.
-- A chase with too many runs that's also too far ahead gets `beyond_target` if it ended early, and `too_many_runs` if it used all its overs.
+- A chase with too many runs that's also too far ahead gets `beyond_target` if it ended early, and `too_many_runs` if it used all its overs. Over 9,999 runs is refused as a bad field, before any of those checks.
 - A shortened match has one reduced quota for both sides, and that's what a side that's bowled out is charged. For a revised target, enter the first side's par score in the second side's overs.
 - A match with no result adds nothing to net run rate, and a team with no completed match has a rate of zero.
 - Rates are shown to three places, but compared exactly. Team names are matched without regard to case.
