@@ -8,10 +8,12 @@ None.
 2. A team that's told it has qualified, or that does all that one of its paths asks, does qualify. A margin that's called final can stand in for the path's net run rates.
 3. 19.4 overs is 118 balls, and a ball digit above five is refused.
 4. A side that's bowled out is charged its full quota of overs, and net run rate comes from exact ball counts.
-5. After each result, every captain is mailed their own scenarios, even if the server or the mail relay fails in between.
-6. Only a tournament's organizer and its scorers can change its results, and only the organizer can see its captains' addresses or their `mail`.
-7. The table is in the order that decides who qualifies, and no result is saved that couldn't have happened, by the line in README.md. None within that line is refused.
+5. After each result or first innings, every captain is mailed their own scenarios, even if the server or the mail relay fails in between.
+6. Only a tournament's organizer and its scorers can change its results or first innings, and only the organizer can see its captains' addresses or their `mail`.
+7. The table is in the order that decides who qualifies, and no result or first innings is saved that couldn't have happened, by the line in README.md. None within that line is refused.
 8. An organizer is never shown `sent` unless the relay has accepted that team's present scenarios for its present address.
+9. Every outcome of a chase, in a reply or a mail, is exactly what the table and the scenarios show once that ending is entered as the result.
+10. A first innings changes nobody's points, net run rate, status or paths.
 
 ## Other rules
 Organizers
@@ -28,6 +30,13 @@ Results
 - A match with no result adds nothing to net run rate, and a team with no completed match has a rate of zero.
 - Rates are shown to three places, but compared exactly. Team names are matched without regard to case.
 
+The innings break
+- A match that has a result gets `already_played` before the innings' teams or scores are checked. Asking for its chase without a first innings gets `no_innings`.
+- Withdrawing the result of a match that has none leaves its first innings alone.
+- A chase that's asked for with `first` and `runs` ignores any innings that's saved for that match. `runs` or `overs` without the rest gets 400, and a blank one counts as left out.
+- Each chase takes every other match at its break as still to be played.
+- A chase that finishes over five runs past its target can be a result, but has no bands.
+
 Scenarios
 - A tie on points counts as able to go either way until both teams have played all their matches. So a team can stay in contention when only a freak margin would save it, and isn't told that it has qualified while one could put it out.
 - A team's next match is its first unplayed one in the schedule. Results may be entered in any order.
@@ -40,8 +49,10 @@ Scenarios
 
 Mail
 - Correcting or withdrawing a result mails every captain too, and nothing limits how often that's done. Sending the same result again mails nobody.
-- A mail has the scenarios as they are when it's sent, so mails that were held up may all say the same.
-- A mail can arrive twice after a crash. One that the relay won't take is given up after three days, or at once if it refuses the address. The reason is only logged, and it isn't sent again until the organizer asks or a result changes.
+- A result that ends an innings break sends each captain one mail, not two.
+- A mail has the scenarios and the chases as they are when it's sent, so mails that were held up may all say the same. One for a first innings gives the match's result if it has one by then, and says that the innings was withdrawn if it has neither.
+- A mail gives the matches at their break in the schedule's order. One gets a single line only if all of the team's outcomes agree, including those for one to four runs past the target, which a mail doesn't list.
+- A mail can arrive twice after a crash. One that the relay won't take is given up after three days, or at once if it refuses the address. The reason is only logged, and it isn't sent again until the organizer asks or a result or first innings changes.
 - Mail that's waiting goes to a captain's new address, as well as the mail for the change. Any change to an address's spelling, even to its case, is a change.
 - In a tournament from before `mail` was kept, mail that was already queued shows `none` until it's accepted, and isn't shown as `waiting` or `failed`.
 
