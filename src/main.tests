@@ -962,6 +962,142 @@ test "spectators hear of each change to their own table" {
   })
 }
 
+// Returns the path of a new village cup, in which only match 3, Owls v Foxes, is still to be
+// played.
+fn cup_before_last_match(organizer: TestClient) -> Text {
+  path = create_cup(organizer, village_cup)
+  enter_first_result(organizer, path)
+  enter_second_result(organizer, path)
+  wait(5s)
+  path
+}
+
+fn enter_second_result(scorer: TestClient, path: Str) {
+  expect enter(scorer, path, 2, scores(innings("Foxes", 150), innings("Lions", 130))).status()
+    == 200
+}
+
+fn enter_innings(
+  scorer: TestClient,
+  path: Str,
+  number: Int,
+  first: Str,
+  overs: Str? = none,
+) -> Reply {
+  quota = overs.map(given => ",\"overs\":\"{given}\"") else ""
+  scorer.put("{path}/matches/{number}/innings", "\{\"first\":{first}{quota}}")
+}
+
+test "a scorer's first innings is shown, and changes neither the table nor the scenarios" {
+  with_server(() => {
+    ann = new_organizer("ann")
+    path = cup_before_last_match(ann)
+    (sam, _) = new_scorer(ann, path, "sam")
+    (before, paths) = (anonymous().get(path), anonymous().get("{path}/scenarios").body)
+
+    entered = enter_innings(sam, path, 3, innings("owls", 160, "18.2", all_out: true))
+    expect entered.status() == 200 and entered.body == anonymous().get(path).body
+    expect entered.json_at("matches.2.innings")
+      == `{"first":{"team":"Owls","runs":160,"overs":"18.2","all_out":true},"overs":"20.0"}`
+    expect entered.json_at("table") == before.json_at("table")
+    expect anonymous().get("{path}/scenarios").body == paths
+    expect sam.put("{path}/matches/3/innings", entered.json_at("matches.2.innings")).body
+      == entered.body
+
+    // There's no result to withdraw.
+    expect sam.delete("{path}/matches/3/result").body == entered.body
+
+    corrected = enter_innings(sam, path, 3, innings("Foxes", 100, "12"), overs: "12")
+    expect corrected.json_at("matches.2.innings")
+      == `{"first":{"team":"Foxes","runs":100,"overs":"12.0","all_out":false},"overs":"12.0"}`
+    expect sam.delete("{path}/matches/3/innings").body == before.body
+  })
+}
+
+test "any result removes its match's first innings for good" {
+  ending = each(win("Owls", "Foxes"), win("Foxes", "Owls"), `{"no_result":true}`)
+  with_server(() => {
+    ann = new_organizer("ann")
+    path = cup_before_last_match(ann)
+    before = anonymous().get(path).body
+    expect enter_innings(ann, path, 3, innings("Owls", 160)).contains(`"innings"`)
+    expect enter(ann, path, 3, ending).status() == 200
+    expect not anonymous().get(path).contains(`"innings"`)
+    expect ann.delete("{path}/matches/3/result").body == before
+  })
+}
+
+test "a first innings that can't be right, or isn't the caller's to enter, changes nothing" {
+  with_server(() => {
+    ann = new_organizer("ann")
+    path = cup_before_last_match(ann)
+    (stranger, _) = new_scorer(ann, create_cup(ann, village_cup), "sam")
+    (before, since) = (anonymous().get(path).body, checkpoint())
+
+    sound = innings("Owls", 160)
+    for (refused, code) in [
+      (enter_innings(ann, path, 3, innings("Owls", 160, "18.2")), "unfinished_innings"),
+      (enter_innings(ann, path, 3, innings("Owls", 757)), "too_many_runs"),
+      (enter_innings(ann, path, 3, innings("Owls", 97, "1.4", all_out: true)), "too_many_runs"),
+      (enter_innings(ann, path, 3, innings("Owls", 160, "20.1")), "over_quota"),
+      (enter_innings(ann, path, 3, sound, overs: "12"), "over_quota"),
+      (enter_innings(ann, path, 3, innings("Owls", 160, "21"), overs: "21"), "over_quota"),
+      (enter_innings(ann, path, 3, innings("Owls", 0, "0", all_out: true)), "no_balls"),
+      (enter_innings(ann, path, 3, innings("Lions", 160)), "wrong_teams"),
+      (enter_innings(ann, path, 3, innings("Moles", 160)), "wrong_teams"),
+    ] {
+      expect refused.status() == 400 and refused.text_at("error") == code
+    }
+
+    bad_digit = enter_innings(ann, path, 3, innings("Owls", 160, "18.6", all_out: true))
+    expect bad_digit.status() == 400 and bad_digit.text_at("field") == "first.overs"
+    for body in [`{}`, win("Owls", "Foxes"), `{"no_result":true}`] {
+      expect ann.put("{path}/matches/3/innings", body).status() == 400
+    }
+
+    for played in [enter_innings(ann, path, 1, sound), ann.delete("{path}/matches/1/innings")] {
+      expect played.status() == 409 and played.text_at("error") == "already_played"
+    }
+
+    for (caller, number, status) in [
+      (ann, 4, 404),
+      (ann, 0, 404),
+      (anonymous(), 3, 401),
+      (stranger, 3, 403),
+      (new_organizer("bo"), 3, 403),
+    ] {
+      expect enter_innings(caller, path, number, sound).status() == status
+      expect caller.delete("{path}/matches/{number}/innings").status() == status
+    }
+
+    expect consistently(1m, () => since.outgoing_calls("MAIL").is_empty())
+    expect anonymous().get(path).body == before
+  })
+}
+
+test "of innings and a result that are entered at once, the result wins and other matches keep theirs" {
+  with_server(() => {
+    ann = new_organizer("ann")
+    path = create_cup(ann, village_cup)
+    (ended, late, second, third) = simulate(
+      only: [],
+      () => tasks.all(
+        () => enter(ann, path, 1, win("Lions", "Owls")).status(),
+        () => enter_innings(ann, path, 1, innings("Lions", 160)).status(),
+        () => enter_innings(ann, path, 2, innings("Foxes", 150)).status(),
+        () => enter_innings(ann, path, 3, innings("Owls", 140)).status(),
+      ),
+    )
+
+    expect (ended, second, third) == (200, 200, 200) and late is 200 | 409
+    shown = anonymous().get(path)
+    expect shown.int_at("table.0.points") == 2
+      and not shown.json_at("matches.0").contains("innings")
+    expect shown.int_at("matches.1.innings.first.runs") == 150
+    expect shown.int_at("matches.2.innings.first.runs") == 140
+  })
+}
+
 // A revoked key isn't among the leavers, who are only tried on reads. A scene above covers it.
 fn set_up_customer(name: Str) -> Customer {
   organizer = new_organizer(name)
@@ -982,6 +1118,7 @@ fn set_up_customer(name: Str) -> Customer {
     win("Lions", "Owls").replace(`{"first"`, `{"no_result":false,"overs":"20","first"`),
   )
   _ = enter(owner, path, 2, `{"no_result":true}`)
+  _ = enter_innings(scorer, path, 3, innings("Lions", 160), overs: "20")
   _ = owner.put(
     "{path}/captains",
     json.object().put("name", "Owls").put("captain", "{name}@example.com").finish(),

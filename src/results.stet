@@ -17,7 +17,7 @@ pub fn add_routes(edit router: http.Router<Text>) {
   })
 }
 
-data SentInnings is Json { team: Text, runs: Runs, overs: Overs, all_out: Bool = false }
+pub data SentInnings is Json { team: Text, runs: Runs, overs: Overs, all_out: Bool = false }
 
 // `overs` is each side's quota, if it was less than the tournament's.
 data SentResult is Json {
@@ -27,11 +27,11 @@ data SentResult is Json {
   no_result: Bool = false,
 }
 
-fn SentInnings.innings(self) -> Innings {
+pub fn SentInnings.innings(self) -> Innings {
   Innings { runs: @runs, faced: @overs, is_all_out: @all_out }
 }
 
-spec fn SentInnings.is_entered_as(self, innings: Innings) -> Bool {
+pub spec fn SentInnings.is_entered_as(self, innings: Innings) -> Bool {
   innings.runs == @runs and innings.faced == @overs and innings.is_all_out == @all_out
 }
 
@@ -73,19 +73,21 @@ fn SentResult.outcome(self, tournament: Tournament, fixture: Match) -> Outcome {
   }
 
   quota = @overs else tournament.league.quota
-  if quota.balls > tournament.league.quota.balls {
+  card = Scorecard { quota, first: first.innings(), second: second.innings() }
+  check_scores(card, tournament.league.quota)
+  :played(Played { is_home_first, card })
+}
+
+// Fails unless the scores could have happened, in a tournament whose matches have `full` overs.
+pub fn check_scores(card: Scorecard, full: Overs) {
+  if card.quota.balls > full.balls {
     fail error.bad_request(
       "A match can't have more overs than the tournament's.",
       code: "over_quota",
     )
   }
 
-  card = Scorecard { quota, first: first.innings(), second: second.innings() }
-  if card.fault(tournament.league.quota) is some(fault) {
-    fail error.bad_request(explain(fault), code: "{fault}")
-  }
-
-  :played(Played { is_home_first, card })
+  if card.fault(full) is some(fault) { fail error.bad_request(explain(fault), code: "{fault}") }
 }
 
 table explain(fault: Fault) -> error.Sentence {
@@ -120,13 +122,14 @@ fn set_outcome(
 ) -> Response {
   database.write(request, caller, (state, tx) => {
     var tournament = access.as_scorer(state, tx, id)
-    if not (1 <= number <= tournament.league.matches.size) { fail error.not_found() }
-    fixture = tournament.league.matches[number - 1]
+    at = tournament.find_match(number)
+    fixture = tournament.league.matches[at]
     outcome = sent.map(given => given.outcome(tournament, fixture))
 
     // A script may send a result again, and that's no news.
     if outcome != fixture.outcome {
-      tournament.league.matches[number - 1].outcome = outcome
+      tournament.league.matches[at].outcome = outcome
+      _ = tournament.breaks.swap_remove(at)
       tournament.revision += 1
       state.tournaments.put(id, tournament)
     }

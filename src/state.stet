@@ -8,8 +8,9 @@ import server/api_keys
 import server/http { SignedIn }
 import server/saved_state { Tx }
 import server/store
+import ./breaks { Break }
 import ./deliveries { Delivery, MailStatus }
-import ./league { League, Team }
+import ./league { League, Match, Team }
 import ./mailing
 
 // A tournament's or a team's name. It's one line, since it's also put in plain-text mail.
@@ -20,13 +21,16 @@ pub type Name = Text
 pub type Email = Text
   where smtp.Address.parse_international(it) is not none, "must be an email address"
 
-// All of this but `organizer` is public. `revision` counts the changes to its results.
+// All of this but `organizer` is public. `breaks` has the matches at their innings break, by their
+// positions. It's kept out of `league`, which is all that the table and the scenarios come from.
+// `revision` counts the changes to either.
 pub data Tournament {
   organizer: Text,
   name: Name,
   teams: List<Name>,
   league: League,
   revision: Int = 0,
+  breaks: Map<Int, Break> = Map(),
 } where teams.size == league.team_count
 
 // It may since have been withdrawn.
@@ -49,6 +53,20 @@ fn Tournament.has_only_possible_changes(self, earlier: Tournament) -> Bool {
     earlier.league.matches.get(at) == some(fixture)
       or (fixture.outcome?.is_possible(@league.quota) else true)
   }
+}
+
+fn Tournament.has_only_possible_breaks(self, earlier: Tournament) -> Bool {
+  every at, entered in @breaks {
+    fixture = @league.matches.get(at)
+    (earlier.breaks.get(at) == some(entered) and earlier.league.matches.get(at) == fixture)
+      or (fixture is some(Match { outcome: none, .. }) and entered.is_possible(@league.quota))
+  }
+}
+
+// Returns the position of the match with this number, or fails if there's none.
+pub fn Tournament.find_match(self, number: Int) -> Int {
+  if not (1 <= number <= @league.matches.size) { fail error.not_found() }
+  number - 1
 }
 
 pub fn find_team(teams: [Name], name: Str) -> Team? {
@@ -156,6 +174,18 @@ pub State is saved_state.Stored {
     kept_scores_are_possible =
       tx.keeps_rule("a result is only saved if it could have happened", scores_are_possible)
     proved require kept_scores_are_possible
+
+    breaks_are_possible = tournaments.all_changes(before.tournaments, (_, was, now) => {
+      later = now else return true
+      earlier = was else return later.breaks.is_empty()
+      later.has_only_possible_breaks(earlier)
+    })
+
+    kept_breaks_are_possible = tx.keeps_rule(
+      "a first innings is only saved if it could have happened, in a match with no result yet",
+      breaks_are_possible,
+    )
+    proved require kept_breaks_are_possible
 
     // A rule can only count the queue, so older mail that's still waiting counts too.
     is_mailed = tournaments.all_changes(before.tournaments, (id, was, now) => {

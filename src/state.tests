@@ -1,8 +1,9 @@
 // These tests break each rule in `State.rules` on purpose. The routes never do, so nothing else
 // would notice if a rule were weakened or removed.
 import ./league { Outcome }
-import ./overs { Overs }
+import ./overs { Balls, Overs }
 import ./samples { innings, named, new_league, played }
+import ./scorecard { Innings }
 
 // Returns whether the rules let `user_id` make this edit to a State in which Ann has a tournament.
 fn is_allowed(user_id: Str, make_edit: fn(edit State)) -> Bool {
@@ -112,6 +113,35 @@ test "a result that an earlier release accepted may stay, but excuses no other" 
   after.tournaments.put("cup", cup)
   saved_state.run_rules(before, after, edit tx)
   expect (tx.broken_rule is none) == (outcome is :no_result)
+}
+
+fn break_after(first: Innings, balls: Balls = 120) -> Break {
+  Break { is_home_first: true, quota: Overs { balls }, first }
+}
+
+test "a first innings is only saved if it could have happened, in a match with no result yet" {
+  rule = "a first innings is only saved if it could have happened, in a match with no result yet"
+  sound = break_after(innings(160))
+  expect broken_by(cup => cup.breaks[0] = sound) is none
+  for unsound in [
+    break_after(innings(757)),
+    break_after(innings(9, 119)),
+    break_after(innings(9, 126), 126),
+  ] {
+    expect broken_by(cup => cup.breaks[0] = unsound) == rule
+  }
+
+  expect broken_by(cup => cup.breaks[1] = sound) == rule
+
+  var before = State {}, cup = named(new_league(2, 1))
+  cup.breaks[0] = sound
+  expect broken_rule("ann", state => add_tournament(edit state, "shield", cup)) == rule
+
+  add_tournament(edit before, "cup", cup)
+  var after = copy before, tx = saved_state.fake_tx("ann", Moment.epoch())
+  abandon_match(edit after, revision: 1)
+  saved_state.run_rules(before, after, edit tx)
+  expect tx.broken_rule.map(broken => "{broken.text()}") == rule
 }
 
 test "each team has a captain" {

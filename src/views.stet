@@ -1,5 +1,6 @@
 // A tournament as the API shows it, with names in place of team numbers.
 import json { Json }
+import ./breaks { Break }
 import ./league {
   Match, Played, Standing, Team, is_standing_in, points, teams_above, total_balls, total_runs,
 }
@@ -32,7 +33,16 @@ pub data ResultView is Json {
   no_result: Bool = false,
 }
 
-pub data MatchView is Json { number: Int, home: Text, away: Text, result: ResultView? }
+// This has the form in which a first innings is entered.
+pub data BreakView is Json { first: InningsView, overs: Text }
+
+pub data MatchView is Json {
+  number: Int,
+  home: Text,
+  away: Text,
+  result: ResultView?,
+  innings: BreakView?,
+}
 
 pub data TournamentView is Json {
   id: Text,
@@ -58,6 +68,7 @@ pub fn of_tournament(id: Str, tournament: Tournament) -> TournamentView {
         home: teams[fixture.home],
         away: teams[fixture.away],
         result: of_result(teams, fixture),
+        innings: tournament.breaks.get(at).map(entered => of_break(teams, fixture, entered)),
       }
     }),
   }
@@ -72,6 +83,11 @@ pub fn of_result(teams: [Name], fixture: Match) -> ResultView? {
     second: of_innings(teams[fixture.opponent(first)], card.second),
     overs: "{card.quota}",
   }
+}
+
+fn of_break(teams: [Name], fixture: Match, entered: Break) -> BreakView {
+  first = if entered.is_home_first { fixture.home } else { fixture.away }
+  BreakView { first: of_innings(teams[first], entered.first), overs: "{entered.quota}" }
 }
 
 fn of_innings(team: Str, innings: Innings) -> InningsView {

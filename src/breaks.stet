@@ -1,0 +1,37 @@
+// A match at its innings break.
+import ./league { Played }
+import ./overs { Overs }
+import ./scorecard { Innings, Scorecard }
+
+// `quota` is the overs that each side is allowed, which rain may have reduced.
+pub data Break { is_home_first: Bool, quota: Overs, first: Innings }
+
+// The side batting second does just what the first did. So this card has a fault only if the first
+// innings has.
+pub fn Break.tied_card(self) -> Scorecard {
+  Scorecard { quota: @quota, first: @first, second: @first }
+}
+
+// Whether this innings could have happened in a match of at most `full` overs.
+pub fn Break.is_possible(self, full: Overs) -> Bool {
+  claim result == @could_have_happened(full)
+
+  @tied_card().fault(full) is none and @quota.balls <= full.balls
+}
+
+// The line that README.md gives, as far as it's about a first innings.
+pub spec fn Break.could_have_happened(self, full: Overs) -> Bool {
+  1 <= @first.faced.balls <= @quota.balls <= full.balls
+    and (@first.is_all_out or @first.faced == @quota)
+    and @first.runs <= 6 * @first.faced.balls + 36
+}
+
+// A scorer is never refused at the break for an innings that they could enter with its result.
+pub proof fn any_result_had_a_break(played: Played, full: Overs) {
+  require played.card.could_have_happened(full)
+  claim Break {
+    is_home_first: played.is_home_first,
+    quota: played.card.quota,
+    first: played.card.first,
+  }.is_possible(full)
+}

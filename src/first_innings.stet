@@ -1,0 +1,108 @@
+// The routes by which a match's first innings is entered, corrected or withdrawn.
+import error
+import json { Json }
+import server/http { Request, Response, SignedIn }
+import server/verbs { Verbs }
+import ./access
+import ./breaks { Break }
+import ./league { Match }
+import ./overs { Overs }
+import ./results { SentInnings }
+import ./state { Tournament, database, find_team }
+import ./views
+
+pub fn add_routes(edit router: http.Router<Text>) {
+  router.with(http.Options { caller_kinds: ["_", "team_key"] }, group => {
+    group.write("PUT /tournaments/:id/matches/:number/innings", enter)
+    group.write("DELETE /tournaments/:id/matches/:number/innings", withdraw)
+  })
+}
+
+// `overs` is each side's quota, if it's less than the tournament's.
+pub data SentBreak is Json { first: SentInnings, overs: Overs? = none }
+
+pub fn SentBreak.checked(self, tournament: Tournament, fixture: Match) -> Break {
+  // It has just what was sent, for the side that it was sent for.
+  claim if succeeds {
+    @first.is_entered_as(result.first)
+      and result.quota == (@overs else tournament.league.quota)
+      and find_team(tournament.teams, @first.team)
+        == if result.is_home_first { fixture.home } else { fixture.away }
+  }
+
+  // It's accepted just when it could have happened, to one of the teams of an unplayed match.
+  claim {
+    full = tournament.league.quota
+    sent = Break { is_home_first: true, quota: @overs else full, first: @first.innings() }
+    team = find_team(tournament.teams, @first.team)
+    succeeds
+      == (fixture.outcome is none
+        and (team == fixture.home or team == fixture.away)
+        and sent.could_have_happened(full))
+  }
+
+  check_unplayed(fixture)
+  side = find_team(tournament.teams, @first.team)
+  if side != fixture.home and side != fixture.away {
+    fail error.bad_request("That isn't one of the two teams in this match.", code: "wrong_teams")
+  }
+
+  entered = Break {
+    is_home_first: side == fixture.home,
+    quota: @overs else tournament.league.quota,
+    first: @first.innings(),
+  }
+
+  results.check_scores(entered.tied_card(), tournament.league.quota)
+  entered
+}
+
+fn check_unplayed(fixture: Match) {
+  if fixture.outcome is not none {
+    fail error.conflict("This match already has a result.", code: "already_played")
+  }
+}
+
+fn enter(
+  caller: SignedIn<Text>,
+  request: Request,
+  id: Str,
+  number: Int,
+  sent: SentBreak,
+) -> Response {
+  set_break(caller, request, id, number, sent)
+}
+
+fn withdraw(caller: SignedIn<Text>, request: Request, id: Str, number: Int) -> Response {
+  set_break(caller, request, id, number, none)
+}
+
+fn set_break(
+  caller: SignedIn<Text>,
+  request: Request,
+  id: Str,
+  number: Int,
+  sent: SentBreak?,
+) -> Response {
+  database.write(request, caller, (state, tx) => {
+    var tournament = access.as_scorer(state, tx, id)
+    at = tournament.find_match(number)
+    fixture = tournament.league.matches[at]
+    check_unplayed(fixture)
+    entered = sent.map(given => given.checked(tournament, fixture))
+
+    // A script may send an innings again, and that's no news.
+    if entered != tournament.breaks.get(at) {
+      if entered is some(it) {
+        tournament.breaks[at] = it
+      } else {
+        _ = tournament.breaks.swap_remove(at)
+      }
+
+      tournament.revision += 1
+      state.tournaments.put(id, tournament)
+    }
+
+    http.json_of(200, views.of_tournament(id, tournament))
+  })
+}
