@@ -1,10 +1,18 @@
 // A match at its innings break.
-import ./league { Played }
+import ./league { Match, Played, Team }
 import ./overs { Overs }
 import ./scorecard { Innings, Scorecard }
 
 // `quota` is the overs that each side is allowed, which rain may have reduced.
 pub data Break { is_home_first: Bool, quota: Overs, first: Innings }
+
+pub fn Break.target(self) -> Int { @first.runs + 1 }
+
+pub fn Break.batted_first(self, fixture: Match) -> Team {
+  if @is_home_first { fixture.home } else { fixture.away }
+}
+
+pub fn Break.chaser(self, fixture: Match) -> Team { fixture.opponent(@batted_first(fixture)) }
 
 // The side batting second does just what the first did. So this card has a fault only if the first
 // innings has.

@@ -1,7 +1,7 @@
 // The words of the mail that a captain gets.
 import ./advice { Advice, MarginView, OtherResult, Path, Status }
 import ./state { Tournament }
-import ./views { InningsView }
+import ./views
 
 pub fn subject(tournament: Tournament, advice: Advice) -> Text {
   "{tournament.name}: {advice.team} {headline(advice.status)}"
@@ -39,11 +39,7 @@ fn news(tournament: Tournament, at: Int) -> Text {
   shown =
     views.of_result(tournament.teams, fixture) else return "{title}: the result was withdrawn."
   (some(first), some(second)) = (shown.first, shown.second) else return "{title}: no result."
-  "{title}: {score(first)}, {score(second)}."
-}
-
-fn score(innings: InningsView) -> Text {
-  "{innings.team} {innings.runs}{if innings.all_out { " all out" } else { "" }} ({innings.overs} overs)"
+  "{title}: {first.score()}, {second.score()}."
 }
 
 fn conditions(path: Path) -> List<Text> {

@@ -1098,6 +1098,34 @@ test "of innings and a result that are entered at once, the result wins and othe
   })
 }
 
+test "the page has a line for each match at its break, and spectators hear when one changes" {
+  with_server(() => {
+    ann = new_organizer("ann")
+    path = create_cup(ann, village_cup.replace("Lions", "<b>Lions"))
+    watcher = anonymous().stream("{path}/events")
+    expect watcher.read_for(1s).size == 1
+
+    for events in [1, 0] {
+      expect enter_innings(ann, path, 3, innings("Owls", 160)).status() == 200
+      expect watcher.read_for(2s).size == events
+    }
+
+    _ = enter_innings(ann, path, 2, innings("<b>Lions", 99, "11.2", all_out: true))
+    expect watcher.read_for(2s).size == 1
+    second = "<p>Match 2: &lt;b&gt;Lions 99 all out (11.2 overs). Foxes need 100 to win.</p>"
+    third = "<p>Match 3: Owls 160 (20.0 overs). Foxes need 161 to win.</p>"
+    expect anonymous().get("{path}/table").body.contains(second + third)
+
+    for events in [1, 0] {
+      expect ann.delete("{path}/matches/3/innings").status() == 200
+      expect watcher.read_for(2s).size == events
+    }
+
+    page = anonymous().get("{path}/table").body
+    expect page.contains(second) and not page.contains("Match 3")
+  })
+}
+
 // A revoked key isn't among the leavers, who are only tried on reads. A scene above covers it.
 fn set_up_customer(name: Str) -> Customer {
   organizer = new_organizer(name)

@@ -63,6 +63,11 @@ fn Tournament.has_only_possible_breaks(self, earlier: Tournament) -> Bool {
   }
 }
 
+// Returns the matches at their break with their positions, in the schedule's order.
+pub fn Tournament.breaks_in_order(self) -> List<(Int, Break)> {
+  @breaks.map((at, entered) => (at, entered)).sorted_by(((at, _)) => at)
+}
+
 // Returns the position of the match with this number, or fails if there's none.
 pub fn Tournament.find_match(self, number: Int) -> Int {
   if not (1 <= number <= @league.matches.size) { fail error.not_found() }

@@ -9,6 +9,8 @@ pub fn render(tournament: Tournament) -> Html {
   league = tournament.league
   played = league.matches.count(fixture => fixture.outcome is not none)
   rows = views.points_table(tournament).map(row => render_row(row, row.position <= league.places))
+  breaks = tournament.breaks_in_order()
+    .map(((at, entered)) => render_line(views.break_line(tournament, at, entered)))
   """
     <!doctype html>
     <html lang="en">
@@ -20,6 +22,7 @@ pub fn render(tournament: Tournament) -> Html {
     <main id="points-table">
       <h1>{tournament.name}</h1>
       <p>After {played} of {league.matches.size} matches. The top {league.places} will reach the knockouts.</p>
+      {breaks}
       <table>
         <tr>
           <th>#</th><th>Team</th><th><abbr title="Played">P</abbr></th><th><abbr title="Won">W</abbr></th>
@@ -33,6 +36,8 @@ pub fn render(tournament: Tournament) -> Html {
     </html>
     """
 }
+
+fn render_line(line: Str) -> Html { "<p>{line}</p>" }
 
 fn render_row(row: Row, is_in_top: Bool) -> Html {
   """

@@ -25,6 +25,10 @@ pub data Row is Json {
 
 pub data InningsView is Json { team: Text, runs: Int, overs: Text, all_out: Bool }
 
+pub fn InningsView.score(self) -> Text {
+  "{@team} {@runs}{if @all_out { " all out" } else { "" }} ({@overs} overs)"
+}
+
 // This has the form in which a result is entered.
 pub data ResultView is Json {
   first: InningsView? = none,
@@ -85,9 +89,16 @@ pub fn of_result(teams: [Name], fixture: Match) -> ResultView? {
   }
 }
 
-fn of_break(teams: [Name], fixture: Match, entered: Break) -> BreakView {
-  first = if entered.is_home_first { fixture.home } else { fixture.away }
-  BreakView { first: of_innings(teams[first], entered.first), overs: "{entered.quota}" }
+pub fn of_break(teams: [Name], fixture: Match, entered: Break) -> BreakView {
+  first = teams[entered.batted_first(fixture)]
+  BreakView { first: of_innings(first, entered.first), overs: "{entered.quota}" }
+}
+
+// Says how the match at this position stands at its break.
+pub fn break_line(tournament: Tournament, at: Int, entered: Break) -> Text {
+  fixture = tournament.league.matches[at]
+  score = of_break(tournament.teams, fixture, entered).first.score()
+  "Match {at + 1}: {score}. {tournament.teams[entered.chaser(fixture)]} need {entered.target()} to win."
 }
 
 fn of_innings(team: Str, innings: Innings) -> InningsView {

@@ -182,6 +182,14 @@ const tests = {
     await tab.untilShows("After 0 of 1");
   },
 
+  async "it gains a line at the innings break, and loses it with the result"({ tab, path, win }) {
+    await call("PUT", `${path}/matches/1/innings`, { first: { team: "Lions", runs: 160, overs: "20" } });
+    await tab.untilShows("Match 1: Lions 160 (20.0 overs). Owls need 161 to win.");
+    await win(10);
+    await tab.untilShows("+0.500");
+    assert.ok(!tab.shows("to win"));
+  },
+
   async "a slow reply doesn't replace a newer one"({ tab, win }) {
     let release;
     tab.nextFetches.push(async (url) => {
