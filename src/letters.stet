@@ -7,12 +7,13 @@ pub fn subject(tournament: Tournament, advice: Advice) -> Text {
   "{tournament.name}: {advice.team} {headline(advice.status)}"
 }
 
-// `at` is the position of the match whose result led to this mail, if one did.
-pub fn body(tournament: Tournament, at: Int?, advice: Advice) -> Text {
+// `at` is the position of the match that led to this mail, if one did. `is_for_break` is whether
+// that was by its first innings and not its result.
+pub fn body(tournament: Tournament, at: Int?, advice: Advice, is_for_break: Bool = false) -> Text {
   matches = tournament.league.matches
   played = matches.count(fixture => fixture.outcome is not none)
   var parts = List<Text>()
-  if at is some(position) { parts.push(news(tournament, position)) }
+  if at is some(position) { parts.push(news(tournament, position, is_for_break)) }
   parts.push("After {played} of {matches.size} matches, {advice.team} {headline(advice.status)}.")
 
   for number, path in advice.paths {
@@ -33,9 +34,15 @@ table headline(status: Status) -> Str {
   :eliminated    => "are eliminated"
 }
 
-fn news(tournament: Tournament, at: Int) -> Text {
+fn news(tournament: Tournament, at: Int, is_for_break: Bool) -> Text {
   fixture = tournament.league.matches[at]
   title = "Match {at + 1}, {tournament.teams[fixture.home]} v {tournament.teams[fixture.away]}"
+  if is_for_break and fixture.outcome is none {
+    entered = tournament.breaks.get(at) else return "{title}: the first innings was withdrawn."
+    score = views.of_break(tournament.teams, fixture, entered).first.score()
+    return "{title}: {score}, at the innings break."
+  }
+
   shown =
     views.of_result(tournament.teams, fixture) else return "{title}: the result was withdrawn."
   (some(first), some(second)) = (shown.first, shown.second) else return "{title}: no result."

@@ -1,5 +1,5 @@
-// Mails each captain after a result. A mail is written when it's sent and not when it's queued, so
-// one that was held up never says what a later correction has made false.
+// Mails each captain after a result or a first innings. A mail is written when it's sent and not
+// when it's queued, so one that was held up never says what a later correction has made false.
 import error
 import json { Json }
 import settings
@@ -15,9 +15,10 @@ import ./league { Team }
 import ./letters
 import ./state { Email, State, Tournament, database }
 
-// `at` is the position of the match whose result was entered, or none if the organizer asked for
-// this mail. `is_counted` is false if it was queued by a release that kept no Delivery.
-data Notice { id: Text, at: Int?, team: Team, is_counted: Bool = false }
+// `at` is the position of the match that changed, or none if the organizer asked for this mail.
+// `is_for_break` is whether that was its first innings and not its result. `is_counted` is false if
+// it was queued by a release that kept no Delivery.
+data Notice { id: Text, at: Int?, team: Team, is_counted: Bool = false, is_for_break: Bool = false }
 Notice is Json { is_saved = true }
 
 data Notices {}
@@ -27,8 +28,8 @@ Notices is jobs.Queue {
   Value = Notice
 }
 
-// Queues a mail to each captain for each result that differs. `State.add_to_change` calls this in
-// every change, so no route can save a result without its mail.
+// Queues a mail to each captain for each match whose result or first innings differs.
+// `State.add_to_change` calls this in every change, so no route can save one without its mail.
 pub fn notify_captains(
   edit state: State,
   edit tx: Tx,
@@ -37,14 +38,18 @@ pub fn notify_captains(
   later: Tournament,
 ) {
   claim every at, fixture in later.league.matches {
-    if earlier.league.matches.get(at) != some(fixture) {
-      every team in 0..later.teams.size { queue(_, _, id, some(at), team) called }
+    if earlier.league.matches.get(at) != some(fixture)
+        or earlier.breaks.get(at) != later.breaks.get(at) {
+      every team in 0..later.teams.size { queue(_, _, id, some(at), team, _) called }
     }
   }
 
   for at, fixture in later.league.matches {
-    if earlier.league.matches.get(at) == some(fixture) { continue }
-    for team in 0..later.teams.size { queue(edit state, edit tx, id, at, team) }
+    has_same_result = earlier.league.matches.get(at) == some(fixture)
+    if has_same_result and earlier.breaks.get(at) == later.breaks.get(at) { continue }
+    for team in 0..later.teams.size {
+      queue(edit state, edit tx, id, at, team, is_for_break: has_same_result)
+    }
   }
 }
 
@@ -53,13 +58,13 @@ pub fn readdress(edit state: State, edit tx: Tx, id: Str, team: Team, address: E
   needs_mail = address != state.address_to_mail(id, team)
     or state.delivery(id, team).status() is not :sent | :waiting
   state.set_captain(id, team, address)
-  if needs_mail and state.tournaments.get(id)?.has_had_result() == true {
-    queue(edit state, edit tx, id, none, team)
+  if needs_mail and state.tournaments.get(id)?.has_had_scores() == true {
+    queue(edit state, edit tx, id, none, team, is_for_break: false)
   }
 }
 
-fn queue(edit state: State, edit tx: Tx, id: Str, at: Int?, team: Team) {
-  Notices {}.add(edit tx, id, Notice { id, at, team, is_counted: true })
+fn queue(edit state: State, edit tx: Tx, id: Str, at: Int?, team: Team, is_for_break: Bool) {
+  Notices {}.add(edit tx, id, Notice { id, at, team, is_counted: true, is_for_break })
   state.edit_delivery(id, team, delivery => delivery.add_mail())
 }
 
@@ -143,7 +148,7 @@ fn Mailer.send(self, notice: Notice) -> Ending? {
     sender: smtp.Mailbox { name: "", address: @sender },
     to: [smtp.Mailbox { name: "", address }],
     subject: letters.subject(facts.tournament, advice),
-    text: letters.body(facts.tournament, notice.at, advice),
+    text: letters.body(facts.tournament, notice.at, advice, notice.is_for_break),
   }
 
   // A slow relay could let a correction overtake this mail, so look again before it's final.

@@ -2,7 +2,7 @@ import ./deliveries { Delivery }
 
 test "a mail from an earlier release counts once it's accepted, and hides none that's waiting" {
   earlier = json.decode<Notice>(`{"id":"cup","at":0,"team":1}`)
-  expect earlier.at == 0
+  expect earlier.at == 0 and not earlier.is_for_break
 
   var delivery = Delivery {}
   delivery.end_mail(:given_up, earlier.is_counted)

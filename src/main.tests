@@ -1126,6 +1126,109 @@ test "the page has a line for each match at its break, and spectators hear when 
   })
 }
 
+const village_captains: List<Text> = ["ann", "bo", "cy"]
+
+// Returns each village captain's mail, once there's been time for it. Each has to have just one.
+fn mails_after(change: fn() -> Reply) -> List<Text> {
+  since = checkpoint()
+  expect change().status() == 200
+  wait(5s)
+  expect since.outgoing_calls("MAIL").size == 3
+  village_captains.map(name => last_mail(since, name).body)
+}
+
+fn mails_nobody(change: fn() -> Reply) -> Bool {
+  since = checkpoint()
+  change().status() == 200 and consistently(1m, () => since.outgoing_calls("MAIL").is_empty())
+}
+
+test "entering, correcting or withdrawing an innings mails every captain, and a repeat doesn't" {
+  with_server(() => {
+    ann = new_organizer("ann")
+    path = cup_before_last_match(ann)
+    for runs in [160, 170] {
+      mails = mails_after(() => enter_innings(ann, path, 3, innings("Owls", runs)))
+      news = "Match 3, Owls v Foxes: Owls {runs} (20.0 overs), at the innings break."
+      expect mails.all(mail => mail.starts_with(news))
+      expect mails_nobody(() => enter_innings(ann, path, 3, innings("Owls", runs)))
+    }
+
+    for mail in mails_after(() => ann.delete("{path}/matches/3/innings")) {
+      expect mail.starts_with("Match 3, Owls v Foxes: the first innings was withdrawn.")
+    }
+
+    expect mails_nobody(() => ann.delete("{path}/matches/3/innings"))
+
+    _ = mails_after(() => enter_innings(ann, path, 3, innings("Owls", 160)))
+    for mail in mails_after(() => enter(ann, path, 3, win("Owls", "Foxes"))) {
+      expect mail.starts_with("Match 3, Owls v Foxes: Owls 160 (20.0 overs), Foxes 150")
+    }
+  })
+}
+
+test "an innings counts as a change of result for `mail`, and for putting an address" {
+  with_server(() => {
+    ann = new_organizer("ann")
+    path = create_cup(ann, village_cup.replace("bo@example.com", bad_address))
+    refuse_bad_address()
+    expect ann.delete("{path}/matches/3/innings").status() == 200
+    expect mail_shown(ann, path) == "none none none"
+    _ = enter_innings(ann, path, 3, innings("Owls", 160))
+    expect becomes_true(1m, () => mail_shown(ann, path) == "sent failed sent")
+
+    since = checkpoint()
+    put_address(ann, path, "Owls", "bo@example.com")
+    expect becomes_true(1m, () => mail_shown(ann, path) == "sent sent sent")
+    expect since.outgoing_calls("MAIL").size == 1
+  })
+}
+
+test "an innings outlasts a crash, and its held-up mail tells of the result that has ended it" {
+  with_server(() => {
+    ann = new_organizer("ann")
+    path = cup_before_last_match(ann)
+    expect mail_shown(ann, path) == "sent sent sent"
+    since = checkpoint()
+    set_peer("smtp", :down)
+    _ = enter_innings(ann, path, 3, innings("Owls", 160))
+    expect mail_shown(ann, path) == "waiting waiting waiting"
+
+    kill()
+    start([])
+    expect anonymous().get(path).int_at("matches.2.innings.first.runs") == 160
+    _ = enter(ann, path, 3, scores(innings("Owls", 162), innings("Foxes", 140)))
+    set_peer("smtp", :ok)
+    expect becomes_true(30m, () => since.outgoing_calls("MAIL").size == 6)
+    expect becomes_true(1m, () => mail_shown(ann, path) == "sent sent sent")
+    expect since.outgoing_calls("MAIL")
+      .all(mail => mail.contains("Owls 162 (20.0 overs), Foxes 140"))
+    expect since.outgoing_calls("MAIL ann@").all(mail => mail.contains("Lions have qualified"))
+
+    expect not ann.delete("{path}/matches/3/result").contains(`"innings"`)
+  })
+}
+
+test "whatever fails, an innings is saved if and only if every captain is mailed" {
+  with_server(() => {
+    ann = new_organizer("ann")
+    path = create_cup(ann)
+    since = checkpoint()
+    reply = simulate(() => {
+      sent = enter_innings(ann, path, 1, innings("Lions", 160))
+      wait(2s)
+      sent
+    })
+
+    is_saved = anonymous().get(path).contains(`"innings"`)
+    if reply.end is :status(200) { expect is_saved }
+    if is_saved {
+      expect becomes_true(30m, () => not mail_counts(since).has(0))
+    } else {
+      expect consistently(1m, () => mail_counts(since) == [0, 0, 0, 0])
+    }
+  })
+}
+
 // A revoked key isn't among the leavers, who are only tried on reads. A scene above covers it.
 fn set_up_customer(name: Str) -> Customer {
   organizer = new_organizer(name)

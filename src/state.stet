@@ -33,8 +33,12 @@ pub data Tournament {
   breaks: Map<Int, Break> = Map(),
 } where teams.size == league.team_count
 
-// It may since have been withdrawn.
-pub fn Tournament.has_had_result(self) -> Bool { @revision > 0 }
+// Whether a result or a first innings was ever entered. It may since have been withdrawn.
+pub fn Tournament.has_had_scores(self) -> Bool { @revision > 0 }
+
+fn Tournament.has_same_scores(self, other: Tournament) -> Bool {
+  @league.matches == other.league.matches and @breaks == other.breaks
+}
 
 // Whether the two have the same teams, overs, places and schedule.
 fn Tournament.has_same_format(self, other: Tournament) -> Bool {
@@ -195,29 +199,28 @@ pub State is saved_state.Stored {
     // A rule can only count the queue, so older mail that's still waiting counts too.
     is_mailed = tournaments.all_changes(before.tournaments, (id, was, now) => {
       (some(earlier), some(later)) = (was, now) else return true
-      later.league.matches == earlier.league.matches
-        or mailing.count_waiting(tx, id) >= later.teams.size
+      later.has_same_scores(earlier) or mailing.count_waiting(tx, id) >= later.teams.size
     })
 
-    tx.guard_rule("a change of results leaves a mail waiting for each captain", is_mailed)
+    tx.guard_rule("a change of scores leaves a mail waiting for each captain", is_mailed)
 
     // Otherwise the organizer could be shown `sent` for old scenarios, or for an old address.
-    results_are_news = tournaments.all_changes(before.tournaments, (id, was, now) => {
+    scores_are_news = tournaments.all_changes(before.tournaments, (id, was, now) => {
       (some(earlier), some(later)) = (was, now) else return true
-      later.league.matches == earlier.league.matches
+      later.has_same_scores(earlier)
         or every team in 0..later.teams.size { after.has_new_mail(before, id, team) }
     })
 
     addresses_are_news = captains.all_changes(before.captains, ((id, team), was, now) => {
       was is none
         or now is none
-        or tournaments.get(id)?.has_had_result() != true
+        or tournaments.get(id)?.has_had_scores() != true
         or after.has_new_mail(before, id, team)
     })
 
     tx.guard_rule(
-      "a change of results or of address puts a captain's earlier mail out of date",
-      results_are_news and addresses_are_news,
+      "a change of scores or of address puts a captain's earlier mail out of date",
+      scores_are_news and addresses_are_news,
     )
 
     are_captains = deliveries.all_changes(
