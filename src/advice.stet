@@ -29,9 +29,22 @@ pub data Path is Json {
 
 pub data Advice is Json { team: Text, status: Status, paths: List<Path> = [] }
 
+// Returns the status that `for_team` gives, without the slower search for paths.
+pub fn status_of(league: League, team: Team) -> Status {
+  require 0 <= team < league.team_count
+
+  if verdicts.is_eliminated(league, team) { return :eliminated }
+  if verdicts.is_enough(league, team, verdicts.empty_plan(league)) {
+    :qualified
+  } else {
+    :in_contention
+  }
+}
+
 pub fn for_team(tournament: Tournament, team: Team) -> Advice {
   require 0 <= team < tournament.league.team_count
   claim result.team == tournament.teams[team]
+  claim result.status == status_of(tournament.league, team)
   claim if result.status is not :in_contention {
     every ending: [Match] {
       if may_end_as(tournament.league, ending) {

@@ -22,6 +22,12 @@ pub fn Match.opponent(self, team: Team) -> Team {
   if team == @home { @away } else { @home }
 }
 
+pub fn League.with_result(self, at: Int, outcome: Outcome) -> League {
+  var ended = copy self
+  ended.matches[at].outcome = outcome
+  ended
+}
+
 pub fn League.has_only_its_teams(self) -> Bool {
   @matches.all(fixture => 0 <= fixture.home < @team_count and 0 <= fixture.away < @team_count)
 }
