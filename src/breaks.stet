@@ -1,7 +1,7 @@
 // A match at its innings break.
-import ./league { Match, Played, Team }
+import ./league { Match, Outcome, Played, Team }
 import ./overs { Overs }
-import ./scorecard { Innings, Scorecard }
+import ./scorecard { Innings, Runs, Scorecard }
 
 // `quota` is the overs that each side is allowed, which rain may have reduced.
 pub data Break { is_home_first: Bool, quota: Overs, first: Innings }
@@ -13,6 +13,12 @@ pub fn Break.batted_first(self, fixture: Match) -> Team {
 }
 
 pub fn Break.chaser(self, fixture: Match) -> Team { fixture.opponent(@batted_first(fixture)) }
+
+// Returns the result if the chase finishes on this score, with wickets in hand.
+pub fn Break.ended_on(self, runs: Runs, faced: Overs) -> Outcome {
+  card = Scorecard { quota: @quota, first: @first, second: Innings { runs, faced } }
+  :played(Played { is_home_first: @is_home_first, card })
+}
 
 // The side batting second does just what the first did. So this card has a fault only if the first
 // innings has.

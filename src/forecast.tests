@@ -1,7 +1,7 @@
 import ./samples { Sample, named, sample_league }
 
 // What the table and the scenarios show of a team.
-pub fn shown_place(league: League, team: Team) -> Place {
+fn shown_place(league: League, team: Team) -> Place {
   row = league.standings().find_where(it => it.team == team) else panic("each team has a row")
   Place { position: row + 1, status: advice.for_team(named(league), team).status }
 }

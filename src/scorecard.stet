@@ -32,6 +32,13 @@ const most_extra_runs = 36
 
 fn Innings.has_too_many_runs(self) -> Bool { @runs > 6 * @faced.balls + most_extra_runs }
 
+// Returns the length of the shortest innings that could have made these runs.
+pub fn fewest_balls_for(runs: Runs) -> Int {
+  claim every balls: Int { (balls >= result) == (balls >= 1 and runs <= 6 * balls + 36) }
+
+  max((runs - most_extra_runs).ceil_div(6), 1)
+}
+
 // Returns why these scores can't be right, in a tournament whose matches have `full` overs.
 // Refusing an unfinished innings catches a scorer who forgot to say that a side was all out, which
 // would flatter its run rate.
