@@ -1,9 +1,12 @@
-// Each team's advice, worked out once for each state of a tournament and shared by all who ask.
+// Each team's advice and chases, worked out once for each state of a tournament and shared by all
+// who ask.
 import cores
 import error
 import json { Json }
 import server/cached
 import ./advice { Advice }
+import ./breaks { Break }
+import ./chase { Prospects }
 import ./league { Team }
 import ./state { Tournament }
 
@@ -16,5 +19,22 @@ pub fn advice_for(id: Str, tournament: Tournament, team: Team) -> Advice {
   question = Question { id, revision: tournament.revision, team }
   cached.any_answer("advice", 24h, question, () => {
     cores.compute(() => advice.for_team(tournament, team)) else fail error.new(503, code: "busy")
+  })
+}
+
+// The innings is part of the question, since it may be one that's only supposed.
+data ChaseQuestion is Json { asked: Question, at: Int, entered: Break }
+
+pub fn prospects_for(
+  id: Str,
+  tournament: Tournament,
+  at: Int,
+  entered: Break,
+  team: Team,
+) -> Prospects {
+  asked = Question { id, revision: tournament.revision, team }
+  cached.any_answer("chase", 24h, ChaseQuestion { asked, at, entered }, () => {
+    cores.compute(() => chase.for_team(tournament, at, entered, team))
+      else fail error.new(503, code: "busy")
   })
 }

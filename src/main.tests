@@ -1205,6 +1205,7 @@ test "an innings outlasts a crash, and its held-up mail tells of the result that
     expect since.outgoing_calls("MAIL ann@").all(mail => mail.contains("Lions have qualified"))
 
     expect not ann.delete("{path}/matches/3/result").contains(`"innings"`)
+    expect chase_of(path, 3).text_at("error") == "no_innings"
   })
 }
 
@@ -1226,6 +1227,150 @@ test "whatever fails, an innings is saved if and only if every captain is mailed
     } else {
       expect consistently(1m, () => mail_counts(since) == [0, 0, 0, 0])
     }
+  })
+}
+
+fn chase_of(path: Str, number: Int, query: Str = "") -> Reply {
+  anonymous().get("{path}/matches/{number}/chase{query}")
+}
+
+fn outcome_at(shown: Reply, field: Str) -> Text {
+  "{shown.int_at("{field}.position")} {shown.text_at("{field}.status")}"
+}
+
+// Returns the bands in this field, as in "0-135 3 eliminated, 136-150 2 eliminated".
+fn bands_at(shown: Reply, field: Str) -> Text {
+  List
+    .filled_by(shown.int_at("{field}.size"), at => {
+      (from, to) = (shown.json_at("{field}.{at}.from"), shown.json_at("{field}.{at}.to"))
+      "{from}-{to} {outcome_at(shown, "{field}.{at}")}".replace(`"`, "")
+    })
+    .join(", ")
+}
+
+fn expect_chase_of_owls_160(path: Str) {
+  shown = chase_of(path, 3)
+  expect shown.int_at("target") == 161 and shown.int_at("teams.size") == 3
+  expect bands_at(shown, "teams.0.short")
+    == "0-135 3 eliminated, 136-150 2 eliminated, 151-159 1 qualified"
+  expect bands_at(shown, "teams.1.short")
+    == "0-119 2 eliminated, 120-150 1 qualified, 151-159 2 eliminated"
+  expect bands_at(shown, "teams.2.short")
+    == "0-119 1 qualified, 120-135 2 eliminated, 136-159 3 eliminated"
+
+  for at, (name, otherwise) in [
+    ("Foxes", "1 qualified"),
+    ("Lions", "2 eliminated"),
+    ("Owls", "3 eliminated"),
+  ] {
+    team = "teams.{at}"
+    expect shown.text_at("{team}.team") == name and shown.int_at("{team}.reached.size") == 6
+    expect outcome_at(shown, "{team}.tie") == otherwise
+    expect outcome_at(shown, "{team}.no_result") == otherwise
+    for more, fastest in ["3.3", "3.3", "3.4", "3.4", "3.4", "3.4"] {
+      expect shown.int_at("{team}.reached.{more}.runs") == 161 + more
+      expect bands_at(shown, "{team}.reached.{more}.bands") == "{fastest}-20.0 {otherwise}"
+    }
+  }
+}
+
+test "anyone can see what the chase means for each team" {
+  with_server(() => {
+    ann = new_organizer("ann")
+    path = cup_before_last_match(ann)
+    _ = enter_innings(ann, path, 3, innings("Owls", 160, "18.2", all_out: true))
+    expect_chase_of_owls_160(path)
+
+    shown = chase_of(path, 3)
+    expect shown.json_at("teams.0.short.0")
+      == `{"from":0,"to":135,"position":3,"status":"eliminated"}`
+    expect shown.json_at("teams.0.reached.0")
+      == `{"runs":161,"bands":[{"from":"3.3","to":"20.0","position":1,"status":"qualified"}]}`
+  })
+}
+
+test "anyone can ask about a first innings that hasn't happened, which saves and mails nothing" {
+  with_server(() => {
+    path = cup_before_last_match(new_organizer("ann"))
+    (before, since) = (anonymous().get(path).body, checkpoint())
+    shown = chase_of(path, 3, "?first=Foxes&runs=160")
+    expect bands_at(shown, "teams.2.reached.0.bands")
+      == "3.3-15.1 1 qualified, 15.2-16.5 2 eliminated, 17.0-20.0 3 eliminated"
+    expect bands_at(shown, "teams.2.reached.5.bands")
+      == "3.4-15.5 1 qualified, 16.0-17.3 2 eliminated, 17.4-20.0 3 eliminated"
+    expect bands_at(shown, "teams.1.reached.0.bands")
+      == "3.3-15.1 2 eliminated, 15.2-18.4 1 qualified, 18.5-20.0 2 eliminated"
+    expect bands_at(shown, "teams.0.short") == "0-159 1 qualified"
+
+    for (number, query, status, code) in [
+      (3, "", 409, "no_innings"),
+      (1, "", 409, "no_innings"),
+      (1, "?first=Owls&runs=160", 409, "already_played"),
+      (4, "", 404, "not_found"),
+      (3, "?first=Owls&runs=757", 400, "too_many_runs"),
+      (3, "?first=Owls&runs=469&overs=12", 400, "too_many_runs"),
+      (3, "?first=Lions&runs=160", 400, "wrong_teams"),
+      (3, "?first=Owls&runs=160&overs=20.1", 400, "over_quota"),
+      (3, "?first=Owls&runs=0&overs=0", 400, "no_balls"),
+    ] {
+      refused = chase_of(path, number, query)
+      expect refused.status() == status and refused.text_at("error") == code
+    }
+
+    for query in [
+      "first=Owls", "runs=160", "overs=12", "first=Owls&runs=", "first=Owls&runs=-1",
+      "first=Owls&runs=9&overs=1.6",
+    ] {
+      expect chase_of(path, 3, "?{query}").status() == 400
+    }
+
+    expect consistently(1m, () => since.outgoing_calls("MAIL").is_empty())
+    expect anonymous().get(path).body == before
+  })
+}
+
+test "a chase covers just the endings that would be accepted, in a match of any length" {
+  with_server(() => {
+    ann = new_organizer("ann")
+    path = cup_before_last_match(ann)
+    _ = enter_innings(ann, path, 3, innings("Owls", 100, "12"), overs: "12")
+    shown = chase_of(path, 3)
+    expect bands_at(shown, "teams.1.short")
+      == "0-61 2 eliminated, 62-88 1 qualified, 89-99 2 eliminated"
+    expect bands_at(shown, "teams.1.reached.0.bands") == "1.5-12.0 2 eliminated"
+    expect chase_of(path, 3, "?first=Owls&runs=100&overs=12").body == shown.body
+
+    (least, most) =
+      (chase_of(path, 3, "?first=Owls&runs=0"), chase_of(path, 3, "?first=Owls&runs=754"))
+    for team in 0..3 {
+      expect least.json_at("teams.{team}.short") == "[]"
+      for more in 0..6 {
+        bands = bands_at(most, "teams.{team}.reached.{more}.bands")
+        expect if more < 2 { bands.starts_with("20.0-20.0 ") } else { bands.is_empty() }
+      }
+    }
+  })
+}
+
+test "with two matches at their break, each chase takes the other as still to be played" {
+  with_server(() => {
+    ann = new_organizer("ann")
+    path = cup_before_last_match(ann)
+    _ = ann.delete("{path}/matches/2/result")
+    _ = enter_innings(ann, path, 2, innings("Foxes", 150))
+    _ = enter_innings(ann, path, 3, innings("Owls", 160))
+    expect chase_of(path, 2).text_at("teams.0.team") == "Lions"
+    expect bands_at(chase_of(path, 2), "teams.0.short")
+      == "0-139 2 in_contention, 140-149 1 in_contention"
+    expect bands_at(chase_of(path, 3), "teams.0.short")
+      == "0-69 2 in_contention, 70-159 1 in_contention"
+    page = anonymous().get("{path}/table")
+    expect page.contains("Match 2: Foxes 150") and page.contains("Match 3: Owls 160")
+
+    enter_second_result(ann, path)
+    expect_chase_of_owls_160(path)
+    later = anonymous().get("{path}/table")
+    expect not later.contains("Match 2") and later.contains("Match 3: Owls 160")
   })
 }
 
@@ -1270,6 +1415,7 @@ test "each route keeps organizers apart, except what's for spectators" {
     :shared("GET /tournaments/:id/table"),
     :shared("GET /tournaments/:id/events"),
     :shared("GET /tournaments/:id/scenarios"),
+    :shared("GET /tournaments/:id/matches/:number/chase"),
   ])
 }
 

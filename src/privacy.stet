@@ -15,7 +15,7 @@ fn outcome<T>(reply: fn() -> T fails error.Error) -> Outcome<T> {
   :replied(reply() catch refusal { return :refused(refusal) })
 }
 
-// Add a field for each new public route. Scenarios are worked out from `found` alone.
+// Add a field for each new public route. Scenarios and chases are worked out from `found` alone.
 type Public {
   found: Outcome<Tournament>,
   tournament: Outcome<TournamentView>,

@@ -1,13 +1,21 @@
 // What anyone who has a tournament's id can read.
+import error
 import json { Json }
+import tasks
 import server/http { Anyone }
 import server/page
 import server/updates
 import server/verbs { Verbs }
 import ./advice { Advice }
+import ./breaks { Break }
+import ./chase { Prospects }
 import ./current
+import ./first_innings { SentBreak }
+import ./overs { Overs }
 import ./replies
-import ./state { database }
+import ./results { SentInnings }
+import ./scorecard { Runs }
+import ./state { Tournament, database }
 import ./views { TournamentView }
 
 const live_script: Literal = embed "live.js"
@@ -19,6 +27,7 @@ pub fn add_routes(edit router: http.Router<Text>) {
   router.stream("GET /tournaments/:id/events", watch)
   router.with(http.Options { cpu: current.cpu_limit, time_limit: 2m }, group => {
     group.read("GET /tournaments/:id/scenarios", show_scenarios)
+    group.read("GET /tournaments/:id/matches/:number/chase", show_chase)
   })
 }
 
@@ -49,5 +58,37 @@ fn show_scenarios(_: Anyone, id: Str) -> Scenarios {
   tournament = replies.find(database.state(), id)
   Scenarios {
     teams: tournament.league.standings().map(row => current.advice_for(id, tournament, row.team)),
+  }
+}
+
+// A first innings to answer for, in place of any that's been entered.
+data Supposed is http.Query { first: Text? = none, runs: Runs? = none, overs: Overs? = none }
+
+fn Supposed.or_entered(self, tournament: Tournament, at: Int) -> Break {
+  if self == Supposed {} {
+    return tournament.breaks.get(at)
+      else fail error.conflict("This match isn't at its innings break.", code: "no_innings")
+  }
+
+  (some(team), some(runs)) =
+    (@first, @runs) else fail error.bad_request("Give both `first` and `runs`.")
+  first = SentInnings { team, runs, overs: @overs else tournament.league.quota }
+  SentBreak { first, overs: @overs }.checked(tournament, tournament.league.matches[at])
+}
+
+data Chase is Json { target: Int, teams: List<Prospects> }
+
+// The teams are in the table's order. They're asked for together, so that they only wait once
+// behind the searches for the mail.
+fn show_chase(_: Anyone, id: Str, number: Int, supposed: Supposed) -> Chase {
+  tournament = replies.find(database.state(), id)
+  at = tournament.find_match(number)
+  entered = supposed.or_entered(tournament, at)
+  Chase {
+    target: entered.target(),
+    teams: tasks.map(
+      tournament.league.standings(),
+      row => current.prospects_for(id, tournament, at, entered, row.team),
+    ),
   }
 }
