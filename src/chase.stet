@@ -27,6 +27,14 @@ pub data Prospects is Json {
   reached: List<Reached>,
 }
 
+// Returns the team's one outcome, if all of these agree.
+pub fn Prospects.only_place(self) -> Place? {
+  agree = @no_result == @tie
+    and @short.all(band => band.place() == @tie)
+    and @reached.all(it => it.bands.all(band => band.place() == @tie))
+  if agree { @tie } else { none }
+}
+
 // `at` is the position of the match, which is still to be played.
 pub fn for_team(tournament: Tournament, at: Int, entered: Break, team: Team) -> Prospects {
   var ahead = Forecast(tournament.league, at, team)

@@ -1,5 +1,6 @@
 // The words of the mail that a captain gets.
 import ./advice { Advice, MarginView, OtherResult, Path, Status }
+import ./chase_words { Chase }
 import ./state { Tournament }
 import ./views
 
@@ -9,12 +10,19 @@ pub fn subject(tournament: Tournament, advice: Advice) -> Text {
 
 // `at` is the position of the match that led to this mail, if one did. `is_for_break` is whether
 // that was by its first innings and not its result.
-pub fn body(tournament: Tournament, at: Int?, advice: Advice, is_for_break: Bool = false) -> Text {
+pub fn body(
+  tournament: Tournament,
+  at: Int?,
+  advice: Advice,
+  is_for_break: Bool = false,
+  chases: [Chase] = [],
+) -> Text {
   matches = tournament.league.matches
   played = matches.count(fixture => fixture.outcome is not none)
   var parts = List<Text>()
   if at is some(position) { parts.push(news(tournament, position, is_for_break)) }
   parts.push("After {played} of {matches.size} matches, {advice.team} {headline(advice.status)}.")
+  parts += chases.map(chase => chase.in_words(tournament))
 
   for number, path in advice.paths {
     parts.push(

@@ -9,6 +9,7 @@ import server/jobs
 import server/mail
 import server/saved_state { Tx }
 import ./advice { Advice }
+import ./chase_words { Chase }
 import ./current
 import ./deliveries { Ending }
 import ./league { Team }
@@ -127,12 +128,18 @@ fn look_up(notice: Notice) -> Facts? {
 }
 
 // A search that panics or runs too long is a plain failure, so that the last try is still recorded.
-fn work_out(notice: Notice, tournament: Tournament) -> Advice {
+fn work_out(notice: Notice, tournament: Tournament) -> (Advice, List<Chase>) {
   limits = tasks.Limits { cpu: :total(current.cpu_limit) }
-  tasks.isolated(
-    limits,
-    () => current.advice_for(notice.id, tournament, notice.team),
-  ) catch tasks.StopReport(stop) {
+  tasks.isolated(limits, () => {
+    advice = current.advice_for(notice.id, tournament, notice.team)
+    chases = tournament.breaks_in_order().map(((at, entered)) => Chase {
+      at,
+      entered,
+      prospects: current.prospects_for(notice.id, tournament, at, entered, notice.team),
+    })
+
+    (advice, chases)
+  }) catch tasks.StopReport(stop) {
     fail error.other("the scenarios weren't worked out: {stop}")
   }
 }
@@ -142,13 +149,13 @@ fn Mailer.send(self, notice: Notice) -> Ending? {
   claim if succeeds and result is some(:accepted(_)) { mail.try_send_smtp_if returned :done(_) }
 
   facts = look_up(notice) else return :given_up
-  advice = work_out(notice, facts.tournament)
+  (advice, chases) = work_out(notice, facts.tournament)
   address = smtp.Address.parse_international(facts.captain) else panic("a saved address is valid")
   email = smtp.Mail {
     sender: smtp.Mailbox { name: "", address: @sender },
     to: [smtp.Mailbox { name: "", address }],
     subject: letters.subject(facts.tournament, advice),
-    text: letters.body(facts.tournament, notice.at, advice, notice.is_for_break),
+    text: letters.body(facts.tournament, notice.at, advice, notice.is_for_break, chases),
   }
 
   // A slow relay could let a correction overtake this mail, so look again before it's final.

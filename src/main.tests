@@ -967,14 +967,10 @@ test "spectators hear of each change to their own table" {
 fn cup_before_last_match(organizer: TestClient) -> Text {
   path = create_cup(organizer, village_cup)
   enter_first_result(organizer, path)
-  enter_second_result(organizer, path)
+  expect enter(organizer, path, 2, scores(innings("Foxes", 150), innings("Lions", 130))).status()
+    == 200
   wait(5s)
   path
-}
-
-fn enter_second_result(scorer: TestClient, path: Str) {
-  expect enter(scorer, path, 2, scores(innings("Foxes", 150), innings("Lions", 130))).status()
-    == 200
 }
 
 fn enter_innings(
@@ -1150,11 +1146,14 @@ test "entering, correcting or withdrawing an innings mails every captain, and a 
       mails = mails_after(() => enter_innings(ann, path, 3, innings("Owls", runs)))
       news = "Match 3, Owls v Foxes: Owls {runs} (20.0 overs), at the innings break."
       expect mails.all(mail => mail.starts_with(news))
+      expect mails[0].contains("You're 1st and through if Foxes make {runs - 40} to {runs - 10}.")
+      expect mails[1].contains("You're 1st and through if Foxes make 0 to {runs - 41}.")
       expect mails_nobody(() => enter_innings(ann, path, 3, innings("Owls", runs)))
     }
 
     for mail in mails_after(() => ann.delete("{path}/matches/3/innings")) {
       expect mail.starts_with("Match 3, Owls v Foxes: the first innings was withdrawn.")
+      expect not mail.contains("Foxes make")
     }
 
     expect mails_nobody(() => ann.delete("{path}/matches/3/innings"))
@@ -1180,6 +1179,8 @@ test "an innings counts as a change of result for `mail`, and for putting an add
     put_address(ann, path, "Owls", "bo@example.com")
     expect becomes_true(1m, () => mail_shown(ann, path) == "sent sent sent")
     expect since.outgoing_calls("MAIL").size == 1
+    expect last_mail(since, "bo")
+      .contains("You're 1st and still in contention if Foxes make 0 to 159.")
   })
 }
 
@@ -1202,6 +1203,7 @@ test "an innings outlasts a crash, and its held-up mail tells of the result that
     expect becomes_true(1m, () => mail_shown(ann, path) == "sent sent sent")
     expect since.outgoing_calls("MAIL")
       .all(mail => mail.contains("Owls 162 (20.0 overs), Foxes 140"))
+    expect not since.outgoing_calls("MAIL").any(mail => mail.contains("Foxes make"))
     expect since.outgoing_calls("MAIL ann@").all(mail => mail.contains("Lions have qualified"))
 
     expect not ann.delete("{path}/matches/3/result").contains(`"innings"`)
@@ -1278,7 +1280,9 @@ test "anyone can see what the chase means for each team" {
   with_server(() => {
     ann = new_organizer("ann")
     path = cup_before_last_match(ann)
-    _ = enter_innings(ann, path, 3, innings("Owls", 160, "18.2", all_out: true))
+    mails =
+      mails_after(() => enter_innings(ann, path, 3, innings("Owls", 160, "18.2", all_out: true)))
+    expect mails[0].contains("You're 1st and through if Foxes make 120 to 150.")
     expect_chase_of_owls_160(path)
 
     shown = chase_of(path, 3)
@@ -1358,7 +1362,11 @@ test "with two matches at their break, each chase takes the other as still to be
     path = cup_before_last_match(ann)
     _ = ann.delete("{path}/matches/2/result")
     _ = enter_innings(ann, path, 2, innings("Foxes", 150))
-    _ = enter_innings(ann, path, 3, innings("Owls", 160))
+    wait(5s)
+    for mail in mails_after(() => enter_innings(ann, path, 3, innings("Owls", 160))) {
+      expect mail.contains("Match 2: Foxes 150") and mail.contains("Match 3: Owls 160")
+    }
+
     expect chase_of(path, 2).text_at("teams.0.team") == "Lions"
     expect bands_at(chase_of(path, 2), "teams.0.short")
       == "0-139 2 in_contention, 140-149 1 in_contention"
@@ -1367,10 +1375,25 @@ test "with two matches at their break, each chase takes the other as still to be
     page = anonymous().get("{path}/table")
     expect page.contains("Match 2: Foxes 150") and page.contains("Match 3: Owls 160")
 
-    enter_second_result(ann, path)
+    result = scores(innings("Foxes", 150), innings("Lions", 130))
+    for mail in mails_after(() => enter(ann, path, 2, result)) {
+      expect not mail.contains("Lions need") and mail.contains("Match 3: Owls 160")
+    }
+
     expect_chase_of_owls_160(path)
     later = anonymous().get("{path}/table")
     expect not later.contains("Match 2") and later.contains("Match 3: Owls 160")
+  })
+}
+
+test "a mail that a corrected innings overtakes on its way to the relay is written again" {
+  with_server(() => {
+    ann = new_organizer("ann")
+    path = cup_before_last_match(ann)
+    since = checkpoint()
+    for runs in [160, 170] { _ = enter_innings(ann, path, 3, innings("Owls", runs)) }
+    expect becomes_true(10m, () => since.outgoing_calls("MAIL").size == 6)
+    expect since.outgoing_calls("MAIL").all(mail => mail.contains("Foxes need 171 to win."))
   })
 }
 
