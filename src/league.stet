@@ -23,6 +23,8 @@ pub fn Match.opponent(self, team: Team) -> Team {
 }
 
 pub fn League.with_result(self, at: Int, outcome: Outcome) -> League {
+  require 0 <= at < @matches.size
+
   var ended = copy self
   ended.matches[at].outcome = outcome
   ended

@@ -144,6 +144,7 @@ pub fn has_finished(league: League, team: Team) -> Bool {
 
 // Whether it's settled that the team would be above the rival if they were level on points.
 pub fn has_won_tie(league: League, team: Team, rival: Team) -> Bool {
+  claim result == is_tie_won(league.matches, team, rival)
   claim if result {
     every ending: [Match] {
       if may_end_as(league, ending) { wins_tie(ending, team, rival) }
@@ -215,6 +216,14 @@ pub spec fn guarantees(league: League, team: Team, plan: Plan) -> Bool {
       qualifies(league, ending, team)
     }
   }
+}
+
+pub spec fn is_finished(matches: [Match], team: Team) -> Bool {
+  every fixture in matches { fixture.outcome is not none or not fixture.involves(team) }
+}
+
+pub spec fn is_tie_won(matches: [Match], team: Team, rival: Team) -> Bool {
+  is_finished(matches, team) and is_finished(matches, rival) and wins_tie(matches, team, rival)
 }
 
 pub spec fn banked_by(games: [Game], team: Team) -> Int {
