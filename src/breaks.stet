@@ -14,10 +14,14 @@ pub fn Break.batted_first(self, fixture: Match) -> Team {
 
 pub fn Break.chaser(self, fixture: Match) -> Team { fixture.opponent(@batted_first(fixture)) }
 
+pub fn Break.ended_by(self, second: Innings) -> Outcome {
+  card = Scorecard { quota: @quota, first: @first, second }
+  :played(Played { is_home_first: @is_home_first, card })
+}
+
 // Returns the result if the chase finishes on this score, with wickets in hand.
 pub fn Break.ended_on(self, runs: Runs, faced: Overs) -> Outcome {
-  card = Scorecard { quota: @quota, first: @first, second: Innings { runs, faced } }
-  :played(Played { is_home_first: @is_home_first, card })
+  @ended_by(Innings { runs, faced })
 }
 
 // The side batting second does just what the first did. So this card has a fault only if the first

@@ -67,7 +67,7 @@ pub fn Forecast.new(league: League, at: Int, team: Team) -> Forecast {
 }
 
 pub fn Forecast.place_after(edit self, ending: Outcome) -> Place {
-  claim result.is_after(ending, @league, @at, @team)
+  claim result.is_after_any_like(ending, @league, @at, @team)
   claim @league == old @league and @at == old @at and @team == old @team
 
   spec ended = @league.with_result(@at, ending)
@@ -93,12 +93,21 @@ pub fn Forecast.place_after(edit self, ending: Outcome) -> Place {
   prove stakes.are_of(ending, @league, @at, @team)
   position = 1 + rows.count(row => row.is_above(ours))
   prove position == teams_above(ended, ended.matches, @team) + 1
-  if @statuses.get(stakes) is some(status) { return Place { position, status } }
+  status = @statuses.get(stakes) else {
+    found = advice.status_of(@league.with_result(@at, ending), @team)
+    proof stakes_decide_status(stakes, ending, @league, @at, @team)
+    @statuses[stakes] = found
+    found
+  }
 
-  status = advice.status_of(@league.with_result(@at, ending), @team)
-  proof stakes_decide_status(stakes, ending, @league, @at, @team)
-  @statuses[stakes] = status
-  Place { position, status }
+  place = Place { position, status }
+  prove every other: Outcome {
+    if counts_as(other, ending) { place.is_after(other, @league, @at, @team) }
+  } by {
+    holds_for_alike(place, stakes, ending, other, @league, @at, @team)
+  }
+
+  place
 }
 
 // Whether this is the team's row in the table, and its status in the scenarios, once the match at
@@ -108,6 +117,29 @@ pub spec fn Place.is_after(self, ending: Outcome, league: League, at: Int, team:
   ended = league.with_result(at, ending)
   @position == teams_above(ended, ended.matches, team) + 1
     and if advice.status_of(ended, team) returns status { @status == status }
+}
+
+pub spec fn Place.is_after_any_like(
+  self,
+  ending: Outcome,
+  league: League,
+  at: Int,
+  team: Team,
+) -> Bool {
+  every other: Outcome {
+    if counts_as(other, ending) { @is_after(other, league, at, team) }
+  }
+}
+
+// Whether the two only differ in the length of a chase that's charged the same, as when it's all
+// out.
+pub spec fn counts_as(a: Outcome, b: Outcome) -> Bool {
+  (:played(ours), :played(theirs)) = (a, b) else return a == b
+  ours.is_home_first == theirs.is_home_first
+    and ours.card.quota == theirs.card.quota
+    and ours.card.first == theirs.card.first
+    and ours.card.second.runs == theirs.card.second.runs
+    and ours.card.balls_charged(ours.card.second) == theirs.card.balls_charged(theirs.card.second)
 }
 
 spec fn is_unplayed(league: League, at: Int) -> Bool {

@@ -138,3 +138,38 @@ proof fn status_is_alike(a: League, b: League, team: Team) {
   prove verdicts.games_under(a, plan) == verdicts.games_under(b, plan)
   prove verdicts.is_eliminated(a, team) == verdicts.is_eliminated(b, team)
 }
+
+proof fn holds_for_alike(
+  place: Place,
+  stakes: Stakes,
+  ending: Outcome,
+  other: Outcome,
+  league: League,
+  at: Int,
+  team: Team,
+) {
+  require stakes.are_of(ending, league, at, team),
+    stakes.always_give(place.status, league, at, team)
+  require place.is_after(ending, league, at, team)
+  claim if counts_as(other, ending) { place.is_after(other, league, at, team) }
+
+  if counts_as(other, ending) {
+    (a, b) = (league.with_result(at, ending), league.with_result(at, other))
+    prove every rival: Team {
+      points(a.matches, rival) == points(b.matches, rival) and every role: Role {
+        total_runs(a.matches, rival, role) == total_runs(b.matches, rival, role)
+          and total_balls(a.matches, rival, role) == total_balls(b.matches, rival, role)
+      }
+    } by {
+      result_adds_to_totals(league.matches, a.matches, at, rival)
+      result_adds_to_totals(league.matches, b.matches, at, rival)
+    }
+
+    prove every rival: Team {
+      wins_tie(a.matches, team, rival) == wins_tie(b.matches, team, rival)
+        and wins_tie(a.matches, rival, team) == wins_tie(b.matches, rival, team)
+    }
+
+    prove stakes.are_of(other, league, at, team)
+  }
+}
