@@ -4,8 +4,9 @@ import json { Json }
 import server/http { Request, Response, SignedIn }
 import server/verbs { Verbs }
 import ./access
+import ./advice
 import ./breaks { Break }
-import ./league { Match }
+import ./league { Match, Team }
 import ./overs { Overs }
 import ./results { SentInnings }
 import ./state { Tournament, database, find_team }
@@ -105,4 +106,17 @@ fn set_break(
 
     http.json_of(200, views.of_tournament(id, tournament))
   })
+}
+
+// The stored rules say that a change of first innings leaves the league and the teams alone.
+pub proof fn table_ignores_breaks(a: Tournament, b: Tournament) {
+  require a.league == b.league, a.teams == b.teams
+  claim if views.points_table(a) returns ours {
+    if views.points_table(b) returns theirs { ours == theirs }
+  }
+}
+
+pub proof fn scenarios_ignore_breaks(a: Tournament, b: Tournament, team: Team) {
+  require a.league == b.league, a.teams == b.teams, 0 <= team < a.league.team_count
+  claim advice.for_team(a, team) == advice.for_team(b, team)
 }

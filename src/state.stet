@@ -67,6 +67,12 @@ fn Tournament.has_only_possible_breaks(self, earlier: Tournament) -> Bool {
   }
 }
 
+fn Tournament.has_same_breaks_in_unchanged_matches(self, earlier: Tournament) -> Bool {
+  every at, fixture in @league.matches {
+    earlier.league.matches.get(at) != some(fixture) or @breaks.get(at) == earlier.breaks.get(at)
+  }
+}
+
 // Returns the matches at their break with their positions, in the schedule's order.
 pub fn Tournament.breaks_in_order(self) -> List<(Int, Break)> {
   @breaks.map((at, entered) => (at, entered)).sorted_by(((at, _)) => at)
@@ -195,6 +201,16 @@ pub State is saved_state.Stored {
       breaks_are_possible,
     )
     proved require kept_breaks_are_possible
+
+    // The table and the scenarios come from the league and the teams alone.
+    breaks_move_nothing = tournaments.all_changes(before.tournaments, (_, was, now) => {
+      (some(earlier), some(later)) = (was, now) else return true
+      later.league == earlier.league or later.has_same_breaks_in_unchanged_matches(earlier)
+    })
+
+    kept_breaks_move_nothing =
+      tx.keeps_rule("a change of first innings changes no result", breaks_move_nothing)
+    proved require kept_breaks_move_nothing
 
     // A rule can only count the queue, so older mail that's still waiting counts too.
     is_mailed = tournaments.all_changes(before.tournaments, (id, was, now) => {

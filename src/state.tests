@@ -144,6 +144,18 @@ test "a first innings is only saved if it could have happened, in a match with n
   expect tx.broken_rule.map(broken => "{broken.text()}") == rule
 }
 
+test "a change of first innings changes no result" {
+  var before = State {}
+  add_tournament(edit before, "cup", named(new_league(3, 1)))
+
+  var after = copy before, tx = saved_state.fake_tx("ann", Moment.epoch())
+  abandon_match(edit after, revision: 1)
+  _ = after.tournaments.update("cup", it => it.breaks[1] = break_after(innings(160)))
+  saved_state.run_rules(before, after, edit tx)
+  expect tx.broken_rule.map(rule => "{rule.text()}")
+    == "a change of first innings changes no result"
+}
+
 test "each team has a captain" {
   expect broken_rule("ann", state => state.captains.remove(("cup", 1)))
     == "a captain is only removed with the tournament"
