@@ -23,18 +23,19 @@ pub fn advice_for(id: Str, tournament: Tournament, team: Team) -> Advice {
 }
 
 // The innings is part of the question, since it may be one that's only supposed.
-data ChaseQuestion is Json { asked: Question, at: Int, entered: Break }
+data ChaseQuestion is Json { id: Text, revision: Int, at: Int, entered: Break, teams: List<Team> }
 
+// The teams are worked out in one go, so that a request only queues once behind other searches.
 pub fn prospects_for(
   id: Str,
   tournament: Tournament,
   at: Int,
   entered: Break,
-  team: Team,
-) -> Prospects {
-  asked = Question { id, revision: tournament.revision, team }
-  cached.any_answer("chase", 24h, ChaseQuestion { asked, at, entered }, () => {
-    cores.compute(() => chase.for_team(tournament, at, entered, team))
+  teams: [Team],
+) -> List<Prospects> {
+  question = ChaseQuestion { id, revision: tournament.revision, at, entered, teams: copy teams }
+  cached.any_answer("chase", 24h, question, () => {
+    cores.compute(() => teams.map(team => chase.for_team(tournament, at, entered, team)))
       else fail error.new(503, code: "busy")
   })
 }

@@ -135,7 +135,7 @@ fn work_out(notice: Notice, tournament: Tournament) -> (Advice, List<Chase>) {
     chases = tournament.breaks_in_order().map(((at, entered)) => Chase {
       at,
       entered,
-      prospects: current.prospects_for(notice.id, tournament, at, entered, notice.team),
+      prospects: current.prospects_for(notice.id, tournament, at, entered, [notice.team])[0],
     })
 
     (advice, chases)

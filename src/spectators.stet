@@ -1,7 +1,6 @@
 // What anyone who has a tournament's id can read.
 import error
 import json { Json }
-import tasks
 import server/http { Anyone }
 import server/page
 import server/updates
@@ -78,17 +77,14 @@ fn Supposed.or_entered(self, tournament: Tournament, at: Int) -> Break {
 
 data Chase is Json { target: Int, teams: List<Prospects> }
 
-// The teams are in the table's order. They're asked for together, so that they only wait once
-// behind the searches for the mail.
+// The teams are in the table's order.
 fn show_chase(_: Anyone, id: Str, number: Int, supposed: Supposed) -> Chase {
   tournament = replies.find(database.state(), id)
   at = tournament.find_match(number)
   entered = supposed.or_entered(tournament, at)
+  teams = tournament.league.standings().map(row => row.team)
   Chase {
     target: entered.target(),
-    teams: tasks.map(
-      tournament.league.standings(),
-      row => current.prospects_for(id, tournament, at, entered, row.team),
-    ),
+    teams: current.prospects_for(id, tournament, at, entered, teams),
   }
 }

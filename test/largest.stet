@@ -15,6 +15,9 @@ data Tournament is Json { id: Text, table: List<Row>, matches: List<Fixture> }
 data Path is Json {}
 data Advice is Json { team: Text, status: Text, paths: List<Path> }
 data Scenarios is Json { teams: List<Advice> }
+data Band is Json { to: Int }
+data Prospects is Json { short: List<Band> }
+data Chase is Json { target: Int, teams: List<Prospects> }
 data Contact is Json { mail: Text }
 data Captains is Json { teams: List<Contact> }
 
@@ -68,6 +71,22 @@ fn enter(api: web.Client, id: Str, fixture: Fixture, edit rng: random.Rng) {
   })
 }
 
+// Enters the highest first innings, and asks what it means while its mail is being written.
+fn take_break(api: web.Client, id: Str, fixture: Fixture) {
+  body = json.object().put("first", Innings { team: fixture.home, runs: most_runs })
+  _ = api.request("/tournaments/{id}/matches/{fixture.number}/innings", web.Request {
+    method: "PUT",
+    body: :json(body.finish()),
+  })
+
+  started = Clock.monotonic()
+  chase = api.get_json<Chase>("/tournaments/{id}/matches/{fixture.number}/chase")
+  if Clock.monotonic() - started > 10s { panic("a chase took over 10 seconds") }
+  if chase.teams.count(team => team.short.last()?.to == chase.target - 2) != team_count {
+    panic("a team's bands don't reach a tie")
+  }
+}
+
 // Changes one address, and waits until every captain has heard.
 fn change_captain(api: web.Client, id: Str, team: Str) {
   path: Url = "/tournaments/{id}/captains"
@@ -89,6 +108,13 @@ fn main() {
 
   cup = create(api)
   for fixture in cup.matches {
+    if fixture.number % 20 == 0 { take_break(api, cup.id, fixture) }
+
+    // The last round's matches are all at their break at once.
+    if fixture.number == cup.matches.size - 7 {
+      for last in cup.matches.last_items(8) { take_break(api, cup.id, last) }
+    }
+
     enter(api, cup.id, fixture, edit rng)
     if fixture.number % 60 != 20 { continue }
     for advice in api.get_json<Scenarios>("/tournaments/{cup.id}/scenarios").teams {
