@@ -3,7 +3,8 @@
 An HTTP service for round-robin tournaments. Scorers enter results, and it keeps the points table
 and each team's net run rate. After each result it mails every captain whether their team is
 through, out or in contention, and the paths that would take it through: win, win by a stated margin
-of runs or balls, or rely on other results. Spectators' open table pages update by themselves.
+of runs or balls, or rely on other results. At an innings break, it tells each of them what every
+ending of the chase would mean. Spectators' open table pages update by themselves.
 
 NOTES.md has the rules of the competition that it assumes.
 
@@ -56,13 +57,39 @@ The spectators' page is http://127.0.0.1:8080/tournaments/ID/table.
 | `GET`, `PUT /tournaments/ID/captains` | Its organizer | `GET` has each team's `name`, `captain` and `mail`. `PUT` takes one team's `name` and `captain` |
 | `POST`, `GET /tournaments/ID/keys`, `DELETE …/keys/KEY_ID` | Its organizer | Ten minutes after logging in, `POST` needs `password` too |
 | `PUT`, `DELETE /tournaments/ID/matches/N/result` | Its organizer and scorers | Enter, correct or withdraw a result. Add `overs` for a shortened match, or send just `{"no_result": true}` |
+| `PUT`, `DELETE /tournaments/ID/matches/N/innings` | Its organizer and scorers | Enter, correct or withdraw a first innings. Takes `first`, and `overs` for a shortened match |
 | `GET /tournaments/ID` | Anyone | The table and the matches |
+| `GET /tournaments/ID/matches/N/chase` | Anyone | What each ending of the chase means for each team |
 | `GET /tournaments/ID/scenarios` | Anyone | Each team's `status` and `paths` |
 | `GET /tournaments/ID/table`, `…/events` | Anyone | The page, and its stream of `changed` events |
 
+## At the innings break
+
+    curl -X PUT 127.0.0.1:8080/tournaments/ID/matches/3/innings -H 'Authorization: Bearer KEY' --json '{
+      "first": {"team": "Owls", "runs": 160, "overs": "20"}}'
+    curl 127.0.0.1:8080/tournaments/ID/matches/3/chase
+
+The innings is shown as the match's `innings` and as a line on the page, until it's withdrawn or the
+match's result is entered. Each change to it mails every captain, and any mail that's written during
+the break gives that captain's own outcomes. A match that has a result gets 409 `already_played`.
+
+The chase has `target`, and `teams` in the table's order. An outcome is a team's `position` and
+`status` straight after this match, if it isn't shortened any further and no other result comes first.
+
+| For each `team` | Meaning |
+|-|-|
+| `short` | Bands of the chasing side's total, from 0 to one below a tie |
+| `tie`, `no_result` | One outcome each |
+| `reached` | Six entries, whose `runs` go from the target to five more. Each has `bands` of the overs taken, which cover just those at which that result would be accepted |
+
+A band has `from` and `to`, both included, and an outcome. A match that isn't at its break gets 409
+`no_innings`. Add `?first=Owls&runs=160`, and `&overs=12` for a shortened match, to ask about an innings
+that lasted all its overs, without entering it.
+
 ## Did the captain hear?
 
-In the list of captains, a team's `mail` is the first of these that applies.
+In the list of captains, a team's `mail` is the first of these that applies. Here a first innings
+counts as a result.
 
 | `mail` | Meaning |
 |-|-|
@@ -77,7 +104,7 @@ mail again, put the same address.
 
 ## Which scores are refused
 
-A result that couldn't have happened gets a 400, with one of these codes.
+A result or a first innings that couldn't have happened gets a 400, with one of these codes.
 
 | Code | The line |
 |-|-|
@@ -116,10 +143,18 @@ Proved:
   one of its scorers changes it, and only the organizer changes its captains. Its matches are between
   its own teams, each team has a captain, and its teams, overs, places and schedule never change. Which
   keys are a tournament's is only tested.
-- **Scores.** No route saves a result that's over the line above, and the check of a sent result passes
-  any that's within it and names the match's teams. Which code a refusal gets is only tested.
+- **Scores.** No route saves a result or a first innings that's over the line above, or leaves a first
+  innings in a match that has a result. The check of either passes any that's within the line and names
+  the match's teams, if a first innings' match is unplayed. Which code a refusal gets is only tested.
+- **Chases.** Each outcome that's worked out is the position and the status that the table and the
+  scenarios would give with that ending as the result, whether or not a side that fails to win is bowled
+  out. The bands cover just the totals and overs that are described above, rise with no gap, and differ
+  from their neighbours. Passing it the right innings, caching it, and putting it in a reply or in a
+  mail's words are only tested.
+- **A first innings moves nothing.** The table and the scenarios don't depend on first innings. No
+  route changes one match's first innings along with another's result.
 - **Addresses.** Changing a captain's address or `mail` makes no difference to any tournament's table,
-  page, events, or the data that its scenarios come from. Nor does it to the captains, or the refusal,
+  page, events, or the data that its scenarios and chases come from. Nor does it to the captains, or the refusal,
   that another organizer gets. That list is the only way in which a route can read either, since
   `stet check` keeps the others for the mailer. The proof is in src/privacy.stet, and leaves out
   writes, timing and what the mailer does.
@@ -132,10 +167,10 @@ Proved:
 Checked at run time:
 - The plan behind each path is checked, whenever it's worked out, by a test that's proved to pass it
   only if it guarantees a place.
-- Every change that edits a result queues the captains' mail, and is refused if it leaves fewer mails
+- Every change that edits a result or a first innings queues the captains' mail, and is refused if it leaves fewer mails
   waiting than there are captains. That each captain has one of them is only tested.
-- A change is refused unless each captain whose results or address it edits has a new mail on record,
-  and shows `waiting`. Before the first result, an address can change without one.
+- A change is refused unless each captain whose results, first innings or address it edits has a new
+  mail on record, and shows `waiting`. Before any score is entered, an address can change without one.
 
 Only tested:
 - That a team is told it's out or through as soon as the rules in NOTES.md allow, and that one in
@@ -146,6 +181,8 @@ Only tested:
   overs. Also that a path has margins for its own rivals, and calls them final whenever they are.
 - That the cache and the mail give each team its own current scenarios, and that the mail's words say
   what the path does.
+- That the chase in a reply or a mail is the current one, and that each line of a mail's list is what
+  entering its endings would show. Also that the largest tournament's chase takes under 10 seconds.
 - That every captain's mail is delivered, through crashes, disk faults and relay outages. After three
   days of those, or a refusal of the address, it's given up.
 - That `mail` shows the right one of its four values, and that putting an address mails just whom it
