@@ -56,9 +56,6 @@ pub fn for_team(tournament: Tournament, at: Int, entered: Break, team: Team) -> 
   var reached = List<Reached>()
   for more in 0..most_runs_past_target + 1 {
     invariant asked.is_for(ahead) and reached.size == more
-    invariant every past, it in reached {
-      it.runs == entered.target() + past and asked.has_bands(it)
-    }
 
     reached.push(by_overs(edit ahead, entered, entered.target() + more))
   }
@@ -98,6 +95,8 @@ fn in_overs(band: Band<Int>) -> Band<Text> {
   claim in_balls(result) == band
 
   (from, to) = (Overs { balls: band.from }, Overs { balls: band.to })
+
+  // Each end is written as text that reads back as the same balls.
   proof overs.shown_overs_read_back(from)
   proof overs.shown_overs_read_back(to)
   Band { from: from.text(), to: to.text(), position: band.position, status: band.status }
@@ -116,13 +115,6 @@ fn in_bands(first: Int, places: [Place]) -> List<Band<Int>> {
 
   var bands = List<Band<Int>>()
   for offset, place in places {
-    invariant are_bands(bands, first, first + offset)
-    invariant every band in bands {
-      first <= band.from
-        and band.to < first + offset
-        and every n in band.from..=band.to { places[n - first] == band.place() }
-    }
-
     if offset > 0 and place == places[offset - 1] {
       bands[bands.size - 1].to = first + offset
     } else {

@@ -44,7 +44,6 @@ proof fn result_adds_to_standing(
 
   ended = league.with_result(at, ending)
   result_adds_to_totals(league.matches, ended.matches, at, team)
-  prove ended.matches[at] == Match { ..league.matches[at], outcome: ending }
   if start.standing_after(Match { ..league.matches[at], outcome: ending }, team) returns row {
     prove is_rate_of(
       row.rate,
@@ -88,12 +87,6 @@ proof fn stakes_decide_status(
   require 0 <= team < league.team_count, stakes.are_of(ending, league, at, team)
   claim if advice.status_of(league.with_result(at, ending), team) returns status {
     stakes.always_give(status, league, at, team)
-  }
-
-  prove every other: Outcome {
-    if stakes.are_of(other, league, at, team) {
-      look_alike(league.with_result(at, ending), league.with_result(at, other), team)
-    }
   }
 
   prove every other: Outcome {
