@@ -170,6 +170,13 @@ spec fn Asked.has_bands(self, reached: Reached) -> Bool {
     }
 }
 
+// Those are just the overs at which that win would be accepted as the result.
+pub proof fn bands_are_the_accepted_wins(entered: Break, full: Overs, runs: Runs, faced: Overs) {
+  require entered.could_have_happened(full), 1 <= runs - entered.first.runs <= 6
+  claim entered.ended_on(runs, faced).is_possible(full)
+    == (max((runs - 36).ceil_div(6), 1) <= faced.balls <= entered.quota.balls)
+}
+
 spec fn in_balls(band: Band<Text>) -> Band<Int> {
   Band {
     from: overs.parse(band.from)?.balls else -1,
