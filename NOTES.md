@@ -1,7 +1,7 @@
 # Notes
 
 ## Open questions
-None.
+- Should `GET …/chase` give each team's outcomes after a super over? The ticket for super overs doesn't mention the chase, so the reply is unchanged, and its `tie` is for level scores with no super over. A mail does give them where they differ, since "You're out if Foxes tie" would otherwise break rule 9.
 
 ## Rules that must always hold
 1. A team is never told that it's eliminated while some combination of the remaining results lets it qualify.
@@ -14,19 +14,22 @@ None.
 8. An organizer is never shown `sent` unless the relay has accepted that team's present scenarios for its present address.
 9. Every outcome of a chase, in a reply or a mail, is exactly what the table and the scenarios show once that ending is entered as the result.
 10. A first innings changes nobody's points, net run rate, status or paths.
+11. A super over moves the points, and never anyone's net run rate.
+12. No super over is saved unless the totals were level and its winner played in that match.
 
 ## Other rules
 Organizers
 - The service mails any address that an organizer gives it, so nobody can sign themselves up. The operator's admin adds each organizer, but can't remove one or reset their password.
 
 The table
-- A win is 2 points. A tie or a match with no result is 1 point each. There are no super overs, walkovers, bonus points or penalties.
+- A win is 2 points, even by a super over. Level scores with no super over, or a match with no result, are 1 point each. There are no walkovers, bonus points or penalties.
 - Teams that are level on points are separated by net run rate, and then by the order in which the organizer listed them. Head-to-head results and the number of wins don't count.
 
 Results
 - A result that's already saved stays, even if it's over the line, and can be corrected or withdrawn. Sending it again as it is gets the refusal.
 - A chase with too many runs that's also too far ahead gets `beyond_target` if it ended early, and `too_many_runs` if it used all its overs. Over 9,999 runs is refused as a bad field, before any of those checks.
 - A shortened match has one reduced quota for both sides, and that's what a side that's bowled out is charged. For a revised target, enter the first side's par score in the second side's overs.
+- A `super_over` of null counts as left out, and a blank one names neither side.
 - A match with no result adds nothing to net run rate, and a team with no completed match has a rate of zero.
 - Rates are shown to three places, but compared exactly. Team names are matched without regard to case.
 
@@ -43,15 +46,17 @@ Scenarios
 - A team is shown the fewest wins, from its next match on, that are enough by themselves. If there's no such number, it's shown a path by net run rate alone where there is one, and a path with help. A team that's one win away is also shown a path without winning, if there's one that doesn't need it to overtake anyone on net run rate.
 - There may be other ways through than the few that are shown. A path's net run rates can be out of reach, and once in a while that's so when another way's aren't.
 - Where there's a choice of rivals to pass on net run rate, a path takes those that a win in the next match could pass, then those that have finished, then those that need the smaller margin, and then those with the lower rate. It names no rival that it could do without.
-- A path asks for a tie or a washout only where neither side's win would do. If that spares the team a rival on net run rate, it's shown after the path with help from wins alone.
+- A win by a super over counts as a win in a path, but meets no margin.
+- A path asks for a tie or a washout only where neither side's win would do, so the mail says that the tie has to have no super over. If that spares the team a rival on net run rate, it's shown after the path with help from wins alone.
 - A margin is for a full-length match and a stated first-innings total: the tournament's average to the nearest ten, and a quarter less and more. It's certain only if no other match can move those teams' rates and the match isn't shortened, and the mail says both.
 - A margin takes a chase to end exactly on its target. A team that's told to leave 35 balls may get through with 32 by ending on a six, and one that's told that no chase is fast enough may just manage it that way.
 
 Mail
-- Correcting or withdrawing a result mails every captain too, and nothing limits how often that's done. Sending the same result again mails nobody.
+- Correcting or withdrawing a result, or just its super over, mails every captain too, and nothing limits how often that's done. Sending the same result again mails nobody.
 - A result that ends an innings break sends each captain one mail, not two.
 - A mail has the scenarios and the chases as they are when it's sent, so mails that were held up may all say the same. One for a first innings gives the match's result if it has one by then, and says that the innings was withdrawn if it has neither.
-- A mail gives the matches at their break in the schedule's order. One gets a single line only if all of the team's outcomes agree, including those for one to four runs past the target, which a mail doesn't list.
+- A mail gives the matches at their break in the schedule's order. One gets a single line only if all of the team's outcomes agree, including those for one to four runs past the target, which a mail doesn't list, and those after a super over.
+- If a super over could leave a team with another position or status than a tie would, its mail has three lines for level scores: with no super over, and with the chasing side winning or losing one. Otherwise it has one.
 - A mail can arrive twice after a crash. One that the relay won't take is given up after three days, or at once if it refuses the address. The reason is only logged, and it isn't sent again until the organizer asks or a result or first innings changes.
 - Mail that's waiting goes to a captain's new address, as well as the mail for the change. Any change to an address's spelling, even to its case, is a change.
 - In a tournament from before `mail` was kept, mail that was already queued shows `none` until it's accepted, and isn't shown as `waiting` or `failed`.
