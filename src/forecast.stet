@@ -136,6 +136,7 @@ pub spec fn Place.is_after_any_like(
 pub spec fn counts_as(a: Outcome, b: Outcome) -> Bool {
   (:played(ours), :played(theirs)) = (a, b) else return a == b
   ours.is_home_first == theirs.is_home_first
+    and ours.super_over == theirs.super_over
     and ours.card.quota == theirs.card.quota
     and ours.card.first == theirs.card.first
     and ours.card.second.runs == theirs.card.second.runs

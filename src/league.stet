@@ -9,12 +9,20 @@ pub type Team = Int
 // One side's share of the two points that every match is worth.
 pub type Share = Int where 0 <= it <= 2
 
-pub data Played { is_home_first: Bool, card: Scorecard }
+// One of a match's two teams, by which of its innings they batted.
+pub type Side = first | second
+
+// `super_over` is the side that won it. It's kept off the card, which net run rate comes from.
+pub data Played { is_home_first: Bool, card: Scorecard, super_over: Side? = none }
 pub type Outcome = played(Played) | no_result
 pub data Match { home: Team, away: Team, outcome: Outcome? = none } where home != away
 
 // The top `places` teams reach the knockouts. `matches` is in the order that they're to be played.
 pub data League { team_count: Size, places: Size, quota: Overs, matches: List<Match> }
+
+pub fn Played.team(self, side: Side, fixture: Match) -> Team {
+  if (side is :first) == @is_home_first { fixture.home } else { fixture.away }
+}
 
 pub fn Match.involves(self, team: Team) -> Bool { team == @home or team == @away }
 
@@ -44,23 +52,41 @@ pub fn League.has_possible_results(self) -> Bool {
 
 // Whether these scores could have happened in a match of at most `quota` overs.
 pub fn Outcome.is_possible(self, quota: Overs) -> Bool {
-  claim if self is :played(Played { card, .. }) { result == card.could_have_happened(quota) }
+  claim if self is :played(Played { card, super_over, .. }) {
+    result
+      == (card.could_have_happened(quota)
+        and (super_over is none or card.first.runs == card.second.runs))
+  }
 
-  :played(Played { card, .. }) = self else return true
+  :played(Played { card, super_over, .. }) = self else return true
+  if super_over is not none and not card.is_level() { return false }
   card.fault(quota) is none and card.quota.balls <= quota.balls
 }
 
 pub fn Outcome.home_points(self) -> Share {
-  :played(Played { is_home_first, card }) = self else return 1
-  if card.first.runs == card.second.runs { return 1 }
-  if (card.first.runs > card.second.runs) == is_home_first { 2 } else { 0 }
+  :played(played) = self else return 1
+  winner = played.winner() else return 1
+  if (winner is :first) == played.is_home_first { 2 } else { 0 }
+}
+
+// Returns none for a tie.
+fn Played.winner(self) -> Side? {
+  if @card.is_level() { return @super_over }
+  if @card.first.runs > @card.second.runs { :first } else { :second }
 }
 
 // Returns 0 for a match that's still to be played, or that the team isn't in.
 pub fn Match.points(self, team: Team) -> Share {
   claim if @outcome is some(:played(_)) and @involves(team) {
     (scored, conceded) = (@runs(team, :batting), @runs(team, :bowling))
-    result == if scored > conceded { 2 } else if scored == conceded { 1 } else { 0 }
+    result
+      == if scored != conceded {
+        if scored > conceded { 2 } else { 0 }
+      } else if @super_over_winner() is some(winner) {
+        if winner == team { 2 } else { 0 }
+      } else {
+        1
+      }
   }
 
   claim if @outcome is some(:no_result) and @involves(team) { result == 1 }
@@ -82,7 +108,7 @@ pub fn Match.tally(self, team: Team) -> Tally {
   claim result.runs_against == @runs(team, :bowling)
     and result.balls_bowled == @balls(team, :bowling)
 
-  some(:played(Played { is_home_first, card })) = @outcome else return Tally {}
+  some(:played(Played { is_home_first, card, .. })) = @outcome else return Tally {}
   if not @involves(team) { return Tally {} }
 
   batting_first = Tally {
@@ -178,10 +204,19 @@ pub fn League.standings(self) -> List<Standing> {
 pub type Role = batting | bowling
 
 spec fn Match.innings(self, team: Team, role: Role) -> (Innings, Overs)? {
-  some(:played(Played { is_home_first, card })) = @outcome else return none
+  some(:played(Played { is_home_first, card, .. })) = @outcome else return none
   if team != @home and team != @away { return none }
   batted_first = team == if is_home_first { @home } else { @away }
   (if batted_first == (role is :batting) { card.first } else { card.second }, card.quota)
+}
+
+pub spec fn Match.super_over_winner(self) -> Team? {
+  some(:played(Played { is_home_first, super_over, .. })) = @outcome else return none
+  (first, second) = if is_home_first { (@home, @away) } else { (@away, @home) }
+  match try super_over {
+    :first => first
+    :second => second
+  }
 }
 
 pub spec fn Match.runs(self, team: Team, role: Role) -> Int {

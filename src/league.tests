@@ -1,4 +1,4 @@
-import ./samples { beat, innings, new_league, play }
+import ./samples { beat, innings, new_league, play, played }
 
 fn rows(league: League) -> List<Text> {
   league.standings().map(row => "{row.team} {row.points} {row.rate}")
@@ -28,6 +28,17 @@ test "a tie shares the points" {
   var league = new_league(2, 1)
   play(edit league, 1, innings(140), 0, innings(140, 119, is_all_out: true))
   expect rows(league) == ["0 1 0.000", "1 1 0.000"]
+}
+
+test "a super over's winner takes both points, whichever side is at home or batted first" {
+  var league = new_league(2, 1)
+  (first, side) = (each(0, 1), each(Side.all))
+  bowled_out = innings(140, 100, is_all_out: true)
+  league.matches[0].outcome =
+    played(league.matches[0].home == first, bowled_out, innings(140), super_over: side)
+
+  winner = if side is :first { first } else { 1 - first }
+  expect rows(league) == ["{winner} 2 0.000", "{1 - winner} 0 0.000"]
 }
 
 test "points come first, then net run rate, and then the organizer's order" {

@@ -14,7 +14,7 @@ pub data Margin { total: Int, runs: Int?, balls_to_spare: Int? }
 
 // Whether the team won this match by the margin or more, and it wasn't shortened.
 pub spec fn Margin.is_met_in(self, fixture: Match, team: Team, quota: Overs) -> Bool {
-  some(:played(Played { is_home_first, card })) = fixture.outcome else return false
+  some(:played(Played { is_home_first, card, .. })) = fixture.outcome else return false
   if card.quota != quota or not card.is_complete() or card.first.runs != @total { return false }
 
   if team == (if is_home_first { fixture.home } else { fixture.away }) {

@@ -40,7 +40,7 @@ fn SentResult.outcome(self, tournament: Tournament, fixture: Match) -> Outcome {
 
   // The scorecard has just what was sent, for the side that it was sent for.
   claim if succeeds { (result is :no_result) == @no_result }
-  claim if succeeds and result is :played(Played { is_home_first, card }) {
+  claim if succeeds and result is :played(Played { is_home_first, card, .. }) {
     @first is some(first)
       and @second is some(second)
       and first.is_entered_as(card.first)

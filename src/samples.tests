@@ -1,6 +1,6 @@
 // Leagues and results for other tests. A match is of twenty overs, unless it's given a quota.
 import ./fixtures
-import ./league { League, Outcome, Played, Team }
+import ./league { League, Outcome, Played, Side, Team }
 import ./overs { Balls, Overs }
 import ./scorecard { Innings, Runs, Scorecard }
 import ./state { Name, Tournament }
@@ -25,8 +25,9 @@ pub fn played(
   first: Innings,
   second: Innings,
   quota: Overs = twenty_overs,
+  super_over: Side? = none,
 ) -> Outcome {
-  :played(Played { is_home_first, card: Scorecard { quota, first, second } })
+  :played(Played { is_home_first, card: Scorecard { quota, first, second }, super_over })
 }
 
 // Enters the result of the next match between two teams, in which `a` batted first.
@@ -42,7 +43,16 @@ pub fn beat(edit league: League, winner: Team, loser: Team, by_runs: Int = 10) {
 }
 
 // A few scores, of which some are the same, so that net run rates are sometimes level.
-pub type Sample = no_result | tie | home_by_ten | away_by_ten | home_rout | away_rout | home_chase
+pub type Sample =
+  | no_result
+  | tie
+  | home_by_ten
+  | away_by_ten
+  | home_rout
+  | away_rout
+  | home_chase
+  | home_super_over
+  | away_super_over
 
 pub fn Sample.outcome(self) -> Outcome {
   match self {
@@ -53,6 +63,8 @@ pub fn Sample.outcome(self) -> Outcome {
     :home_rout => played(true, innings(240), innings(40, 55, is_all_out: true))
     :away_rout => played(true, innings(40, 55, is_all_out: true), innings(41, 13))
     :home_chase => played(false, innings(150), innings(152, 118))
+    :home_super_over => played(true, innings(150), innings(150), super_over: :first)
+    :away_super_over => played(true, innings(150), innings(150), super_over: :second)
   }
 }
 

@@ -8,6 +8,8 @@ pub data Innings { runs: Runs, faced: Overs, is_all_out: Bool = false }
 // `quota` is the overs that each side was allowed, which rain may have reduced.
 pub data Scorecard { quota: Overs, first: Innings, second: Innings }
 
+pub fn Scorecard.is_level(self) -> Bool { @first.runs == @second.runs }
+
 // Returns the balls that an innings counts for in net run rate.
 pub fn Scorecard.balls_charged(self, innings: Innings) -> Balls {
   claim if innings.is_all_out { result == @quota.balls }

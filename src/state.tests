@@ -100,6 +100,13 @@ test "a result is only saved if it could have happened" {
     == "a result is only saved if it could have happened"
 }
 
+test "a super over is only saved if the totals were level" {
+  runs = each(149, 150, 151)
+  outcome = played(true, innings(150), innings(runs), super_over: each(league.Side.all))
+  expect broken_by(cup => cup.league.matches[0].outcome = outcome)
+    == if runs == 150 { none } else { some("a result is only saved if it could have happened") }
+}
+
 test "a result that an earlier release accepted may stay, but excuses no other" {
   mistyped = played(true, innings(150), each(innings(251, 90), innings(151, 11), innings(241)))
   var before = State {}, cup = named(new_league(3, 1))

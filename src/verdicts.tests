@@ -12,7 +12,7 @@ test "the verdicts are those of trying every result" (
   left: Left,
 ) {
   league = sample_league(results, places, left)
-  finals = endings(league, [:home_rout, :away_rout, :no_result])
+  finals = endings(league, [:home_rout, :away_rout, :no_result, :home_super_over])
   for team in 0..5 {
     // Counts the rivals above the team, with the ties that aren't settled going one way.
     places_if_lucky = finals.map(final => rivals_above(league, final, team, loses_ties: false))

@@ -79,7 +79,7 @@ pub fn of_tournament(id: Str, tournament: Tournament) -> TournamentView {
 }
 
 pub fn of_result(teams: [Name], fixture: Match) -> ResultView? {
-  :played(Played { is_home_first, card }) = try fixture.outcome
+  :played(Played { is_home_first, card, .. }) = try fixture.outcome
     else return ResultView { no_result: true }
   first = if is_home_first { fixture.home } else { fixture.away }
   ResultView {
