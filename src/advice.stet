@@ -12,7 +12,7 @@ pub type Status = qualified | in_contention | eliminated
 
 pub data Win is Json { match: Int, against: Text }
 
-// With no `winner`, the match has to be tied or have no result.
+// With no `winner`, the match has to be tied with no super over, or have no result.
 pub data OtherResult is Json { match: Int, home: Text, away: Text, winner: Text? }
 
 pub data MarginView is Json { first_innings: Int, runs: Int?, balls_to_spare: Int? }

@@ -80,7 +80,8 @@ fn conditions(path: Path) -> List<Text> {
 }
 
 fn other_result(other: OtherResult) -> Text {
-  winner = other.winner else return "{other.home} and {other.away} tie or have no result"
+  winner = other.winner
+    else return "{other.home} and {other.away} tie with no super over, or have no result"
   "{winner} beat {if winner == other.home { other.away } else { other.home }}"
 }
 

@@ -65,7 +65,7 @@ test "each kind of condition has its words" {
   expect conditions(path).join("\n") == """
     - You beat Owls in match 4.
     - Bears beat Foxes in match 5.
-    - Owls and Foxes tie or have no result in match 6.
+    - Owls and Foxes tie with no super over, or have no result in match 6.
     - You finish above Bears on net run rate.
       Other matches will move the rates, but to go above them now, in match 4:
         If you bat first and make 20, no win is big enough.
@@ -90,6 +90,19 @@ test "a final margin says that it's for a full-length match, since it can fall s
   }
 }
 
+test "a path that needs a tie rules out a super over, since either side's would spoil it" {
+  // The Lions have finished 48 runs down. Whoever wins the last match draws level, well above that.
+  var league = new_league(4, 1)
+  for (winner, loser, by_runs) in [(0, 1, 1), (0, 2, 1), (3, 0, 50), (1, 3, 60), (2, 3, 60)] {
+    beat(edit league, winner, loser, by_runs)
+  }
+
+  expect body(named(league), none, advice.for_team(named(league), 0))
+    .contains("tie with no super over, or have no result in match")
+  expect endings(league, [:tie, :home_super_over, :away_super_over]).map(it => is_in_top(it, 0))
+    == [true, false, false]
+}
+
 // Reads one of a path's conditions as a captain would, once the league has ended.
 fn has_happened(line: Str, final: League, team: Team) -> Bool {
   names = named(final).teams
@@ -105,7 +118,7 @@ fn has_happened(line: Str, final: League, team: Team) -> Bool {
   words.replace("You", names[team]) == match fixture.points(fixture.home) {
     2 => "- {home} beat {away}"
     0 => "- {away} beat {home}"
-    else => "- {home} and {away} tie or have no result"
+    else => "- {home} and {away} tie with no super over, or have no result"
   }
 }
 
@@ -118,7 +131,7 @@ test "a team goes through whenever all that a path in its mail says has happened
   left: Left,
 ) {
   league = sample_league(results, places, left)
-  finals = endings(league, [:home_rout, :away_rout, :no_result])
+  finals = endings(league, [:home_rout, :away_rout, :no_result, :away_super_over])
   for team in 0..5 {
     told = advice.for_team(named(league), team)
     paths = body(named(league), 0, told).split_text("\n\n").filter(it => it.starts_with("Path "))
