@@ -1,5 +1,5 @@
 // A match at its innings break.
-import ./league { Match, Outcome, Played, Team }
+import ./league { Match, Outcome, Played, Side, Team }
 import ./overs { Overs }
 import ./scorecard { Innings, Runs, Scorecard }
 
@@ -14,14 +14,19 @@ pub fn Break.batted_first(self, fixture: Match) -> Team {
 
 pub fn Break.chaser(self, fixture: Match) -> Team { fixture.opponent(@batted_first(fixture)) }
 
-pub fn Break.ended_by(self, second: Innings) -> Outcome {
+pub fn Break.ended_by(self, second: Innings, super_over: Side? = none) -> Outcome {
   card = Scorecard { quota: @quota, first: @first, second }
-  :played(Played { is_home_first: @is_home_first, card })
+  :played(Played { is_home_first: @is_home_first, card, super_over })
 }
 
 // Returns the result if the chase finishes on this score, with wickets in hand.
 pub fn Break.ended_on(self, runs: Runs, faced: Overs) -> Outcome {
   @ended_by(Innings { runs, faced })
+}
+
+// Returns the result if the scores finish level, and this side wins the super over.
+pub fn Break.settled_by(self, winner: Side) -> Outcome {
+  @ended_by(Innings { runs: @first.runs, faced: @quota }, winner)
 }
 
 // The side batting second does just what the first did. So this card has a fault only if the first

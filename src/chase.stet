@@ -18,18 +18,26 @@ pub Band<T: Json> is Json
 // The bands are of the overs that the chase takes to finish on `runs`.
 pub data Reached is Json { runs: Int, bands: List<Band<Text>> }
 
-// The bands in `short` are of the chasing side's total.
+// The bands in `short` are of the chasing side's total. `tie` has no super over, and it's the
+// chasing side that has won or lost one.
 pub data Prospects is Json {
   team: Text,
   short: List<Band<Int>>,
   tie: Place,
+  super_over_won: Place,
+  super_over_lost: Place,
   no_result: Place,
   reached: List<Reached>,
+}
+
+pub fn Prospects.turns_on_super_over(self) -> Bool {
+  @super_over_won != @tie or @super_over_lost != @tie
 }
 
 // Returns the team's one outcome, if all of these agree.
 pub fn Prospects.only_place(self) -> Place? {
   agree = @no_result == @tie
+    and not @turns_on_super_over()
     and @short.all(band => band.place() == @tie)
     and @reached.all(it => it.bands.all(band => band.place() == @tie))
   if agree { @tie } else { none }
@@ -64,6 +72,8 @@ pub fn for_team(tournament: Tournament, at: Int, entered: Break, team: Team) -> 
     team: tournament.teams[team],
     short: in_bands(0, short),
     tie: ahead.place_after(entered.ended_on(entered.first.runs, entered.quota)),
+    super_over_won: ahead.place_after(entered.settled_by(:second)),
+    super_over_lost: ahead.place_after(entered.settled_by(:first)),
     no_result: ahead.place_after(:no_result),
     reached,
   }

@@ -42,6 +42,12 @@ fn expect_every_ending(league: League, at: Int, entered: Break, team: Team) {
     })
 
     expect spelled_out(told.short, runs => runs) + [(Int(first.runs), told.tie)] == unwon
+
+    level = innings(first.runs, balls, is_all_out)
+    expect told.super_over_won
+      == shown_after(league, at, played(is_home_first, first, level, quota, :second), team)
+    expect told.super_over_lost
+      == shown_after(league, at, played(is_home_first, first, level, quota, :first), team)
   }
 
   expect told.reached.map(it => it.runs - first.runs) == [1, 2, 3, 4, 5, 6]

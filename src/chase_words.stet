@@ -22,9 +22,9 @@ pub fn Chase.in_words(self, tournament: Tournament) -> Text {
     return "{heading}\n{you_are(place)} straight after this match, whether {endings}. That's {assumed}."
   }
 
-  Prospects { short, tie, no_result, reached, .. } = @prospects
+  Prospects { short, no_result, reached, .. } = @prospects
   var lines = short.map(band => "{you_are(band.place())} if {side} make {span(band)}.")
-  lines.push("{you_are(tie)} if {side} tie on {@entered.first.runs}.")
+  lines += tying(side, @entered.first.runs, @prospects)
   lines.push("{you_are(no_result)} if there's no result.")
   lines += reaching(side, reached[0]) + reaching(side, reached[reached.size - 1])
   """
@@ -32,6 +32,17 @@ pub fn Chase.in_words(self, tournament: Tournament) -> Text {
     This is where you'd stand straight after this match, {assumed}. Each total is the one that {side} finish on.
     - {lines.join("\n- ")}
     """
+}
+
+fn tying(side: Str, runs: Int, prospects: Prospects) -> List<Text> {
+  level = "if {side} tie on {runs}"
+  if not prospects.turns_on_super_over() { return ["{you_are(prospects.tie)} {level}."] }
+
+  [
+    "{you_are(prospects.tie)} {level} and there's no super over.",
+    "{you_are(prospects.super_over_won)} {level} and win the super over.",
+    "{you_are(prospects.super_over_lost)} {level} and lose the super over.",
+  ]
 }
 
 fn reaching(side: Str, reached: Reached) -> List<Text> {

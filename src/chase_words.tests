@@ -36,6 +36,17 @@ test "a captain is told each band, and what it assumes" {
     """
 }
 
+test "a captain isn't told that a tie puts them through, if a super over could put them out" {
+  var league = new_league(3, 1)
+  beat(edit league, 0, 1, by_runs: 30)
+  beat(edit league, 2, 0, by_runs: 10)
+  expect words_for(league, 0, batting_first(league, 2, 160), 2).lines()[3..6] == [
+    "- You're 1st and through if Owls tie on 160 and there's no super over.",
+    "- You're 2nd and out if Owls tie on 160 and win the super over.",
+    "- You're 1st and through if Owls tie on 160 and lose the super over.",
+  ]
+}
+
 test "a total that can only just be reached, or can't be, says so" {
   league = three_way_tie()
   expect words_for(league, 0, batting_first(league, 1, 754), 0)
@@ -53,12 +64,14 @@ test "a team that the chase can't move gets one line" {
 test "any one outcome that differs is enough for the full list" {
   (usual, odd) =
     (Place { position: 1, status: :qualified }, Place { position: 2, status: :qualified })
-  differing = each(0..=9)
-  places = List.filled_by(10, at => if at == differing { odd } else { usual })
+  differing = each(0..=11)
+  places = List.filled_by(12, at => if at == differing { odd } else { usual })
   prospects = Prospects {
     team: "Lions",
     short: [Band { from: 0, to: 9, position: places[0].position, status: :qualified }],
     tie: places[1],
+    super_over_won: places[9],
+    super_over_lost: places[10],
     no_result: places[2],
     reached: List.filled_by(6, more => Reached {
       runs: 11 + more,
@@ -73,7 +86,7 @@ test "any one outcome that differs is enough for the full list" {
     }),
   }
 
-  expect (prospects.only_place() is not none) == (differing == 9)
+  expect (prospects.only_place() is not none) == (differing == 11)
 }
 
 // Returns the endings that a line is about, as a captain would read it.
@@ -82,6 +95,15 @@ fn endings_in(condition: Str, entered: Break) -> List<Outcome> {
 
   numbers = condition.trim_suffix(".").words().filter(word => word[0].is_digit())
   runs = numbers[0].to_int() else panic("that isn't a total")
+  if condition.contains(" tie on ") {
+    tie = entered.ended_on(runs, entered.quota)
+    (won, lost) = (entered.settled_by(:second), entered.settled_by(:first))
+    if condition.ends_with("there's no super over.") { return [tie] }
+    if condition.ends_with("win the super over.") { return [won] }
+    if condition.ends_with("lose the super over.") { return [lost] }
+    return [tie, won, lost]
+  }
+
   last = numbers[numbers.size - 1]
   if not condition.ends_with(" overs.") {
     most = last.to_int() else panic("that isn't a total")
