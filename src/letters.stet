@@ -54,7 +54,9 @@ fn news(tournament: Tournament, at: Int, is_for_break: Bool) -> Text {
   shown =
     views.of_result(tournament.teams, fixture) else return "{title}: the result was withdrawn."
   (some(first), some(second)) = (shown.first, shown.second) else return "{title}: no result."
-  "{title}: {first.score()}, {second.score()}."
+  scores = "{title}: {first.score()}, {second.score()}."
+  winner = shown.super_over else return scores
+  "{scores} {winner} won the super over."
 }
 
 fn conditions(path: Path) -> List<Text> {

@@ -1398,6 +1398,182 @@ test "a mail that a corrected innings overtakes on its way to the relay is writt
   })
 }
 
+// Like `cup_before_last_match`, but the Lions and the Foxes are both on +0.500.
+fn close_cup(organizer: TestClient) -> Text {
+  path = create_cup(organizer, village_cup)
+  enter_first_result(organizer, path)
+  expect enter(organizer, path, 2, scores(innings("Foxes", 150), innings("Lions", 140))).status()
+    == 200
+  wait(5s)
+  path
+}
+
+fn level_scores() -> Text { scores(innings("Owls", 160), innings("Foxes", 160)) }
+
+fn with_super_over(result: Str, winner: Str) -> Text {
+  "{result.trim_suffix("}")},\"super_over\":{json.quote(winner)}}"
+}
+
+// Returns each team's wins, losses and ties, then its points, its rate and its status.
+fn village_table(path: Str) -> List<Text> {
+  (shown, told) = (anonymous().get(path), anonymous().get("{path}/scenarios"))
+  List.filled_by(3, at => {
+    row = "table.{at}"
+    record = ["won", "lost", "tied"].map(field => shown.json_at("{row}.{field}")).join("-")
+    (points, rate) = (shown.int_at("{row}.points"), shown.text_at("{row}.net_run_rate"))
+    "{shown.text_at("{row}.team")} {record} {points} {rate} {told.text_at("teams.{at}.status")}"
+  })
+}
+
+const after_owls_super_over: List<Text> = [
+  "Lions 1-1-0 2 +0.500 qualified",
+  "Foxes 1-1-0 2 +0.250 eliminated",
+  "Owls 1-1-0 2 -0.750 eliminated",
+]
+
+const after_tie: List<Text> = [
+  "Foxes 1-0-1 3 +0.250 qualified",
+  "Lions 1-1-0 2 +0.500 eliminated",
+  "Owls 0-1-1 1 -0.750 eliminated",
+]
+
+const level_news = "Match 3, Owls v Foxes: Owls 160 (20.0 overs), Foxes 160 (20.0 overs)."
+
+test "a scorer's super over settles a tie, and is shown, mailed and kept" {
+  with_server(() => {
+    ann = new_organizer("ann")
+    path = close_cup(ann)
+    (sam, _) = new_scorer(ann, path, "sam")
+    mails = mails_after(() => enter(sam, path, 3, with_super_over(level_scores(), "owls")))
+    expect mails.all(mail => mail.starts_with("{level_news} Owls won the super over."))
+    expect village_table(path) == after_owls_super_over
+
+    shown = anonymous().get(path)
+    expect shown.text_at("matches.2.result.super_over") == "Owls"
+    for at in 0..2 {
+      expect not shown.json_at("matches.{at}").contains("super_over")
+    }
+
+    expect enter(sam, path, 3, shown.json_at("matches.2.result")).body == shown.body
+
+    kill()
+    start([])
+    expect anonymous().get(path).body == shown.body
+  })
+}
+
+test "changing, removing or adding a super over is a correction, and a repeat isn't" {
+  with_server(() => {
+    ann = new_organizer("ann")
+    path = close_cup(ann)
+    _ = mails_after(() => enter(ann, path, 3, with_super_over(level_scores(), "owls")))
+    watcher = anonymous().stream("{path}/events")
+    expect watcher.read_for(1s).size == 1
+
+    by_owls = with_super_over(level_scores(), "Owls")
+    expect mails_nobody(() => enter(ann, path, 3, by_owls)) and watcher.read_for(2s).is_empty()
+
+    by_foxes = with_super_over(level_scores(), "Foxes")
+    after_foxes: List<Text> = [
+      "Foxes 2-0-0 4 +0.250 qualified",
+      "Lions 1-1-0 2 +0.500 eliminated",
+      "Owls 0-2-0 0 -0.750 eliminated",
+    ]
+
+    for (result, sentence, rows) in [
+      (by_foxes, " Foxes won the super over.", after_foxes),
+      (level_scores(), "", after_tie),
+      (by_owls, " Owls won the super over.", after_owls_super_over),
+    ] {
+      mails = mails_after(() => enter(ann, path, 3, result))
+      expect mails.all(mail => mail.lines()[0] == "{level_news}{sentence}")
+      expect watcher.read_for(2s).size == 1 and village_table(path) == rows
+      expect anonymous().get(path).contains("super_over") == not sentence.is_empty()
+    }
+  })
+}
+
+test "a shortened match can have a super over" {
+  with_server(() => {
+    ann = new_organizer("ann")
+    path = close_cup(ann)
+    level = scores(innings("Foxes", 90, "9.3", all_out: true), innings("Owls", 90, "11"))
+    body = with_super_over(level, "Owls").replace(`{"first"`, `{"overs":"11","first"`)
+    expect enter(ann, path, 3, body).text_at("matches.2.result.super_over") == "Owls"
+    expect village_table(path) == [
+      "Lions 1-1-0 2 +0.500 qualified",
+      "Foxes 1-1-0 2 +0.323 eliminated",
+      "Owls 1-1-0 2 -0.968 eliminated",
+    ]
+  })
+}
+
+test "the verdicts follow a super over's winner, with a match still to play" {
+  with_server(() => {
+    ann = new_organizer("ann")
+    path = close_cup(ann)
+    level = scores(innings("Foxes", 140), innings("Lions", 140))
+    _ = mails_after(() => enter(ann, path, 2, with_super_over(level, "Lions")))
+    expect village_table(path) == [
+      "Lions 2-0-0 4 +0.750 qualified",
+      "Foxes 0-1-0 0 0.000 eliminated",
+      "Owls 0-1-0 0 -1.500 eliminated",
+    ]
+
+    mails = mails_after(() => enter(ann, path, 2, with_super_over(level, "Foxes")))
+    expect village_table(path).all(row => row.ends_with("in_contention"))
+    for at, team in ["Lions", "Owls", "Foxes"] {
+      expect mails[at].contains("{team} are still in contention.")
+    }
+  })
+}
+
+test "a super over needs a sound result, then level totals, and then one of the two sides" {
+  with_server(() => {
+    ann = new_organizer("ann")
+    path = close_cup(ann)
+    (before, since) = (anonymous().get(path).body, checkpoint())
+    for (second, winner, code) in [
+      (innings("Foxes", 159), "Owls", "not_tied"),
+      (innings("Foxes", 161, "19"), "Foxes", "not_tied"),
+      (innings("Foxes", 159), "Lions", "not_tied"),
+      (innings("Foxes", 160), "Lions", "wrong_teams"),
+      (innings("Foxes", 160), "Badgers", "wrong_teams"),
+      (innings("Foxes", 160), "", "wrong_teams"),
+      (innings("Foxes", 160, "18"), "Foxes", "unfinished_innings"),
+      (innings("Foxes", 159, "18"), "Lions", "unfinished_innings"),
+      (innings("Lions", 159), "Owls", "wrong_teams"),
+    ] {
+      refused = enter(ann, path, 3, with_super_over(scores(innings("Owls", 160), second), winner))
+      expect refused.status() == 400 and refused.text_at("error") == code
+    }
+
+    for body in [`{"no_result":true,"super_over":"Owls"}`, `{"super_over":"Owls"}`] {
+      expect enter(ann, path, 3, body).status() == 400
+    }
+
+    expect consistently(1m, () => since.outgoing_calls("MAIL").is_empty())
+    expect anonymous().get(path).body == before
+
+    with_null = with_super_over(level_scores(), "").replace(`""`, "null")
+    expect enter(ann, path, 3, with_null).status() == 200 and village_table(path) == after_tie
+  })
+}
+
+test "a super over that ends a break gives what the break's mail said that it would" {
+  with_server(() => {
+    ann = new_organizer("ann")
+    path = close_cup(ann)
+    lions = mails_after(() => enter_innings(ann, path, 3, innings("Owls", 160)))[0]
+    expect lions.contains("You're 2nd and out if Foxes tie on 160 and there's no super over.")
+    expect lions.contains("You're 1st and through if Foxes tie on 160 and lose the super over.")
+    expect outcome_at(chase_of(path, 3), "teams.0.tie") == "2 eliminated"
+
+    _ = mails_after(() => enter(ann, path, 3, with_super_over(level_scores(), "Owls")))
+    expect village_table(path) == after_owls_super_over
+  })
+}
+
 // A revoked key isn't among the leavers, who are only tried on reads. A scene above covers it.
 fn set_up_customer(name: Str) -> Customer {
   organizer = new_organizer(name)
@@ -1418,6 +1594,7 @@ fn set_up_customer(name: Str) -> Customer {
     win("Lions", "Owls").replace(`{"first"`, `{"no_result":false,"overs":"20","first"`),
   )
   _ = enter(owner, path, 2, `{"no_result":true}`)
+  _ = enter(scorer, path, 6, with_super_over(level_scores(), "Owls"))
   _ = enter_innings(scorer, path, 3, innings("Lions", 160), overs: "20")
   _ = owner.put(
     "{path}/captains",

@@ -4,7 +4,7 @@ import json { Json }
 import server/http { Request, Response, SignedIn }
 import server/verbs { Verbs }
 import ./access
-import ./league { Match, Outcome, Played }
+import ./league { Match, Outcome, Played, Side }
 import ./overs { Overs }
 import ./scorecard { Fault, Innings, Runs, Scorecard }
 import ./state { Tournament, database, find_team }
@@ -19,11 +19,13 @@ pub fn add_routes(edit router: http.Router<Text>) {
 
 pub data SentInnings is Json { team: Text, runs: Runs, overs: Overs, all_out: Bool = false }
 
-// `overs` is each side's quota, if it was less than the tournament's.
+// `overs` is each side's quota, if it was less than the tournament's. `super_over` names the team
+// that won it.
 data SentResult is Json {
   first: SentInnings? = none,
   second: SentInnings? = none,
   overs: Overs? = none,
+  super_over: Text? = none,
   no_result: Bool = false,
 }
 
@@ -50,14 +52,28 @@ fn SentResult.outcome(self, tournament: Tournament, fixture: Match) -> Outcome {
         == if is_home_first { fixture.home } else { fixture.away }
   }
 
-  // Scores that could have happened are never refused, if they're for this match's teams.
+  // It has a super over just when one was sent, and its winner is the team that was named.
+  claim if succeeds {
+    winner = Match { ..fixture, outcome: result }.super_over_winner()
+    if @super_over is some(name) {
+      winner is some(team) and fixture.involves(team) and find_team(tournament.teams, name) == team
+    } else {
+      winner is none
+    }
+  }
+
+  // Scores that could have happened are never refused, if they're for this match's teams. Nor is a
+  // super over that one of them won after level totals.
   claim if @first is some(first) and @second is some(second) and not @no_result {
     full = tournament.league.quota
     card = Scorecard { quota: @overs else full, first: first.innings(), second: second.innings() }
     (a, b) = (find_team(tournament.teams, first.team), find_team(tournament.teams, second.team))
     if card.could_have_happened(full)
-        and ((a == fixture.home and b == fixture.away)
-          or (a == fixture.away and b == fixture.home)) {
+        and ((a == fixture.home and b == fixture.away) or (a == fixture.away and b == fixture.home))
+        and (if @super_over is some(name) {
+          winner = find_team(tournament.teams, name)
+          first.runs == second.runs and (winner == a or winner == b)
+        }) {
       succeeds
     }
   }
@@ -75,7 +91,16 @@ fn SentResult.outcome(self, tournament: Tournament, fixture: Match) -> Outcome {
   quota = @overs else tournament.league.quota
   card = Scorecard { quota, first: first.innings(), second: second.innings() }
   check_scores(card, tournament.league.quota)
-  :played(Played { is_home_first, card })
+  played = Played { is_home_first, card }
+  name = @super_over else return :played(played)
+  if not card.is_level() {
+    fail error.bad_request("There's only a super over if the totals are level.", code: "not_tied")
+  }
+
+  winner = find_team(tournament.teams, name)
+  side = Side.all.first_where(it => played.team(it, fixture) == winner)
+    else fail error.bad_request("The super over's winner isn't in this match.", code: "wrong_teams")
+  :played(Played { ..played, super_over: side })
 }
 
 // Fails unless the scores could have happened, in a tournament whose matches have `full` overs.

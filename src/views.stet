@@ -2,7 +2,7 @@
 import json { Json }
 import ./breaks { Break }
 import ./league {
-  Match, Played, Standing, Team, is_standing_in, points, teams_above, total_balls, total_runs,
+  Match, Standing, Team, is_standing_in, points, teams_above, total_balls, total_runs,
 }
 import ./scorecard { Innings }
 import ./state { Name, Tournament }
@@ -34,6 +34,7 @@ pub data ResultView is Json {
   first: InningsView? = none,
   second: InningsView? = none,
   overs: Text? = none,
+  super_over: Text? = none,
   no_result: Bool = false,
 }
 
@@ -79,13 +80,12 @@ pub fn of_tournament(id: Str, tournament: Tournament) -> TournamentView {
 }
 
 pub fn of_result(teams: [Name], fixture: Match) -> ResultView? {
-  :played(Played { is_home_first, card, .. }) = try fixture.outcome
-    else return ResultView { no_result: true }
-  first = if is_home_first { fixture.home } else { fixture.away }
+  :played(played) = try fixture.outcome else return ResultView { no_result: true }
   ResultView {
-    first: of_innings(teams[first], card.first),
-    second: of_innings(teams[fixture.opponent(first)], card.second),
-    overs: "{card.quota}",
+    first: of_innings(teams[played.team(:first, fixture)], played.card.first),
+    second: of_innings(teams[played.team(:second, fixture)], played.card.second),
+    overs: "{played.card.quota}",
+    super_over: played.super_over.map(side => teams[played.team(side, fixture)]),
   }
 }
 
