@@ -18,7 +18,9 @@ import ./state { Tournament }
 
 with scenarios
 
-fn with_server(scene: fn()) {
+fn with_server(scene: fn()) { with_server_on([], scene) }
+
+fn with_server_on(files: [(Str, [u8])], scene: fn()) {
   scenarios.run(
     main,
     settings: [
@@ -27,6 +29,7 @@ fn with_server(scene: fn()) {
       "SMTP={mail_relay_address("smtp")}",
       "MAIL_FROM=scores@league.example",
     ],
+    files: files,
     scene,
   )
 }
@@ -1570,6 +1573,29 @@ test "a super over that ends a break gives what the break's mail said that it wo
     expect outcome_at(chase_of(path, 3), "teams.0.tie") == "2 eliminated"
 
     _ = mails_after(() => enter(ann, path, 3, with_super_over(level_scores(), "Owls")))
+    expect village_table(path) == after_owls_super_over
+  })
+}
+
+// The last release without super overs wrote these, once root had entered `level_scores` as match 3
+// of a close cup. The journal's padding of zeros is cut off.
+const old_data = embed "../test/before_super_overs/"
+
+// It's a key to that data alone. A scene can't log in with a password that was hashed outside it.
+const old_key = "scorer_ba2a65dedefabcd72a62201b8c3e35b1"
+
+test "a tie that an earlier release saved keeps its points, and can be given a super over" {
+  paths = old_data.map(((name, _)) => "data/{name}")
+  with_server_on(List.filled_by(paths.size, at => (paths[at][..], old_data[at].1[..])), () => {
+    path = "/tournaments/06647cae1912a8476042707212ff0b32"
+    sam = as_user("sam").with_header("authorization", "Bearer {old_key}")
+    expect village_table(path) == after_tie and not anonymous().get(path).contains("super_over")
+    expect mails_nobody(() => enter(sam, path, 3, level_scores()))
+
+    _ = mails_after(() => enter(sam, path, 3, with_super_over(level_scores(), "Owls")))
+    expect village_table(path) == after_owls_super_over
+    kill()
+    start([])
     expect village_table(path) == after_owls_super_over
   })
 }
