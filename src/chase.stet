@@ -150,10 +150,20 @@ spec fn Asked.is_for(self, ahead: Forecast) -> Bool {
 
 // Whether the team has this place after any chase that makes these runs and is charged these balls.
 spec fn Asked.gives(self, place: Place, runs: Int, balls: Int) -> Bool {
+  @gives_with(place, runs, balls, super_over: none)
+}
+
+spec fn Asked.gives_with(
+  self,
+  place: Place,
+  runs: Int,
+  balls: Int,
+  super_over: league.Side?,
+) -> Bool {
   every second: Innings {
     charged = if second.is_all_out { @entered.quota } else { second.faced }
     if second.runs == runs and charged.balls == balls {
-      place.is_after(@entered.ended_by(second), @league, @at, @team)
+      place.is_after(@entered.ended_by(second, super_over), @league, @at, @team)
     }
   }
 }
@@ -165,6 +175,8 @@ spec fn Asked.is_answered_by(self, told: Prospects) -> Bool {
       every runs in band.from..=band.to { @gives(band.place(), runs, quota) }
     })
     and @gives(told.tie, total, quota)
+    and @gives_with(told.super_over_won, total, quota, super_over: :second)
+    and @gives_with(told.super_over_lost, total, quota, super_over: :first)
     and told.reached.size == 6
     and every past, reached in told.reached {
       reached.runs == total + 1 + past and @has_bands(reached)

@@ -274,6 +274,39 @@ pub spec fn is_standing_in(league: League, row: Standing) -> Bool {
     and row.rate.balls == net_balls(league.matches, row.team)
 }
 
+// Adding, changing or removing any of a league's super overs moves nobody's net run rate.
+pub proof fn super_overs_move_no_rate(a: League, b: League, team: Team) {
+  require a.matches.size == b.matches.size
+  require every at, fixture in a.matches {
+    fixture.without_super_over() == b.matches[at].without_super_over()
+  }
+
+  claim a.tally(team) == b.tally(team)
+  claim if a.standing(team) returns ours {
+    if b.standing(team) returns theirs { ours.rate == theirs.rate }
+  }
+
+  totals_ignore_super_overs(a.matches, b.matches, team)
+}
+
+spec fn Match.without_super_over(self) -> Match {
+  some(:played(played)) = @outcome else return self
+  Match { ..self, outcome: :played(Played { ..played, super_over: none }) }
+}
+
+proof fn totals_ignore_super_overs(a: [Match], b: [Match], team: Team) {
+  require a.size == b.size
+  require every at, fixture in a { fixture.without_super_over() == b[at].without_super_over() }
+  claim every role: Role {
+    total_runs(a, team, role) == total_runs(b, team, role)
+      and total_balls(a, team, role) == total_balls(b, team, role)
+  }
+
+  if not a.is_empty() {
+    totals_ignore_super_overs(a[..a.size - 1], b[..b.size - 1], team)
+  }
+}
+
 // Sorting needs this.
 proof fn order_is_total(matches: [Match], a: Team, b: Team, c: Team) {
   about is_above(matches, a, c), is_above(matches, a, b)

@@ -80,6 +80,13 @@ pub fn of_tournament(id: Str, tournament: Tournament) -> TournamentView {
 }
 
 pub fn of_result(teams: [Name], fixture: Match) -> ResultView? {
+  // It names a super over's winner just when there's one, and as the organizer listed that team.
+  claim if fixture.super_over_winner() is some(winner) {
+    result?.super_over is some(shown) and teams.get(winner) is some(name) and shown == name
+  } else {
+    result?.super_over is none
+  }
+
   :played(played) = try fixture.outcome else return ResultView { no_result: true }
   ResultView {
     first: of_innings(teams[played.team(:first, fixture)], played.card.first),
