@@ -202,6 +202,7 @@ proof fn rate_is_as_high(a: Totals, b: Totals) {
   prove a.net_balls() == a.balls_faced * a.balls_bowled
     and b.net_balls() == b.balls_faced * b.balls_bowled
 
+  // Over the rates' common denominator, it still concedes no faster.
   scaling_keeps_order(
     b.runs_against * a.balls_bowled,
     a.runs_against * b.balls_bowled,
