@@ -9,7 +9,8 @@ import web
 data Joined is Json { token: Text }
 data Entrant is Json { name: Text, captain: Text }
 data Innings is Json { team: Text, runs: Int, overs: Text = "100" }
-data Fixture is Json { number: Int, home: Text, away: Text }
+data Result is Json { super_over: Text? }
+data Fixture is Json { number: Int, home: Text, away: Text, result: Result? }
 data Row is Json { team: Text, played: Int }
 data Tournament is Json { id: Text, table: List<Row>, matches: List<Fixture> }
 data Path is Json {}
@@ -59,12 +60,16 @@ fn create(api: web.Client) -> Tournament {
   api.post_json<Tournament>("/tournaments", body.finish())
 }
 
+// Level scores in the other matches stay tied.
+fn has_super_over(fixture: Fixture) -> Bool { fixture.number % 2 == 0 }
+
 fn enter(api: web.Client, id: Str, fixture: Fixture, edit rng: random.Rng) {
   total = most_runs - 12 * rng.below(9)
   chase = min(total + 12 - rng.below(25), most_runs)
-  body = json.object()
+  var body = json.object()
     .put("first", Innings { team: fixture.home, runs: total })
     .put("second", Innings { team: fixture.away, runs: chase })
+  if chase == total and has_super_over(fixture) { body = body.put("super_over", fixture.away) }
   _ = api.request("/tournaments/{id}/matches/{fixture.number}/result", web.Request {
     method: "PUT",
     body: :json(body.finish()),
@@ -127,9 +132,9 @@ fn main() {
   // The results are really on the disk.
   _ = exec.stop(server, :kill, 0s)
   server = start()
-  if not api.get_json<Tournament>("/tournaments/{cup.id}").table.all(row => row.played == 30) {
-    panic("a result is lost")
-  }
+  kept = api.get_json<Tournament>("/tournaments/{cup.id}")
+  if not kept.table.all(row => row.played == 30) { panic("a result is lost") }
+  if not kept.matches.any(it => it.result?.super_over == it.away) { panic("no super over is kept") }
 
   _ = api.get("/tournaments/{cup.id}/table")
   for position, advice in api.get_json<Scenarios>("/tournaments/{cup.id}/scenarios").teams {
