@@ -47,7 +47,7 @@ Scenarios
 - There may be other ways through than the few that are shown. A path's net run rates can be out of reach, and once in a while that's so when another way's aren't.
 - Where there's a choice of rivals to pass on net run rate, a path takes those that a win in the next match could pass, then those that have finished, then those that need the smaller margin, and then those with the lower rate. It names no rival that it could do without.
 - A win by a super over counts as a win in a path, but meets no margin.
-- A path asks for a tie or a washout only where neither side's win would do, so the mail says that the tie has to have no super over. If that spares the team a rival on net run rate, it's shown after the path with help from wins alone.
+- A path asks for a tie or a washout only where neither side's win would do, so that tie has to have no super over, and the mail says so. If it spares the team a rival on net run rate, it's shown after the path with help from wins alone.
 - A margin is for a full-length match and a stated first-innings total: the tournament's average to the nearest ten, and a quarter less and more. It's certain only if no other match can move those teams' rates and the match isn't shortened, and the mail says both.
 - A margin takes a chase to end exactly on its target. A team that's told to leave 35 balls may get through with 32 by ending on a six, and one that's told that no chase is fast enough may just manage it that way.
 

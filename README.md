@@ -56,12 +56,22 @@ The spectators' page is http://127.0.0.1:8080/tournaments/ID/table.
 | `DELETE /tournaments/ID` | Its organizer | Also ends its keys and its waiting mail |
 | `GET`, `PUT /tournaments/ID/captains` | Its organizer | `GET` has each team's `name`, `captain` and `mail`. `PUT` takes one team's `name` and `captain` |
 | `POST`, `GET /tournaments/ID/keys`, `DELETE …/keys/KEY_ID` | Its organizer | Ten minutes after logging in, `POST` needs `password` too |
-| `PUT`, `DELETE /tournaments/ID/matches/N/result` | Its organizer and scorers | Enter, correct or withdraw a result. Add `overs` for a shortened match, or send just `{"no_result": true}` |
+| `PUT`, `DELETE /tournaments/ID/matches/N/result` | Its organizer and scorers | Enter, correct or withdraw a result. Add `overs` for a shortened match and `super_over` if there was one, or send just `{"no_result": true}` |
 | `PUT`, `DELETE /tournaments/ID/matches/N/innings` | Its organizer and scorers | Enter, correct or withdraw a first innings. Takes `first`, and `overs` for a shortened match |
 | `GET /tournaments/ID` | Anyone | The table and the matches |
 | `GET /tournaments/ID/matches/N/chase` | Anyone | What each ending of the chase means for each team |
 | `GET /tournaments/ID/scenarios` | Anyone | Each team's `status` and `paths` |
 | `GET /tournaments/ID/table`, `…/events` | Anyone | The page, and its stream of `changed` events |
+
+## Super overs
+
+    curl -X PUT 127.0.0.1:8080/tournaments/ID/matches/2/result -H 'Authorization: Bearer KEY' --json '{
+      "first": {"team": "Foxes", "runs": 140, "overs": "20"},
+      "second": {"team": "Lions", "runs": 140, "overs": "20"}, "super_over": "Lions"}'
+
+Any match whose totals are level can have one. The team that `super_over` names gets 2 points and a
+win, and the other a loss. Its runs aren't entered, and net run rate comes from the two innings alone.
+The match's `result` shows it, and the mail says who won it. Level scores without one are a tie.
 
 ## At the innings break
 
@@ -79,7 +89,7 @@ The chase has `target`, and `teams` in the table's order. An outcome is a team's
 | For each `team` | Meaning |
 |-|-|
 | `short` | Bands of the chasing side's total, from 0 to one below a tie |
-| `tie`, `no_result` | One outcome each |
+| `tie`, `no_result` | One outcome each. `tie` is for level scores with no super over. A mail also gives the outcomes after one, if they differ |
 | `reached` | Six entries, whose `runs` go from the target to five more. Each has `bands` of the overs taken, which cover just those at which that result would be accepted |
 
 A band has `from` and `to`, both included, and an outcome. A match that isn't at its break gets 409
@@ -113,6 +123,8 @@ A result or a first innings that couldn't have happened gets a 400, with one of 
 | `winner_all_out` | A side that was all out can't have won the chase |
 | `too_many_runs` | An innings has at most 6 runs for each ball that it really faced, plus 36 |
 | `beyond_target` | A chase finishes at most 12 runs ahead, which is the most that one ball can bring. Only one that uses all the overs of a shortened match may be further ahead, of a par score |
+| `not_tied` | A super over needs level totals. That's checked after all of the above |
+| `wrong_teams` | An innings is by one of the match's two teams. A super over's winner is one of them too, which is checked last |
 
 A typo within that line passes, such as 180 for 160, and it's up to the scorer to correct it.
 
@@ -139,6 +151,11 @@ Proved:
   exact fraction of a team's total runs and balls. Each team's row has its own points and totals, and
   is at the place that the verdicts are about. The rate is rounded to the nearest thousandth. Writing
   it as text, counting wins and losses, and drawing the page are only tested.
+- **Super overs.** After level totals, a super over's winner gets 2 points and the other side none, and
+  with no super over they get 1 each. Adding, changing or removing super overs moves no team's net run
+  rate. A result has one just when one was sent, for the team that was named, and shows that team's
+  name as it was listed. No route saves one unless the totals are level, and its winner can only be
+  stored as one of the match's two sides. Matching the name, and the mail's sentence, are only tested.
 - **Stored data,** for every route, and also checked at each change. Only a tournament's organizer or
   one of its scorers changes it, and only the organizer changes its captains. Its matches are between
   its own teams, each team has a captain, and its teams, overs, places and schedule never change. Which
@@ -147,10 +164,10 @@ Proved:
   innings in a match that has a result. The check of either passes any that's within the line and names
   the match's teams, if a first innings' match is unplayed. Which code a refusal gets is only tested.
 - **Chases.** Each outcome that's worked out is the position and the status that the table and the
-  scenarios would give with that ending as the result, whether or not a side that fails to win is bowled
-  out. The bands cover just the totals and overs that are described above, rise with no gap, and differ
-  from their neighbours. Passing it the right innings, caching it, and putting it in a reply or in a
-  mail's words are only tested.
+  scenarios would give with that ending as the result, whether or not a side that fails to reach the
+  target is bowled out. That includes either side's super over. The bands cover just the totals and overs
+  that are described above, rise with no gap, and differ from their neighbours. Passing it the right
+  innings, caching it, and putting it in a reply or in a mail's words are only tested.
 - **A first innings moves nothing.** The table and the scenarios don't depend on first innings. No
   route changes one match's first innings along with another's result.
 - **Addresses.** Changing a captain's address or `mail` makes no difference to any tournament's table,
@@ -187,6 +204,8 @@ Only tested:
   days of those, or a refusal of the address, it's given up.
 - That `mail` shows the right one of its four values, and that putting an address mails just whom it
   should. These are compared with a model, through refusals, outages and power failures.
+- That data from the release before super overs opens with the same points. test/before_super_overs has
+  some that it wrote.
 - That a valid request is accepted, and that no reply to an outsider, even to a write, differs between
   two runs with different addresses.
 - That spectators are told of each change, and that the page's script shows it, through slow or bad
