@@ -137,55 +137,54 @@ Proved:
 - **Verdicts.** A team whose status is worked out as eliminated misses the top places however the
   remaining matches end, with any scores. One that's worked out as qualified reaches them however they
   end.
-- **Paths.** A team qualifies if the `wins`, `other_results` and `finish_above` of one of its paths all
-  come true, read by their names and match numbers. That holds for the path as it's shown, given a
-  check of the plan behind it, which is below.
-- **Margins.** If a path's margins are final, its results and a win by one of those margins or more
-  qualify the team, at any number of overs. The match has to be full-length, and have just that
-  first-innings total. Any margin passes the rivals that it was worked out for, as the rates would
-  stand straight after the match.
-- **Overs.** The text of an overs figure is accepted just when it's in balls notation, with a ball digit
-  up to five and at most 100 overs, and it converts exactly to balls. A scorecard has the figures that
-  were sent. Reading them out of the JSON is only tested.
+- **Margins.** A win by a margin or more takes a team above the rivals that it was worked out for, as
+  the rates would stand straight after the match. The match can't be shortened, and has to have just
+  the margin's first-innings total.
+- **Overs.** An overs figure is accepted just when it's in balls notation, with a ball digit up to five
+  and at most 100 overs, and it converts exactly to balls.
 - **The table.** A side that's bowled out is charged its match's full quota, and net run rate is the
-  exact fraction of a team's total runs and balls. Each team's row has its own points and totals, and
-  is at the place that the verdicts are about. The rate is rounded to the nearest thousandth. Writing
-  it as text, counting wins and losses, and drawing the page are only tested.
+  exact fraction of a team's total runs and balls. Each team's row has its own points, runs and balls,
+  and the rows are in the order that decides who qualifies. A rate is rounded to the nearest thousandth.
+  The rate that's printed in a row, and its counts of wins and losses, are only tested.
 - **Super overs.** After level totals, a super over's winner gets 2 points and the other side none, and
-  with no super over they get 1 each. Adding, changing or removing super overs moves no team's net run
-  rate. A result has one just when one was sent, for the team that was named, and shows that team's
-  name as it was listed. No route saves one unless the totals are level, and its winner can only be
-  stored as one of the match's two sides. Matching the name, and the mail's sentence, are only tested.
-- **Stored data,** for every route, and also checked at each change. Only a tournament's organizer or
-  one of its scorers changes it, and only the organizer changes its captains. Its matches are between
-  its own teams, each team has a captain, and its teams, overs, places and schedule never change. Which
-  keys are a tournament's is only tested.
-- **Scores.** No route saves a result or a first innings that's over the line above, or leaves a first
-  innings in a match that has a result. The check of either passes any that's within the line and names
-  the match's teams, if a first innings' match is unplayed. Which code a refusal gets is only tested.
-- **Chases.** Each outcome that's worked out is the position and the status that the table and the
-  scenarios would give with that ending as the result, whether or not a side that fails to reach the
-  target is bowled out. That includes either side's super over. The bands cover just the totals and overs
-  that are described above, rise with no gap, and differ from their neighbours. Passing it the right
-  innings, caching it, and putting it in a reply or in a mail's words are only tested.
-- **A first innings moves nothing.** The table and the scenarios don't depend on first innings. No
-  route changes one match's first innings along with another's result.
-- **Addresses.** Changing a captain's address or `mail` makes no difference to any tournament's table,
-  page, events, or the data that its scenarios and chases come from. Nor does it to the captains, or the refusal,
-  that another organizer gets. That list is the only way in which a route can read either, since
-  `stet check` keeps the others for the mailer. The proof is in src/privacy.stet, and leaves out
-  writes, timing and what the mailer does.
-- **Mail.** A try only counts as accepted if the relay accepted it. Recording how a mail ended only
-  turns `mail` to `sent` if it was accepted, and is marked as written since that captain's latest mail
-  was queued. That it's marked rightly, and recorded for the right captain, is only tested.
+  with no super over they get 1 each. Adding, changing or removing one moves no team's net run rate.
+  None is saved unless the totals are level and its winner played in that match. The winner is shown by
+  the name that the organizer listed.
+- **Scores.** No route saves a result or a first innings that "Which scores are refused" rules out, or
+  leaves a first innings in a match that has a result. The checks refuse no other scores. What they
+  pass on has just the figures and the super over that were sent, for the teams that were named. Which
+  code a refusal gets is only tested.
+- **Who can change what.** Only a tournament's organizer or one of its scorers changes it, and only the
+  organizer changes its captains. Who counts as a scorer is only tested: that only the organizer can
+  make a key, and that it works for just that tournament.
+- **The format.** A tournament's matches are between its own teams, each team has a captain, and its
+  teams, overs, places and schedule never change.
+- **Chases.** Each outcome is the position and the status that the table and the scenarios would give
+  after that ending, including either side's super over. The bands cover just the totals and overs
+  described above, with no gap, and each differs from the next. That an ending is built on the right
+  first innings, with the right side chasing, is only tested.
+- **First innings.** The table and the scenarios don't depend on them, and changing one changes no other
+  match's result. That it leaves its own match's result alone is only tested.
+- **Addresses.** A captain's address and `mail` make no difference to any table, page or event, to the
+  data behind the scenarios and chases, or to what another organizer gets by asking for the captains.
+  Only the mail code and that list of captains can read them. The proof, in src/privacy.stet, leaves
+  out replies to writes, timing and what the mail code does.
+- **Mail.** Sending a mail only reports success if the relay accepted it. A report only turns `mail` to
+  `sent` if it's a success, for a mail that's marked as up to date. Marking the mail, and taking its
+  report to the right captain's record, are only tested. So `sent` is only partly proved.
 - **Starting.** The data is only opened once the mail settings have been read without an error. Which
   settings are errors is only tested.
 
+The code around those rules is only tested. It reads the JSON, matches teams' names, saves a score in
+the match that it was sent for, caches answers, and puts them into replies, the page and the mail.
+
 Checked at run time:
-- The plan behind each path is checked, whenever it's worked out, by a test that's proved to pass it
-  only if it guarantees a place.
-- Every change that edits a result or a first innings queues the captains' mail, and is refused if it leaves fewer mails
-  waiting than there are captains. That each captain has one of them is only tested.
+- **Paths.** A team qualifies if the `wins`, `other_results` and `finish_above` of one of its paths all
+  come true. If the path's margins are final, a win by one of them can stand in for `finish_above`.
+  Each path is checked whenever it's worked out, and the check is proved to pass only those that
+  guarantee a place.
+- Every change to a result or a first innings queues the captains' mail, and is refused if it leaves
+  fewer mails waiting than there are captains. That each captain has one of them is only tested.
 - A change is refused unless each captain whose results, first innings or address it edits has a new
   mail on record, and shows `waiting`. Before any score is entered, an address can change without one.
 
@@ -193,7 +192,7 @@ Only tested:
 - That a team is told it's out or through as soon as the rules in NOTES.md allow, and that one in
   contention has a path whose results can happen, and one that names no rival on net run rate that
   other results would spare it. These are compared with trying every result. Nothing shows that the
-  net run rates that a path asks for are within reach.
+  net run rates that a path asks for are within reach, or that a team is shown its easiest way through.
 - That each margin is the least that's enough, compared with entering every possible win at 1 to 100
   overs. Also that a path has margins for its own rivals, and calls them final whenever they are.
 - That the cache and the mail give each team its own current scenarios, and that the mail's words say
