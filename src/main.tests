@@ -1600,6 +1600,99 @@ test "a tie that an earlier release saved keeps its points, and can be given a s
   })
 }
 
+fn with_overs(result: Str, overs: Str) -> Text {
+  "{result.trim_suffix("}")},\"overs\":{json.quote(overs)}}"
+}
+
+fn foxes_all_out(runs: Int = 90) -> Text { innings("Foxes", runs, "9.3", all_out: true) }
+
+fn owls_chase(runs: Int = 91) -> Text { scores(foxes_all_out(), innings("Owls", runs, "7")) }
+
+// A close cup whose last match has been cut to 11 overs, and is at its break.
+fn wet_cup(organizer: TestClient) -> Text {
+  path = close_cup(organizer)
+  _ = mails_after(() => enter_innings(organizer, path, 3, foxes_all_out(), overs: "11"))
+  path
+}
+
+// The refusal has to give the 11 overs, save nothing and mail nobody.
+fn expect_overs_needed(path: Str, change: fn() -> Reply) {
+  (before, since) = (anonymous().get(path).body, checkpoint())
+  refused = change()
+  expect refused.status() == 409 and refused.text_at("error") == "overs_needed"
+  expect refused.text_at("message").contains("11.0 overs")
+  expect consistently(1m, () => since.outgoing_calls("MAIL").is_empty())
+  expect anonymous().get(path).body == before
+}
+
+test "a result needs `overs` after a shortened first innings" {
+  with_server(() => {
+    ann = new_organizer("ann")
+    path = wet_cup(ann)
+    expect_overs_needed(path, () => enter(ann, path, 3, owls_chase()))
+    expect chase_of(path, 3).int_at("target") == 91
+
+    expect enter(ann, path, 3, with_overs(owls_chase(), "11")).status() == 200
+    expect village_table(path) == [
+      "Lions 1-1-0 2 +0.500 qualified",
+      "Owls 1-1-0 2 +0.121 eliminated",
+      "Foxes 1-1-0 2 -0.814 eliminated",
+    ]
+  })
+}
+
+test "correcting a shortened result needs `overs`, which can make it full-length" {
+  with_server(() => {
+    ann = new_organizer("ann")
+    path = wet_cup(ann)
+    _ = mails_after(() => enter(ann, path, 3, with_overs(owls_chase(), "11")))
+    kill()
+    start([])
+    expect_overs_needed(path, () => enter(ann, path, 3, owls_chase(92)))
+    expect enter_innings(ann, path, 3, foxes_all_out()).text_at("error") == "already_played"
+
+    _ = mails_after(() => enter(ann, path, 3, with_overs(owls_chase(92), "11")))
+    expect village_table(path)[1..]
+      == ["Owls 1-1-0 2 +0.158 eliminated", "Foxes 1-1-0 2 -0.851 eliminated"]
+
+    _ = mails_after(() => enter(ann, path, 3, with_overs(owls_chase(), "20")))
+    expect village_table(path)[0] == "Owls 1-1-0 2 +1.935 qualified"
+    expect mails_nobody(() => enter(ann, path, 3, owls_chase()))
+  })
+}
+
+test "a first innings needs `overs` too, and they're asked for before teams and scores are checked" {
+  with_server(() => {
+    ann = new_organizer("ann")
+    path = wet_cup(ann)
+    for first in [foxes_all_out(91), innings("Foxes", 90, "11"), innings("Lions", 90)] {
+      expect_overs_needed(path, () => enter_innings(ann, path, 3, first))
+    }
+
+    for result in [
+      scores(innings("Foxes", 90, "11"), innings("Owls", 80, "11")),
+      win("Lions", "Owls"),
+      with_super_over(owls_chase(), "Owls"),
+      with_overs(owls_chase(), "").replace(`""`, "null"),
+    ] {
+      expect_overs_needed(path, () => enter(ann, path, 3, result))
+    }
+  })
+}
+
+test "no result needs no `overs`, and nor does a supposed chase or a withdrawn innings' match" {
+  with_server(() => {
+    ann = new_organizer("ann")
+    expect enter(ann, wet_cup(ann), 3, `{"no_result":true}`).status() == 200
+
+    path = wet_cup(ann)
+    supposed = chase_of(path, 3, "?first=Owls&runs=160")
+    expect supposed.status() == 200 and ann.delete("{path}/matches/3/innings").status() == 200
+    expect chase_of(path, 3, "?first=Owls&runs=160").body == supposed.body
+    expect enter(ann, path, 3, owls_chase()).text_at("matches.2.result.overs") == "20.0"
+  })
+}
+
 // A revoked key isn't among the leavers, who are only tried on reads. A scene above covers it.
 fn set_up_customer(name: Str) -> Customer {
   organizer = new_organizer(name)
