@@ -22,13 +22,19 @@ pub fn add_routes(edit router: http.Router<Text>) {
 // `overs` is each side's quota, if it's less than the tournament's.
 pub data SentBreak is Json { first: SentInnings, overs: Overs? = none }
 
-pub fn SentBreak.checked(self, tournament: Tournament, fixture: Match) -> Break {
+pub fn SentBreak.checked(self, tournament: Tournament, at: Int) -> Break {
+  require 0 <= at < tournament.league.matches.size
+  spec scheduled = tournament.league.matches[at]
+
+  // A match only gets longer if the scorer says so.
+  claim if succeeds and @overs is none { result.quota.balls <= tournament.saved_quota(at).balls }
+
   // It has just what was sent, for the side that it was sent for.
   claim if succeeds {
     @first.is_entered_as(result.first)
       and result.quota == (@overs else tournament.league.quota)
       and find_team(tournament.teams, @first.team)
-        == if result.is_home_first { fixture.home } else { fixture.away }
+        == if result.is_home_first { scheduled.home } else { scheduled.away }
   }
 
   // It's accepted just when it could have happened, to one of the teams of an unplayed match.
@@ -37,11 +43,12 @@ pub fn SentBreak.checked(self, tournament: Tournament, fixture: Match) -> Break 
     sent = Break { is_home_first: true, quota: @overs else full, first: @first.innings() }
     team = find_team(tournament.teams, @first.team)
     succeeds
-      == (fixture.outcome is none
-        and (team == fixture.home or team == fixture.away)
+      == (scheduled.outcome is none
+        and (team == scheduled.home or team == scheduled.away)
         and sent.could_have_happened(full))
   }
 
+  fixture = tournament.league.matches[at]
   check_unplayed(fixture)
   side = find_team(tournament.teams, @first.team)
   if side != fixture.home and side != fixture.away {
@@ -88,9 +95,8 @@ fn set_break(
   database.write(request, caller, (state, tx) => {
     var tournament = access.as_scorer(state, tx, id)
     at = tournament.find_match(number)
-    fixture = tournament.league.matches[at]
-    check_unplayed(fixture)
-    entered = sent.map(given => given.checked(tournament, fixture))
+    check_unplayed(tournament.league.matches[at])
+    entered = sent.map(given => given.checked(tournament, at))
 
     // A script may send an innings again, and that's no news.
     if entered != tournament.breaks.get(at) {

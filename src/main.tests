@@ -1693,6 +1693,75 @@ test "no result needs no `overs`, and nor does a supposed chase or a withdrawn i
   })
 }
 
+table Length     | overs: Str {
+  short          | "11.0"
+  one_ball_short | "19.5"
+  full           | "20.0"
+}
+
+type Entry = innings(Length?) | result(Length?) | no_result | withdraw_innings | withdraw_result
+type FirstTwo = Int where 0 <= it < 2
+type Entries = List<(FirstTwo, Entry)> where it.size <= 12
+
+// A match as its scorer has described it. It has a `length` while it has scores.
+data Described { has_result: Bool = false, length: Length? = none }
+
+// Returns the refusal's code, or "saved".
+fn Described.apply(edit self, entry: Entry) -> Text {
+  if @has_result and entry is :innings(_) | :withdraw_innings { return "already_played" }
+  match entry {
+    :innings(length) | :result(length) => {
+      if length is none and @length is some(:short | :one_ball_short) { return "overs_needed" }
+      self = Described { has_result: entry is :result(_), length: length else :full }
+    }
+    :no_result => self = Described { has_result: true }
+    :withdraw_innings => self = Described {}
+    :withdraw_result => if @has_result { self = Described {} }
+  }
+
+  "saved"
+}
+
+// These scores would fit a match of any of the lengths.
+fn send_entry(ann: TestClient, path: Str, at: FirstTwo, entry: Entry) -> Reply {
+  first = innings("Lions", 50, "8", all_out: true)
+  result = scores(first, innings(["Owls", "Foxes"][at], 51, "6"))
+  match entry {
+    :innings(length) => enter_innings(ann, path, at + 1, first, length?.overs)
+    :result(some(length)) => enter(ann, path, at + 1, with_overs(result, length.overs))
+    :result(none) => enter(ann, path, at + 1, result)
+    :no_result => enter(ann, path, at + 1, `{"no_result":true}`)
+    :withdraw_innings => ann.delete("{path}/matches/{at + 1}/innings")
+    :withdraw_result => ann.delete("{path}/matches/{at + 1}/result")
+  }
+}
+
+test "whatever is entered, each match keeps its length until its scorer gives another" (
+  entries: Entries,
+) {
+  set_time_limit(5m)
+  with_server(() => {
+    ann = new_organizer("ann")
+    path = create_cup(ann, village_cup)
+    var model = List.filled(2, Described {})
+    for (at, entry) in entries {
+      reply = send_entry(ann, path, at, entry)
+      answer = if reply.status() == 200 { "saved" } else { reply.text_at("error") }
+      expect answer == model[at].apply(entry)
+      if answer == "overs_needed" and model[at].length is some(length) {
+        expect reply.text_at("message").contains("{length.overs} overs")
+      }
+
+      shown = anonymous().get(path)
+      for position, described in model {
+        length = described.length else continue
+        field = if described.has_result { "result" } else { "innings" }
+        expect shown.text_at("matches.{position}.{field}.overs") == length.overs
+      }
+    }
+  })
+}
+
 // A revoked key isn't among the leavers, who are only tried on reads. A scene above covers it.
 fn set_up_customer(name: Str) -> Customer {
   organizer = new_organizer(name)

@@ -37,8 +37,16 @@ pub spec fn SentInnings.is_entered_as(self, innings: Innings) -> Bool {
   innings.runs == @runs and innings.faced == @overs and innings.is_all_out == @all_out
 }
 
-fn SentResult.outcome(self, tournament: Tournament, fixture: Match) -> Outcome {
+fn SentResult.outcome(self, tournament: Tournament, at: Int) -> Outcome {
+  require 0 <= at < tournament.league.matches.size
+  spec scheduled = tournament.league.matches[at]
+
   claim if succeeds { result.is_possible(tournament.league.quota) }
+
+  // A match only gets longer if the scorer says so.
+  claim if succeeds and @overs is none and result is :played(Played { card, .. }) {
+    card.quota.balls <= tournament.saved_quota(at).balls
+  }
 
   // The scorecard has just what was sent, for the side that it was sent for.
   claim if succeeds { (result is :no_result) == @no_result }
@@ -49,14 +57,16 @@ fn SentResult.outcome(self, tournament: Tournament, fixture: Match) -> Outcome {
       and second.is_entered_as(card.second)
       and card.quota == (@overs else tournament.league.quota)
       and find_team(tournament.teams, first.team)
-        == if is_home_first { fixture.home } else { fixture.away }
+        == if is_home_first { scheduled.home } else { scheduled.away }
   }
 
   // It has a super over just when one was sent, and its winner is the team that was named.
   claim if succeeds {
-    winner = Match { ..fixture, outcome: result }.super_over_winner()
+    winner = Match { ..scheduled, outcome: result }.super_over_winner()
     if @super_over is some(name) {
-      winner is some(team) and fixture.involves(team) and find_team(tournament.teams, name) == team
+      winner is some(team)
+        and scheduled.involves(team)
+        and find_team(tournament.teams, name) == team
     } else {
       winner is none
     }
@@ -69,7 +79,8 @@ fn SentResult.outcome(self, tournament: Tournament, fixture: Match) -> Outcome {
     card = Scorecard { quota: @overs else full, first: first.innings(), second: second.innings() }
     (a, b) = (find_team(tournament.teams, first.team), find_team(tournament.teams, second.team))
     if card.could_have_happened(full)
-        and ((a == fixture.home and b == fixture.away) or (a == fixture.away and b == fixture.home))
+        and ((a == scheduled.home and b == scheduled.away)
+          or (a == scheduled.away and b == scheduled.home))
         and (if @super_over is some(name) {
           winner = find_team(tournament.teams, name)
           first.runs == second.runs and (winner == a or winner == b)
@@ -82,6 +93,7 @@ fn SentResult.outcome(self, tournament: Tournament, fixture: Match) -> Outcome {
   (some(first), some(second), false) = (@first, @second, @no_result)
     else fail error.bad_request("Send either `first` and `second`, or just `no_result`.")
 
+  fixture = tournament.league.matches[at]
   sides = (find_team(tournament.teams, first.team), find_team(tournament.teams, second.team))
   is_home_first = sides == (some(fixture.home), some(fixture.away))
   if not is_home_first and sides != (some(fixture.away), some(fixture.home)) {
@@ -148,11 +160,10 @@ fn set_outcome(
   database.write(request, caller, (state, tx) => {
     var tournament = access.as_scorer(state, tx, id)
     at = tournament.find_match(number)
-    fixture = tournament.league.matches[at]
-    outcome = sent.map(given => given.outcome(tournament, fixture))
+    outcome = sent.map(given => given.outcome(tournament, at))
 
     // A script may send a result again, and that's no news.
-    if outcome != fixture.outcome {
+    if outcome != tournament.league.matches[at].outcome {
       tournament.league.matches[at].outcome = outcome
       _ = tournament.breaks.swap_remove(at)
       tournament.revision += 1

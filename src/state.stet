@@ -12,6 +12,7 @@ import ./breaks { Break }
 import ./deliveries { Delivery, MailStatus }
 import ./league { League, Match, Team }
 import ./mailing
+import ./overs { Overs }
 
 // A tournament's or a team's name. It's one line, since it's also put in plain-text mail.
 pub type Name = Text
@@ -76,6 +77,13 @@ fn Tournament.has_same_breaks_in_unchanged_matches(self, earlier: Tournament) ->
 // Returns the matches at their break with their positions, in the schedule's order.
 pub fn Tournament.breaks_in_order(self) -> List<(Int, Break)> {
   @breaks.map((at, entered) => (at, entered)).sorted_by(((at, _)) => at)
+}
+
+// Returns the overs of the match at this position, as its saved result or first innings has them.
+// With no saved scores, they're the tournament's.
+pub fn Tournament.saved_quota(self, at: Int) -> Overs {
+  if @league.matches[at].outcome is some(:played(played)) { return played.card.quota }
+  @breaks.get(at)?.quota else @league.quota
 }
 
 // Returns the position of the match with this number, or fails if there's none.
