@@ -10,12 +10,13 @@
 4. A side that's bowled out is charged its full quota of overs, and net run rate comes from exact ball counts.
 5. After each result or first innings, every captain is mailed their own scenarios, even if the server or the mail relay fails in between.
 6. Only a tournament's organizer and its scorers can change its results or first innings, and only the organizer can see its captains' addresses or their `mail`.
-7. The table is in the order that decides who qualifies, and no result or first innings is saved that couldn't have happened, by the line in README.md. None within that line is refused.
+7. The table is in the order that decides who qualifies, and no result or first innings is saved that couldn't have happened, by the line in README.md. None within that line is refused, except for a missing `overs`.
 8. An organizer is never shown `sent` unless the relay has accepted that team's present scenarios for its present address.
 9. Every outcome of a chase, in a reply or a mail, is exactly what the table and the scenarios show once that ending is entered as the result.
 10. A first innings changes nobody's points, net run rate, status or paths.
 11. A super over moves the points, and never anyone's net run rate.
 12. No super over is saved unless the totals were level and its winner played in that match.
+13. A shortened match never becomes full-length because `overs` was left out.
 
 ## Other rules
 Organizers
@@ -29,14 +30,15 @@ Results
 - A result that's already saved stays, even if it's over the line, and can be corrected or withdrawn. Sending it again as it is gets the refusal.
 - A chase with too many runs that's also too far ahead gets `beyond_target` if it ended early, and `too_many_runs` if it used all its overs. Over 9,999 runs is refused as a bad field, before any of those checks.
 - A shortened match has one reduced quota for both sides, and that's what a side that's bowled out is charged. For a revised target, enter the first side's par score in the second side's overs.
-- A `super_over` of null counts as left out, and a blank one names neither side.
+- A match only counts as shortened while its saved result or first innings is. Once that's withdrawn, or replaced by `no_result`, scores without `overs` are full-length again.
+- A `super_over` or an `overs` of null counts as left out, and a blank `super_over` names neither side.
 - A match with no result adds nothing to net run rate, and a team with no completed match has a rate of zero.
 - Rates are shown to three places, but compared exactly. Team names are matched without regard to case.
 
 The innings break
-- A match that has a result gets `already_played` before the innings' teams or scores are checked. Asking for its chase without a first innings gets `no_innings`.
+- A match that has a result gets `already_played` before the innings' overs, teams or scores are checked. Asking for its chase without a first innings gets `no_innings`.
 - Withdrawing the result of a match that has none leaves its first innings alone.
-- A chase that's asked for with `first` and `runs` ignores any innings that's saved for that match. `runs` or `overs` without the rest gets 400, and a blank one counts as left out.
+- A chase that's asked for with `first` and `runs` ignores any innings that's saved for that match, even a shortened one. `runs` or `overs` without the rest gets 400, and a blank one counts as left out.
 - Each chase takes every other match at its break as still to be played.
 - A chase that finishes over five runs past its target can be a result, but has no bands.
 

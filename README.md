@@ -63,6 +63,12 @@ The spectators' page is http://127.0.0.1:8080/tournaments/ID/table.
 | `GET /tournaments/ID/scenarios` | Anyone | Each team's `status` and `paths` |
 | `GET /tournaments/ID/table`, `…/events` | Anyone | The page, and its stream of `changed` events |
 
+## Shortened matches
+
+While a match's saved result or first innings is shortened, any scores for it need `overs`. Without
+them, they get 409 `overs_needed` before their teams and scores are checked, and its message gives the
+saved overs. An `overs` that's sent is taken as it is, even the full length. `no_result` needs none.
+
 ## Super overs
 
     curl -X PUT 127.0.0.1:8080/tournaments/ID/matches/2/result -H 'Authorization: Bearer KEY' --json '{
@@ -151,9 +157,11 @@ Proved:
   None is saved unless the totals are level and its winner played in that match. The winner is shown by
   the name that the organizer listed.
 - **Scores.** No route saves a result or a first innings that "Which scores are refused" rules out, or
-  leaves a first innings in a match that has a result. The checks refuse no other scores. What they
-  pass on has just the figures and the super over that were sent, for the teams that were named. Which
-  code a refusal gets is only tested.
+  leaves a first innings in a match that has a result. The checks refuse no other scores, except a
+  shortened match's without `overs`. What they pass on has just the figures and the super over that were
+  sent, for the teams that were named. Which code a refusal gets is only tested.
+- **Shortened matches.** The checks pass no scores without `overs` that would make a match longer than
+  its saved overs. Finding those in its result or first innings is only tested.
 - **Who can change what.** Only a tournament's organizer or one of its scorers changes it, and only the
   organizer changes its captains. Who counts as a scorer is only tested: that only the organizer can
   make a key, and that it works for just that tournament.

@@ -37,30 +37,28 @@ pub fn SentBreak.checked(self, tournament: Tournament, at: Int) -> Break {
         == if result.is_home_first { scheduled.home } else { scheduled.away }
   }
 
-  // It's accepted just when it could have happened, to one of the teams of an unplayed match.
+  // It's accepted just when it could have happened, to one of the teams of an unplayed match,
+  // and has its `overs` if that match is shortened.
   claim {
     full = tournament.league.quota
     sent = Break { is_home_first: true, quota: @overs else full, first: @first.innings() }
     team = find_team(tournament.teams, @first.team)
     succeeds
       == (scheduled.outcome is none
+        and (@overs is not none or tournament.saved_quota(at).balls >= full.balls)
         and (team == scheduled.home or team == scheduled.away)
         and sent.could_have_happened(full))
   }
 
   fixture = tournament.league.matches[at]
   check_unplayed(fixture)
+  quota = @overs else results.default_quota(tournament, at)
   side = find_team(tournament.teams, @first.team)
   if side != fixture.home and side != fixture.away {
     fail error.bad_request("That isn't one of the two teams in this match.", code: "wrong_teams")
   }
 
-  entered = Break {
-    is_home_first: side == fixture.home,
-    quota: @overs else tournament.league.quota,
-    first: @first.innings(),
-  }
-
+  entered = Break { is_home_first: side == fixture.home, quota, first: @first.innings() }
   results.check_scores(entered.tied_card(), tournament.league.quota)
   entered
 }

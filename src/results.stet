@@ -72,13 +72,14 @@ fn SentResult.outcome(self, tournament: Tournament, at: Int) -> Outcome {
     }
   }
 
-  // Scores that could have happened are never refused, if they're for this match's teams. Nor is a
-  // super over that one of them won after level totals.
+  // Scores that could have happened are never refused, if they're for this match's teams and a
+  // shortened match has its `overs`. Nor is a super over that one of them won after level totals.
   claim if @first is some(first) and @second is some(second) and not @no_result {
     full = tournament.league.quota
     card = Scorecard { quota: @overs else full, first: first.innings(), second: second.innings() }
     (a, b) = (find_team(tournament.teams, first.team), find_team(tournament.teams, second.team))
     if card.could_have_happened(full)
+        and (@overs is not none or tournament.saved_quota(at).balls >= full.balls)
         and ((a == scheduled.home and b == scheduled.away)
           or (a == scheduled.away and b == scheduled.home))
         and (if @super_over is some(name) {
@@ -93,6 +94,7 @@ fn SentResult.outcome(self, tournament: Tournament, at: Int) -> Outcome {
   (some(first), some(second), false) = (@first, @second, @no_result)
     else fail error.bad_request("Send either `first` and `second`, or just `no_result`.")
 
+  quota = @overs else default_quota(tournament, at)
   fixture = tournament.league.matches[at]
   sides = (find_team(tournament.teams, first.team), find_team(tournament.teams, second.team))
   is_home_first = sides == (some(fixture.home), some(fixture.away))
@@ -100,7 +102,6 @@ fn SentResult.outcome(self, tournament: Tournament, at: Int) -> Outcome {
     fail error.bad_request("Those aren't the two teams in this match.", code: "wrong_teams")
   }
 
-  quota = @overs else tournament.league.quota
   card = Scorecard { quota, first: first.innings(), second: second.innings() }
   check_scores(card, tournament.league.quota)
   played = Played { is_home_first, card }
@@ -113,6 +114,21 @@ fn SentResult.outcome(self, tournament: Tournament, at: Int) -> Outcome {
   side = Side.all.first_where(it => played.team(it, fixture) == winner)
     else fail error.bad_request("The super over's winner isn't in this match.", code: "wrong_teams")
   :played(Played { ..played, super_over: side })
+}
+
+// Returns the overs for scores that were sent without any. It fails if the match has been
+// shortened, since only its scorer knows whether that still holds.
+pub fn default_quota(tournament: Tournament, at: Int) -> Overs {
+  saved = tournament.saved_quota(at)
+  if saved.balls < tournament.league.quota.balls {
+    (whole, digit) = saved.parts()
+    fail error.conflict(
+      "This match is saved as {whole}.{digit} overs a side. Send its `overs`.",
+      code: "overs_needed",
+    )
+  }
+
+  tournament.league.quota
 }
 
 // Fails unless the scores could have happened, in a tournament whose matches have `full` overs.

@@ -72,8 +72,8 @@ fn Supposed.or_entered(self, tournament: Tournament, at: Int) -> Break {
 
   (some(team), some(runs)) =
     (@first, @runs) else fail error.bad_request("Give both `first` and `runs`.")
-  first = SentInnings { team, runs, overs: @overs else tournament.league.quota }
-  SentBreak { first, overs: @overs }.checked(tournament, at)
+  overs = @overs else tournament.league.quota
+  SentBreak { first: SentInnings { team, runs, overs }, overs }.checked(tournament, at)
 }
 
 // The outcomes after a super over are only given in a mail.
