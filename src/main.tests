@@ -1762,6 +1762,72 @@ test "whatever is entered, each match keeps its length until its scorer gives an
   })
 }
 
+// Returns the path of a new tournament of 20 overs and 3 qualifiers, with the schedule that the
+// service makes for them.
+fn create_league(organizer: TestClient, names: [Text]) -> Text {
+  entrants = names.map(name => {
+    json.object().put("name", name).put("captain", "{name.lower_ascii()}@example.com").finish()
+  })
+
+  format = `{"name":"Cup","overs":20,"qualifiers":3,"teams":[`
+  create_cup(organizer, format + entrants.join(",") + "]}")
+}
+
+data Scenarios is json.Json { teams: List<advice.Advice> }
+
+fn paths_of(path: Str, team: Str) -> List<advice.Path> {
+  shown = json.decode<Scenarios>(anonymous().get("{path}/scenarios").body)
+  shown.teams.first_where(it => it.team == team)?.paths else panic("that isn't a team")
+}
+
+// Returns what a path asks for, as in "9 beat Lions, 10 Foxes win, above Owls".
+fn asked_by(shown: advice.Path) -> Text {
+  wins = shown.wins.map(win => "{win.match} beat {win.against}")
+  others = shown.other_results.map(other => "{other.match} {other.winner else "neither"} win")
+  (wins + others + shown.finish_above.map(rival => "above {rival}")).join(", ")
+}
+
+test "a team that could pass a rival with a lower rate, with some help, is told so" {
+  with_server(() => {
+    ann = new_organizer("ann")
+    path = create_league(ann, ["Lions", "Owls", "Foxes", "Bears", "Hawks"])
+    since = checkpoint()
+    for at, (first, second) in [
+      (innings("Hawks", 180), innings("Owls", 181)),
+      (innings("Bears", 120), innings("Foxes", 100)),
+      (innings("Foxes", 190), innings("Lions", 185)),
+      (innings("Hawks", 160), innings("Bears", 120)),
+      (innings("Bears", 180), innings("Owls", 181)),
+      (innings("Lions", 190), innings("Hawks", 191, "12")),
+      (innings("Foxes", 200), innings("Hawks", 180)),
+      (innings("Lions", 190), innings("Owls", 170)),
+    ] {
+      expect enter(ann, path, at + 1, scores(first, second)).status() == 200
+      wait(5s)
+    }
+
+    (bears, lions) = (paths_of(path, "Bears"), paths_of(path, "Lions"))
+    expect bears.map(asked_by)
+      == ["9 beat Lions, above Hawks", "9 beat Lions, 10 Foxes win, above Owls"]
+    expect bears[1].margins.map(it => (it.runs, it.balls_to_spare))
+      == List.filled(3, (some(1), some(0)))
+    expect not bears[1].are_margins_final
+
+    expect lions.map(asked_by)
+      == ["9 beat Bears, above Hawks", "9 beat Bears, 10 Foxes win, above Owls"]
+    expect lions[1].margins[1]
+      == advice.MarginView { first_innings: 180, runs: 39, balls_to_spare: 26 }
+    expect paths_of(path, "Hawks").size == 3
+
+    expect last_mail(since, "bears").body.lines().join("\n").contains("""
+      Path 2. You go through if all of this happens:
+      - You beat Lions in match 9.
+      - Foxes beat Owls in match 10.
+      - You finish above Owls on net run rate.
+      """)
+  })
+}
+
 // A revoked key isn't among the leavers, who are only tried on reads. A scene above covers it.
 fn set_up_customer(name: Str) -> Customer {
   organizer = new_organizer(name)
