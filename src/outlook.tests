@@ -105,6 +105,36 @@ test "a team is shown the way through that asks the least of its net run rate" (
   }
 }
 
+// Whether each of the rivals has a present net run rate that's no higher than one of the others'.
+fn is_within_bar(league: League, rivals: [Team], others: [Team]) -> Bool {
+  rivals.all(rival => {
+    others.any(other => not league.standing(rival).rate.is_above(league.standing(other).rate))
+  })
+}
+
+test "a team that needs more than its own wins has a path with no tie and the lowest bar" (
+  results: [Sample; 10],
+  places: Places,
+) {
+  for left in 1..=6 {
+    league = sample_league(results, places, left)
+    by_wins = endings(league, [:home_by_ten, :away_by_ten])
+    for team in 0..5 {
+      :in_contention(plans) = of_team(league, team) else continue
+      without_ties = plans.filter(plan => not plan.results.has(1))
+
+      // Each rival's rate is tried as the bar, and so is naming none.
+      rivals = rivals_in_reach(league, team)
+      for bar in rivals.map(rival => List.filled(1, rival)) + [[]] {
+        passed = rivals.filter(rival => is_within_bar(league, [rival], bar))
+        if has_way_through(league, by_wins, team, passed) {
+          expect without_ties.any(plan => is_within_bar(league, plan.outrated, bar))
+        }
+      }
+    }
+  }
+}
+
 test "through a whole season, a verdict is never taken back" {
   var rng = random.new(each(1, 2, 3)), league = new_league(8, 4)
   var verdicts_so_far: List<Outlook?> = List.filled(8, none)
