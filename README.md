@@ -63,6 +63,13 @@ The spectators' page is http://127.0.0.1:8080/tournaments/ID/table.
 | `GET /tournaments/ID/scenarios` | Anyone | Each team's `status` and `paths` |
 | `GET /tournaments/ID/table`, `…/events` | Anyone | The page, and its stream of `changed` events |
 
+## Paths
+
+A team is shown a few ways through, and any one of them is enough. If its own wins aren't, one of them
+keeps the highest net run rate that it has to pass as low as wins and defeats allow. That goes by the
+present rates, which later matches will move. So an easier way can still be left out, and a path's net
+run rates can be out of reach when another way's aren't.
+
 ## Shortened matches
 
 While a match's saved result or first innings is shortened, any scores for it need `overs`. Without
@@ -199,8 +206,8 @@ Checked at run time:
 Only tested:
 - That a team is told it's out or through as soon as the rules in NOTES.md allow, and that one in
   contention has a path whose results can happen, and one that names no rival on net run rate that
-  other results would spare it. These are compared with trying every result. Nothing shows that the
-  net run rates that a path asks for are within reach, or that a team is shown its easiest way through.
+  other results would spare it, and one with the lowest rate to pass that wins and defeats allow. These
+  are compared with trying every result.
 - That each margin is the least that's enough, compared with entering every possible win at 1 to 100
   overs. Also that a path has margins for its own rivals, and calls them final whenever they are.
 - That the cache and the mail give each team its own current scenarios, and that the mail's words say

@@ -61,6 +61,9 @@ fn Planner.plans(self) -> List<Plan> {
     passed = fewest_rivals(rivals, outrated => @is_enough(Plan { ..winning_all, outrated }))
     if passed is some(outrated) { plans.push(Plan { ..winning_all, outrated }) }
     for plan in @helped_plans(rivals) { plans.push_unique(plan) }
+    if @with_lower_bar(plans, rivals) is some(plan) {
+      plans.insert(plans.find_where(asks_for_tie) else plans.size, plan)
+    }
   }
 
   // A team that's one win away will want to know what happens if it loses. A defeat won't take it
@@ -84,6 +87,26 @@ fn Planner.helped_plans(self, rivals: [Team]) -> List<Plan> {
     else panic("a team that isn't out has a way through")
   likelier = by_wins else return [by_any_result]
   if likelier.outrated == by_any_result.outrated { [likelier] } else { [likelier, by_any_result] }
+}
+
+// A plan's bar is the highest net run rate among its rivals. Returns a plan with the lowest bar
+// that wins and defeats allow, unless one of `plans` has that bar and asks for no tie.
+fn Planner.with_lower_bar(self, plans: [Plan], rivals: [Team]) -> Plan? {
+  without_ties = plans.filter(plan => not asks_for_tie(plan))
+  if without_ties.is_empty() or without_ties.any(plan => plan.outrated.is_empty()) { return none }
+
+  var lower = rivals.filter(rival => {
+    without_ties.all(plan => plan.outrated.any(named => @has_higher_rate(named, rival)))
+  })
+
+  lower.sort_with((a, b) => @has_higher_rate(b, a))
+  @with_help(@left.size, lower, may_share: false)
+}
+
+fn asks_for_tie(plan: Plan) -> Bool { plan.results.has(1) }
+
+fn Planner.has_higher_rate(self, a: Team, b: Team) -> Bool {
+  @league.tally(a).rate().is_above(@league.tally(b).rate())
 }
 
 fn Planner.is_enough(self, plan: Plan) -> Bool { is_enough(@league, @team, plan) }

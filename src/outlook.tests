@@ -131,6 +131,18 @@ test "a team that needs more than its own wins has a path with no tie and the lo
           expect without_ties.any(plan => is_within_bar(league, plan.outrated, bar))
         }
       }
+
+      // A second way to win every match and be helped is only there to lower the bar.
+      own = matches_left(league, team)
+      helped = without_ties.filter(plan => {
+        own.all(at => plan.results[at] is not none)
+          and plan.results.count(wanted => wanted is not none) > own.size
+      })
+
+      expect helped.size <= 2
+      if helped is [_, added] {
+        expect without_ties.count(plan => is_within_bar(league, plan.outrated, added.outrated)) == 1
+      }
     }
   }
 }
