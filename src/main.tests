@@ -1828,6 +1828,39 @@ test "a team that could pass a rival with a lower rate, with some help, is told 
   })
 }
 
+// Returns each team's outcomes for a tie, and for the chasing side's winning and losing a super
+// over.
+fn level_outcomes(shown: Reply) -> List<Text> {
+  List.filled_by(3, at => {
+    outcomes = ["tie", "super_over_won", "super_over_lost"].map(
+      field => outcome_at(shown, "teams.{at}.{field}")
+    )
+    "{shown.text_at("teams.{at}.team")}: {outcomes.join(", ")}"
+  })
+}
+
+test "a chase shows that a super over can put out a team that a tie would put through" {
+  with_server(() => {
+    ann = new_organizer("ann")
+    path = close_cup(ann)
+    supposed = chase_of(path, 3, "?first=Owls&runs=160")
+    expect level_outcomes(supposed) == [
+      "Lions: 2 eliminated, 2 eliminated, 1 qualified",
+      "Foxes: 1 qualified, 1 qualified, 2 eliminated",
+      "Owls: 3 eliminated, 3 eliminated, 3 eliminated",
+    ]
+
+    _ = enter_innings(ann, path, 3, innings("Owls", 160))
+    expect chase_of(path, 3).body == supposed.body
+    wait(5s)
+    expect level_outcomes(chase_of(wet_cup(ann), 3)) == [
+      "Lions: 2 eliminated, 1 qualified, 2 eliminated",
+      "Foxes: 1 qualified, 2 eliminated, 1 qualified",
+      "Owls: 3 eliminated, 3 eliminated, 3 eliminated",
+    ]
+  })
+}
+
 // A revoked key isn't among the leavers, who are only tried on reads. A scene above covers it.
 fn set_up_customer(name: Str) -> Customer {
   organizer = new_organizer(name)
