@@ -1861,6 +1861,56 @@ test "a chase shows that a super over can put out a team that a tie would put th
   })
 }
 
+type Total = Int where 1 <= it <= 200
+
+// The proofs stop at `chase.for_team`. This follows each kind of ending through the reply.
+test "whichever way a chase ends, its reply had each team's outcome" (
+  earlier: [Winner?; 5],
+  is_home_first: Bool,
+  runs: Total,
+  length: Length,
+  is_entered: Bool,
+) {
+  set_time_limit(5m)
+  with_server(() => {
+    ann = new_organizer("ann")
+    path = create_cup(ann)
+    for at, winner in earlier {
+      expect send_result(ann, path, at + 1, winner).status() == 200
+    }
+
+    (first, chaser) = if is_home_first { ("Owls", "Foxes") } else { ("Foxes", "Owls") }
+    batted = innings(first, runs, length.overs)
+    if is_entered {
+      expect enter_innings(ann, path, 6, batted, length.overs).status() == 200
+    }
+
+    query = if is_entered { "" } else { "?first={first}&runs={runs}&overs={length.overs}" }
+    told = chase_of(path, 6, query)
+
+    [nought, level, target] = [0, runs, runs + 1].map(
+      made => with_overs(scores(batted, innings(chaser, made, length.overs)), length.overs)
+    ) else panic("there are three")
+    for (field, ending) in [
+      ("short.0", nought),
+      ("tie", level),
+      ("super_over_won", with_super_over(level, chaser)),
+      ("super_over_lost", with_super_over(level, first)),
+      ("no_result", `{"no_result":true}`),
+      ("reached.0.bands", target),
+    ] {
+      expect enter(ann, path, 6, ending).status() == 200
+      rows = statuses(path)
+      for at in 0..4 {
+        var place = "teams.{at}.{field}"
+        if ending == target { place += ".{told.int_at("{place}.size") - 1}" }
+        expect rows[told.int_at("{place}.position") - 1]
+          == "{told.text_at("teams.{at}.team")} {told.text_at("{place}.status")}"
+      }
+    }
+  })
+}
+
 // A revoked key isn't among the leavers, who are only tried on reads. A scene above covers it.
 fn set_up_customer(name: Str) -> Customer {
   organizer = new_organizer(name)
