@@ -1,7 +1,7 @@
 # Notes
 
 ## Open questions
-- Should `GET …/chase` give each team's outcomes after a super over? The ticket for super overs doesn't mention the chase, so the reply is unchanged, and its `tie` is for level scores with no super over. A mail does give them where they differ, since "You're out if Foxes tie" would otherwise break rule 9.
+None.
 
 ## Rules that must always hold
 1. A team is never told that it's eliminated while some combination of the remaining results lets it qualify.

@@ -102,7 +102,8 @@ The chase has `target`, and `teams` in the table's order. An outcome is a team's
 | For each `team` | Meaning |
 |-|-|
 | `short` | Bands of the chasing side's total, from 0 to one below a tie |
-| `tie`, `no_result` | One outcome each. `tie` is for level scores with no super over. A mail also gives the outcomes after one, if they differ |
+| `tie`, `no_result` | One outcome each. `tie` is for level scores with no super over |
+| `super_over_won`, `super_over_lost` | The outcome after level scores, if the chasing side wins or loses the super over. A mail only gives these if one differs from `tie` |
 | `reached` | Six entries, whose `runs` go from the target to five more. Each has `bands` of the overs taken, which cover just those at which that result would be accepted |
 
 A band has `from` and `to`, both included, and an outcome. A match that isn't at its break gets 409
@@ -212,8 +213,9 @@ Only tested:
   overs. Also that a path has margins for its own rivals, and calls them final whenever they are.
 - That the cache and the mail give each team its own current scenarios, and that the mail's words say
   what the path does.
-- That the chase in a reply or a mail is the current one, and that each line of a mail's list is what
-  entering its endings would show. Also that the largest tournament's chase takes under 10 seconds.
+- That the chase in a reply or a mail is the current one, and that each kind of ending in a reply, and
+  each line of a mail's list, is what entering it would show. Also that the largest tournament's chase
+  takes under 10 seconds.
 - That every captain's mail is delivered, through crashes, disk faults and relay outages. After three
   days of those, or a refusal of the address, it's given up.
 - That `mail` shows the right one of its four values, and that putting an address mails just whom it

@@ -1293,7 +1293,9 @@ test "anyone can see what the chase means for each team" {
       == `{"from":0,"to":135,"position":3,"status":"eliminated"}`
     expect shown.json_at("teams.0.reached.0")
       == `{"runs":161,"bands":[{"from":"3.3","to":"20.0","position":1,"status":"qualified"}]}`
-    expect not shown.contains("super_over")
+    for field in ["super_over_won", "super_over_lost"] {
+      expect shown.json_at("teams.0.{field}") == `{"position":1,"status":"qualified"}`
+    }
   })
 }
 

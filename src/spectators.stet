@@ -7,10 +7,9 @@ import server/updates
 import server/verbs { Verbs }
 import ./advice { Advice }
 import ./breaks { Break }
-import ./chase { Band, Prospects, Reached }
+import ./chase { Prospects }
 import ./current
 import ./first_innings { SentBreak }
-import ./forecast { Place }
 import ./overs { Overs }
 import ./replies
 import ./results { SentInnings }
@@ -76,21 +75,7 @@ fn Supposed.or_entered(self, tournament: Tournament, at: Int) -> Break {
   SentBreak { first: SentInnings { team, runs, overs }, overs }.checked(tournament, at)
 }
 
-// The outcomes after a super over are only given in a mail.
-data ProspectsView is Json {
-  team: Text,
-  short: List<Band<Int>>,
-  tie: Place,
-  no_result: Place,
-  reached: List<Reached>,
-}
-
-fn view_of(prospects: Prospects) -> ProspectsView {
-  Prospects { team, short, tie, no_result, reached, .. } = prospects
-  ProspectsView { team, short, tie, no_result, reached }
-}
-
-data Chase is Json { target: Int, teams: List<ProspectsView> }
+data Chase is Json { target: Int, teams: List<Prospects> }
 
 // The teams are in the table's order.
 fn show_chase(_: Anyone, id: Str, number: Int, supposed: Supposed) -> Chase {
@@ -100,6 +85,6 @@ fn show_chase(_: Anyone, id: Str, number: Int, supposed: Supposed) -> Chase {
   teams = tournament.league.standings().map(row => row.team)
   Chase {
     target: entered.target(),
-    teams: current.prospects_for(id, tournament, at, entered, teams).map(view_of),
+    teams: current.prospects_for(id, tournament, at, entered, teams),
   }
 }
