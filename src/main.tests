@@ -1913,6 +1913,34 @@ test "whichever way a chase ends, its reply had each team's outcome" (
   })
 }
 
+test "a captain is told when a washout is enough" {
+  with_server(() => {
+    since = checkpoint()
+    path = close_cup(new_organizer("ann"))
+    expect paths_of(path, "Foxes").map(asked_by) == ["3 beat Owls", "3 neither win"]
+    expect anonymous().get("{path}/scenarios").json_at("teams.1.paths.1")
+      == `{"wins":[],"other_results":[{"match":3,"home":"Owls","away":"Foxes"}],`
+        + `"finish_above":[],"margins":[],"are_margins_final":false}`
+    expect last_mail(since, "cy")
+      .contains("- Owls and Foxes tie with no super over, or have no result in match 3.")
+    expect paths_of(path, "Lions").size == 1 and paths_of(path, "Owls").size == 1
+  })
+}
+
+test "the path by one point comes between those by winning and after a defeat" {
+  with_server(() => {
+    ann = new_organizer("ann")
+    path = create_league(ann, ["Lions", "Owls", "Foxes", "Bears"])
+    expect enter(ann, path, 1, win("Lions", "Bears")).status() == 200
+    expect enter(ann, path, 2, win("Owls", "Foxes")).status() == 200
+
+    [by_win, by_point, after_defeat] = paths_of(path, "Lions") else panic("there are three paths")
+    expect asked_by(by_win) == "4 beat Foxes" and asked_by(by_point) == "4 neither win"
+    expect after_defeat.wins.is_empty() and after_defeat.other_results.all(it => it.match != 4)
+    expect paths_of(path, "Foxes").map(asked_by) == ["4 beat Lions, 5 beat Bears"]
+  })
+}
+
 // A revoked key isn't among the leavers, who are only tried on reads. A scene above covers it.
 fn set_up_customer(name: Str) -> Customer {
   organizer = new_organizer(name)
