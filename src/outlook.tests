@@ -147,6 +147,40 @@ test "a team that needs more than its own wins has a path with no tie and the lo
   }
 }
 
+fn is_through_on_points(final: League, team: Team) -> Bool {
+  ours = final.standing(team).points
+  final.standings().count(row => row.points >= ours) <= final.places
+}
+
+test "a team has a path by one point, after its win, just when that's enough on points alone" (
+  results: [Sample; 10],
+  places: Places,
+) {
+  for left in 1..=5 {
+    league = sample_league(results, places, left)
+    finals = endings(league, [:home_by_ten, :away_by_ten, :no_result])
+    for team in 0..5 {
+      :in_contention(plans) = of_team(league, team) else continue
+      own = matches_left(league, team)
+      next = own.first() else continue
+      by_point = plans.filter(plan => own.any(at => plan.results[at] == 1))
+      if finals.any(
+        it => it.matches[next].points(team) == 1 and not is_through_on_points(it, team)
+      ) {
+        expect by_point.is_empty()
+        continue
+      }
+
+      var asked = empty_plan(league)
+      asked.results[next] = 1
+      expect by_point == [asked] and plans[1] == asked
+
+      asked.results[next] = if league.matches[next].home == team { 2 } else { 0 }
+      expect plans[0] == asked
+    }
+  }
+}
+
 test "through a whole season, a verdict is never taken back" {
   var rng = random.new(each(1, 2, 3)), league = new_league(8, 4)
   var verdicts_so_far: List<Outlook?> = List.filled(8, none)
