@@ -45,11 +45,12 @@ The innings break
 Scenarios
 - A tie on points counts as able to go either way until both teams have played all their matches. So a team can stay in contention when only a freak margin would save it, and isn't told that it has qualified while one could put it out.
 - A team's next match is its first unplayed one in the schedule. Results may be entered in any order.
-- A team is shown the fewest wins, from its next match on, that are enough by themselves. If there's no such number, it's shown a path by net run rate alone where there is one, and a path with help, which is left out if it comes to the same. A team that's one win away is also shown a path without winning, if there's one that doesn't need it to overtake anyone on net run rate.
+- A team is shown the fewest wins, from its next match on, that are enough by themselves. If there's no such number, it's shown a path by net run rate alone where there is one, and a path with help, which is left out if it comes to the same. A team that's one win away is also shown a path that survives a defeat, if there's one that doesn't need it to overtake anyone on net run rate.
+- If one point from its next match puts a team through on points alone, whatever else happens, that path comes straight after the one by winning. A point that also needs help, from another result or from net run rate, isn't shown.
 - A path's bar is the highest present net run rate among the rivals that it names, and naming none is lowest. A team whose own wins aren't enough has a path with no tie and the lowest bar that any wins and defeats allow. That's only added if it's missing, after the other paths with no tie. Two rivals on exactly the same rate are the same bar.
 - Where there's a choice of rivals to pass on net run rate, a path takes those that a win in the next match could pass, then those that have finished, then those that need the smaller margin, and then those with the lower rate. One that's added for its bar takes those with the lower rate first. A path names no rival that it could do without.
 - A win by a super over counts as a win in a path, but meets no margin.
-- A path asks for a tie or a washout only where neither side's win would do, so that tie has to have no super over, and the mail says so. If it spares the team a rival on net run rate, it's shown after the path with help from wins alone.
+- A path asks for a tie or a washout between other teams only where neither side's win would do. Any tie that a path asks for has to have no super over, and the mail says so. If one spares the team a rival on net run rate, it's shown after the path with help from wins alone.
 - A margin is for a full-length match and a stated first-innings total: the tournament's average to the nearest ten, and a quarter less and more. It's certain only if no other match can move those teams' rates and the match isn't shortened, and the mail says both.
 - A margin takes a chase to end exactly on its target. A team that's told to leave 35 balls may get through with 32 by ending on a six, and one that's told that no chase is fast enough may just manage it that way.
 

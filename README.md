@@ -70,6 +70,9 @@ keeps the highest net run rate that it has to pass as low as wins and defeats al
 present rates, which later matches will move. So an easier way can still be left out, and a path's net
 run rates can be out of reach when another way's aren't.
 
+A match in a path's `other_results` with no `winner` has to be tied with no super over, or have no
+result. That can be the team's own next match, if one point is enough by itself.
+
 ## Shortened matches
 
 While a match's saved result or first innings is shortened, any scores for it need `overs`. Without
@@ -207,8 +210,8 @@ Checked at run time:
 Only tested:
 - That a team is told it's out or through as soon as the rules in NOTES.md allow, and that one in
   contention has a path whose results can happen, and one that names no rival on net run rate that
-  other results would spare it, and one with the lowest rate to pass that wins and defeats allow. These
-  are compared with trying every result.
+  other results would spare it, and one with the lowest rate to pass that wins and defeats allow. Also
+  that it's shown a path by one point just when that's enough. These are compared with trying every result.
 - That each margin is the least that's enough, compared with entering every possible win at 1 to 100
   overs. Also that a path has margins for its own rivals, and calls them final whenever they are.
 - That the cache and the mail give each team its own current scenarios, and that the mail's words say

@@ -56,6 +56,7 @@ fn Planner.plans(self) -> List<Plan> {
   enough_wins = margins.least(1, @left.size, wins => @is_enough(@winning(wins)))
   if enough_wins is some(wins) {
     plans.push(@winning(wins))
+    if wins == 1 and @is_enough(@sharing_next()) { plans.push(@sharing_next()) }
   } else {
     winning_all = @winning(@left.size)
     passed = fewest_rivals(rivals, outrated => @is_enough(Plan { ..winning_all, outrated }))
@@ -119,6 +120,13 @@ fn Planner.home_points(self, at: Int, is_win: Bool) -> Share {
 fn Planner.winning(self, wins: Int) -> Plan {
   var plan = empty_plan(@league)
   for at in @left[..wins] { plan.results[at] = @home_points(at, is_win: true) }
+  plan
+}
+
+// Returns the plan in which the team's next match is tied or washed out.
+fn Planner.sharing_next(self) -> Plan {
+  var plan = empty_plan(@league)
+  plan.results[@left[0]] = 1
   plan
 }
 

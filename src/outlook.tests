@@ -67,9 +67,10 @@ fn has_easiest_rivals(plan: Plan, league: League, finals: [League], team: Team) 
   })
 }
 
+// A point from the team's own match has a test of its own, below.
 fn has_needless_tie(plan: Plan, league: League, team: Team) -> Bool {
   for at, wanted in plan.results {
-    if wanted != 1 { continue }
+    if wanted != 1 or league.matches[at].involves(team) { continue }
     for home_points in [0, 2] {
       var with_winner = copy plan
       with_winner.results[at] = home_points
