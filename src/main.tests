@@ -1941,6 +1941,29 @@ test "the path by one point comes between those by winning and after a defeat" {
   })
 }
 
+// Returns the home and the away side of each match.
+fn sides_of(path: Str) -> List<(Text, Text)> {
+  shown = anonymous().get(path)
+  List.filled_by(shown.int_at("matches.size"), at => {
+    (shown.text_at("matches.{at}.home"), shown.text_at("matches.{at}.away"))
+  })
+}
+
+test "in a schedule that the service makes, the last team listed plays at home too" {
+  with_server(() => {
+    ann = new_organizer("ann")
+    four: List<Text> = ["Lions", "Owls", "Foxes", "Bears"]
+    sides = sides_of(create_league(ann, four))
+    expect sides.map(((home, away)) => [home, away].sorted().join(" "))
+      == ["Bears Lions", "Foxes Owls", "Bears Owls", "Foxes Lions", "Bears Foxes", "Lions Owls"]
+    for team in four { expect sides.count(((home, _)) => home == team) is 1 | 2 }
+
+    sixteen = List.filled_by(16, team => "Team{team}")
+    more = sides_of(create_league(ann, sixteen))
+    for team in sixteen { expect more.count(((home, _)) => home == team) is 7 | 8 }
+  })
+}
+
 // A revoked key isn't among the leavers, who are only tried on reads. A scene above covers it.
 fn set_up_customer(name: Str) -> Customer {
   organizer = new_organizer(name)
