@@ -51,7 +51,7 @@ The spectators' page is http://127.0.0.1:8080/tournaments/ID/table.
 | `POST /login`, `POST /logout` | Organizers | Begin or end a session |
 | `PUT /password` | Organizers | Takes `old_password` and `new_password` |
 | `POST /organizers` | The admin | Takes `name` and `password` |
-| `POST /tournaments` | Organizers | Without `matches` it makes the schedule. `"meetings": 2` is a double round robin |
+| `POST /tournaments` | Organizers | Without `matches` it makes the schedule, in which no team has over one home match more than another. `"meetings": 2` is a double round robin, with one meeting at each ground |
 | `GET /tournaments` | Organizers | Lists their own |
 | `DELETE /tournaments/ID` | Its organizer | Also ends its keys and its waiting mail |
 | `GET`, `PUT /tournaments/ID/captains` | Its organizer | `GET` has each team's `name`, `captain` and `mail`. `PUT` takes one team's `name` and `captain` |
@@ -223,6 +223,7 @@ Only tested:
   days of those, or a refusal of the address, it's given up.
 - That `mail` shows the right one of its four values, and that putting an address mails just whom it
   should. These are compared with a model, through refusals, outages and power failures.
+- That a schedule that the service makes shares out the home matches, for every number of teams.
 - That data from the release before super overs opens with the same points. test/before_super_overs has
   some that it wrote.
 - That a valid request is accepted, and that no reply to an outsider, even to a write, differs between

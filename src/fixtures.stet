@@ -17,8 +17,11 @@ pub fn round_robin(team_count: Size, meetings: Size) -> List<Match> {
         a = (round + step) % circle
         b = if step == 0 { circle } else { (round + circle - step) % circle }
         if b == team_count { continue }
+
+        // The seat that stays put changes grounds each round, and every pair does each meeting.
+        swaps = meeting + if step == 0 { round } else { 0 }
         matches.push(
-          if meeting % 2 == 0 { Match { home: a, away: b } } else { Match { home: b, away: a } }
+          if swaps % 2 == 0 { Match { home: a, away: b } } else { Match { home: b, away: a } }
         )
       }
     }
