@@ -7,14 +7,8 @@ pub type Balls = Int where 0 <= it <= 600
 
 pub data Overs { balls: Balls }
 
-// Returns the whole overs and the ball digit.
-pub fn Overs.parts(self) -> (Int, Int) { (@balls / balls_per_over, @balls % balls_per_over) }
-
 pub Overs is Shown {
-  fn text(self) -> Text {
-    (whole, digit) = @parts()
-    "{whole}.{digit}"
-  }
+  fn text(self) -> Text { "{@balls / balls_per_over}.{@balls % balls_per_over}" }
 }
 
 // JSON may give it as a number, whose digits are read as they were written, and never as a float.

@@ -121,9 +121,9 @@ fn SentResult.outcome(self, tournament: Tournament, at: Int) -> Outcome {
 pub fn default_quota(tournament: Tournament, at: Int) -> Overs {
   saved = tournament.saved_quota(at)
   if saved.balls < tournament.league.quota.balls {
-    (whole, digit) = saved.parts()
+    // A message can hold numbers, but not the text of an Overs.
     fail error.conflict(
-      "This match is saved as {whole}.{digit} overs a side. Send its `overs`.",
+      "This match is saved as {saved.balls / 6}.{saved.balls % 6} overs a side. Send its `overs`.",
       code: "overs_needed",
     )
   }
