@@ -60,7 +60,7 @@ Mail
 - A mail has the scenarios and the chases as they are when it's sent, so mails that were held up may all say the same. One for a first innings gives the match's result if it has one by then, and says that the innings was withdrawn if it has neither.
 - A mail gives the matches at their break in the schedule's order. One gets a single line only if all of the team's outcomes agree, including those for one to four runs past the target, which a mail doesn't list, and those after a super over.
 - If a super over could leave a team with another position or status than a tie would, its mail has three lines for level scores: with no super over, and with the chasing side winning or losing one. Otherwise it has one.
-- A mail can arrive twice after a crash. One that the relay won't take is given up after three days, or at once if it refuses the address. The reason is only logged, and it isn't sent again until the organizer asks or a result or first innings changes.
+- A mail can arrive twice after a crash. One that the relay won't take is given up after three days, or at once if it refuses the address or answers as if it had. The reason is only logged, and it isn't sent again until the organizer asks or a result or first innings changes.
 - Mail that's waiting goes to a captain's new address, as well as the mail for the change. Any change to an address's spelling, even to its case, is a change.
 - In a tournament from before `mail` was kept, mail that was already queued shows `none` until it's accepted, and isn't shown as `waiting` or `failed`.
 

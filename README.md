@@ -129,6 +129,10 @@ Once a result has ever been entered, `PUT /tournaments/ID/captains` mails that c
 scenarios, unless the address is unchanged and its `mail` is `sent` or `waiting`. So to send a failed
 mail again, put the same address.
 
+Some relays answer a sending limit just as they do a refused address, with a plain 550. That mail fails
+at once, and isn't tried again. The log has the relay's answer. Once the limit has lifted, put each
+failed address again, or wait for the next result.
+
 ## Which scores are refused
 
 A result or a first innings that couldn't have happened gets a 400, with one of these codes.
@@ -210,8 +214,9 @@ Checked at run time:
 Only tested:
 - That a team is told it's out or through as soon as the rules in NOTES.md allow, and that one in
   contention has a path whose results can happen, and one that names no rival on net run rate that
-  other results would spare it, and one with the lowest rate to pass that wins and defeats allow. Also
-  that it's shown a path by one point just when that's enough. These are compared with trying every result.
+  other results would spare it. These are compared with trying every result.
+- That a team has a path with the lowest rate to pass that wins and defeats allow, and a path by one
+  point just when that's enough on points alone. These are compared with trying every result too.
 - That each margin is the least that's enough, compared with entering every possible win at 1 to 100
   overs. Also that a path has margins for its own rivals, and calls them final whenever they are.
 - That the cache and the mail give each team its own current scenarios, and that the mail's words say
