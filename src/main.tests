@@ -14,6 +14,14 @@ import ./advice
 import ./league { Match }
 import ./letters
 import ./samples { Sample, named, new_league }
+import ./scenes/steps {
+  bad_address, captains, chase_of, close_cup, create_cup, create_league, cup, cup_before_last_match,
+  enter, enter_first_result, enter_five_results, enter_innings, first_results, foxes_all_out,
+  innings, last_mail, level_scores, log_in, login_of, mail_counts, mail_shown, mails_after,
+  mails_nobody, new_organizer, new_scorer, outcome_at, put_address, refuse_bad_address, schedule,
+  scores, statuses, teams, village_captains, village_cup, village_table, wet_cup, win, with_overs,
+  with_super_over,
+}
 import ./state { Tournament }
 
 with scenarios
@@ -52,19 +60,6 @@ test "with a bad mail setting, the service stops before it makes its data folder
   })
 }
 
-fn login_of(name: Str) -> Text {
-  json.object().put("name", name).put("password", "{name} password").finish()
-}
-
-fn log_in(name: Str) -> TestClient {
-  as_user(name).with_login(anonymous().post("/login", login_of(name)))
-}
-
-fn new_organizer(name: Str) -> TestClient {
-  expect log_in("root").post("/organizers", login_of(name)).status() == 201
-  log_in(name)
-}
-
 test "only the admin adds organizers, who can then change their password" {
   with_server(() => {
     ann = new_organizer("ann")
@@ -75,24 +70,6 @@ test "only the admin adds organizers, who can then change their password" {
     expect ann.put("/password", change).status() == 200
     expect anonymous().post("/login", login_of("ann")).status() == 401
   })
-}
-
-const teams = `
-  [{"name":"Lions","captain":"lions@example.com"}, {"name":"Owls","captain":"owls@example.com"},
-   {"name":"Foxes","captain":"foxes@example.com"}, {"name":"Bears","captain":"bears@example.com"}]
-  `
-
-const schedule = `
-  [{"home":"Lions","away":"Owls"}, {"home":"Foxes","away":"Bears"}, {"home":"Lions","away":"Foxes"},
-   {"home":"Owls","away":"Bears"}, {"home":"Lions","away":"Bears"}, {"home":"Owls","away":"Foxes"}]
-  `
-
-const cup =
-  `{"name":"Cup","overs":20,"qualifiers":2,"teams":` + teams + `,"matches":` + schedule + "}"
-
-// Returns the new tournament's path.
-fn create_cup(organizer: TestClient, body: Str = cup) -> Text {
-  "/tournaments/{organizer.post("/tournaments", body).text_at("id")}"
 }
 
 test "a tournament outlasts a crash, and anyone can see it" {
@@ -139,25 +116,6 @@ test "a tournament that makes no sense is refused" {
       expect ann.post("/tournaments", cup.replace(right, wrong)).status() == 400
     }
   })
-}
-
-fn innings(team: Str, runs: Int, overs: Str = "20", all_out: Bool = false) -> Text {
-  json.object()
-    .put("team", team)
-    .put("runs", runs)
-    .put("overs", overs)
-    .put("all_out", all_out)
-    .finish()
-}
-
-fn scores(first: Str, second: Str) -> Text { "\{\"first\":{first},\"second\":{second}}" }
-
-fn win(winner: Str, loser: Str, by_runs: Int = 10) -> Text {
-  scores(innings(winner, 160), innings(loser, 160 - by_runs))
-}
-
-fn enter(scorer: TestClient, path: Str, number: Int, body: Str) -> Reply {
-  scorer.put("{path}/matches/{number}/result", body)
 }
 
 test "a result moves the table, and can be corrected or withdrawn" {
@@ -241,12 +199,6 @@ test "a chase that goes on long after the match was won is refused" {
   })
 }
 
-const first_results: List<(Text, Text)> = [
-  ("Lions", "Owls"),
-  ("Foxes", "Bears"),
-  ("Lions", "Foxes"),
-]
-
 test "results that are entered at the same time are all kept" {
   with_server(() => {
     ann = new_organizer("ann")
@@ -259,18 +211,6 @@ test "results that are entered at the same time are all kept" {
     shown = anonymous().get(path)
     expect shown.int_at("table.0.points") == 4 and shown.int_at("table.1.points") == 2
   })
-}
-
-// After these the Lions have won all three, the Owls and the Foxes have won one, and play last.
-fn enter_five_results(scorer: TestClient, path: Str) {
-  for at, (winner, loser) in first_results + [("Owls", "Bears"), ("Lions", "Bears")] {
-    expect enter(scorer, path, at + 1, win(winner, loser)).status() == 200
-  }
-}
-
-fn statuses(path: Str) -> List<Text> {
-  shown = anonymous().get("{path}/scenarios")
-  List.filled_by(4, at => "{shown.text_at("teams.{at}.team")} {shown.text_at("teams.{at}.status")}")
 }
 
 test "the scenarios follow each result, and each correction" {
@@ -289,16 +229,6 @@ test "the scenarios follow each result, and each correction" {
     _ = ann.delete("{path}/matches/4/result")
     expect statuses(path).has("Bears in_contention")
   })
-}
-
-const captains: List<Text> = ["lions", "owls", "foxes", "bears"]
-
-fn mail_counts(since: Checkpoint) -> List<Int> {
-  captains.map(name => since.outgoing_calls("MAIL {name}@example.com").size)
-}
-
-fn last_mail(since: Checkpoint, name: Str) -> Reply {
-  last_as_reply(since.outgoing_calls("MAIL {name}@example.com"))
 }
 
 test "each result mails every captain their own scenarios, and a repeat mails nobody" {
@@ -324,14 +254,6 @@ test "each result mails every captain their own scenarios, and a repeat mails no
     expect last_mail(since, "bears").header("subject") == "Cup: Bears are still in contention"
   })
 }
-
-const village_cup = `
-  {"name":"Village Cup","overs":20,"qualifiers":1,
-   "teams":[{"name":"Lions","captain":"ann@example.com"}, {"name":"Owls","captain":"bo@example.com"},
-            {"name":"Foxes","captain":"cy@example.com"}],
-   "matches":[{"home":"Lions","away":"Owls"}, {"home":"Foxes","away":"Lions"},
-              {"home":"Owls","away":"Foxes"}]}
-  `
 
 // Enters match 2 of a new village cup, and returns "saved" or the refusal's code. A refusal has to
 // save nothing and mail nobody.
@@ -514,28 +436,6 @@ test "whatever fails, a result is saved if and only if every captain is mailed" 
       expect consistently(1m, () => mail_counts(since) == [0, 0, 0, 0])
     }
   })
-}
-
-const bad_address = "bo@exmaple.com"
-
-fn refuse_bad_address() {
-  set_peer_behavior("smtp", Behavior { response: :status(550), path: bad_address }, optional: true)
-}
-
-fn enter_first_result(scorer: TestClient, path: Str) {
-  body = scores(innings("Lions", 160), innings("Owls", 130, "19.4", all_out: true))
-  expect enter(scorer, path, 1, body).status() == 200
-}
-
-fn put_address(organizer: TestClient, path: Str, team: Str, address: Str) {
-  body = json.object().put("name", team).put("captain", address).finish()
-  expect organizer.put("{path}/captains", body).status() == 204
-}
-
-// Returns each team's `mail`, as in "sent failed sent".
-fn mail_shown(organizer: TestClient, path: Str) -> Text {
-  shown = organizer.get("{path}/captains")
-  List.filled_by(shown.int_at("teams.size"), at => shown.text_at("teams.{at}.mail")).join(" ")
 }
 
 test "a captain whose address was refused is mailed once it's corrected" {
@@ -824,13 +724,6 @@ test "whatever happens to a captain's mail, the organizer is shown it and can se
   })
 }
 
-// Returns a client that has a new key, and the key's path.
-fn new_scorer(organizer: TestClient, path: Str, name: Str) -> (TestClient, Text) {
-  made = organizer.post("{path}/keys", json.object().put("label", name).finish())
-  scorer = as_user(name).with_header("authorization", "Bearer {made.text_at("key")}")
-  (scorer, "{path}/keys/{made.text_at("id")}")
-}
-
 test "a scorer's key enters one tournament's results, and does nothing else, until it's revoked" {
   with_server(() => {
     (ann, bo) = (new_organizer("ann"), new_organizer("bo"))
@@ -963,28 +856,6 @@ test "spectators hear of each change to their own table" {
       expect anonymous().get("{path}/table").contains(rate)
     }
   })
-}
-
-// Returns the path of a new village cup, in which only match 3, Owls v Foxes, is still to be
-// played.
-fn cup_before_last_match(organizer: TestClient) -> Text {
-  path = create_cup(organizer, village_cup)
-  enter_first_result(organizer, path)
-  expect enter(organizer, path, 2, scores(innings("Foxes", 150), innings("Lions", 130))).status()
-    == 200
-  wait(5s)
-  path
-}
-
-fn enter_innings(
-  scorer: TestClient,
-  path: Str,
-  number: Int,
-  first: Str,
-  overs: Str? = none,
-) -> Reply {
-  quota = overs.map(given => ",\"overs\":\"{given}\"") else ""
-  scorer.put("{path}/matches/{number}/innings", "\{\"first\":{first}{quota}}")
 }
 
 test "a scorer's first innings is shown, and changes neither the table nor the scenarios" {
@@ -1125,22 +996,6 @@ test "the page has a line for each match at its break, and spectators hear when 
   })
 }
 
-const village_captains: List<Text> = ["ann", "bo", "cy"]
-
-// Returns each village captain's mail, once there's been time for it. Each has to have just one.
-fn mails_after(change: fn() -> Reply) -> List<Text> {
-  since = checkpoint()
-  expect change().status() == 200
-  wait(5s)
-  expect since.outgoing_calls("MAIL").size == 3
-  village_captains.map(name => last_mail(since, name).body)
-}
-
-fn mails_nobody(change: fn() -> Reply) -> Bool {
-  since = checkpoint()
-  change().status() == 200 and consistently(1m, () => since.outgoing_calls("MAIL").is_empty())
-}
-
 test "entering, correcting or withdrawing an innings mails every captain, and a repeat doesn't" {
   with_server(() => {
     ann = new_organizer("ann")
@@ -1233,14 +1088,6 @@ test "whatever fails, an innings is saved if and only if every captain is mailed
       expect consistently(1m, () => mail_counts(since) == [0, 0, 0, 0])
     }
   })
-}
-
-fn chase_of(path: Str, number: Int, query: Str = "") -> Reply {
-  anonymous().get("{path}/matches/{number}/chase{query}")
-}
-
-fn outcome_at(shown: Reply, field: Str) -> Text {
-  "{shown.int_at("{field}.position")} {shown.text_at("{field}.status")}"
 }
 
 // Returns the bands in this field, as in "0-135 3 eliminated, 136-150 2 eliminated".
@@ -1400,33 +1247,6 @@ test "a mail that a corrected innings overtakes on its way to the relay is writt
     for runs in [160, 170] { _ = enter_innings(ann, path, 3, innings("Owls", runs)) }
     expect becomes_true(10m, () => since.outgoing_calls("MAIL").size == 6)
     expect since.outgoing_calls("MAIL").all(mail => mail.contains("Foxes need 171 to win."))
-  })
-}
-
-// Like `cup_before_last_match`, but the Lions and the Foxes are both on +0.500.
-fn close_cup(organizer: TestClient) -> Text {
-  path = create_cup(organizer, village_cup)
-  enter_first_result(organizer, path)
-  expect enter(organizer, path, 2, scores(innings("Foxes", 150), innings("Lions", 140))).status()
-    == 200
-  wait(5s)
-  path
-}
-
-fn level_scores() -> Text { scores(innings("Owls", 160), innings("Foxes", 160)) }
-
-fn with_super_over(result: Str, winner: Str) -> Text {
-  "{result.trim_suffix("}")},\"super_over\":{json.quote(winner)}}"
-}
-
-// Returns each team's wins, losses and ties, then its points, its rate and its status.
-fn village_table(path: Str) -> List<Text> {
-  (shown, told) = (anonymous().get(path), anonymous().get("{path}/scenarios"))
-  List.filled_by(3, at => {
-    row = "table.{at}"
-    record = ["won", "lost", "tied"].map(field => shown.json_at("{row}.{field}")).join("-")
-    (points, rate) = (shown.int_at("{row}.points"), shown.text_at("{row}.net_run_rate"))
-    "{shown.text_at("{row}.team")} {record} {points} {rate} {told.text_at("teams.{at}.status")}"
   })
 }
 
@@ -1602,20 +1422,7 @@ test "a tie that an earlier release saved keeps its points, and can be given a s
   })
 }
 
-fn with_overs(result: Str, overs: Str) -> Text {
-  "{result.trim_suffix("}")},\"overs\":{json.quote(overs)}}"
-}
-
-fn foxes_all_out(runs: Int = 90) -> Text { innings("Foxes", runs, "9.3", all_out: true) }
-
 fn owls_chase(runs: Int = 91) -> Text { scores(foxes_all_out(), innings("Owls", runs, "7")) }
-
-// A close cup whose last match has been cut to 11 overs, and is at its break.
-fn wet_cup(organizer: TestClient) -> Text {
-  path = close_cup(organizer)
-  _ = mails_after(() => enter_innings(organizer, path, 3, foxes_all_out(), overs: "11"))
-  path
-}
 
 // The refusal has to give the 11 overs, save nothing and mail nobody.
 fn expect_overs_needed(path: Str, change: fn() -> Reply) {
@@ -1762,17 +1569,6 @@ test "whatever is entered, each match keeps its length until its scorer gives an
       }
     }
   })
-}
-
-// Returns the path of a new tournament of 20 overs and 3 qualifiers, with the schedule that the
-// service makes for them.
-fn create_league(organizer: TestClient, names: [Text]) -> Text {
-  entrants = names.map(name => {
-    json.object().put("name", name).put("captain", "{name.lower_ascii()}@example.com").finish()
-  })
-
-  format = `{"name":"Cup","overs":20,"qualifiers":3,"teams":[`
-  create_cup(organizer, format + entrants.join(",") + "]}")
 }
 
 data Scenarios is json.Json { teams: List<advice.Advice> }

@@ -1,0 +1,230 @@
+// The steps that scenes on more than one subject take.
+import json
+import server/scenarios {
+  Behavior, Checkpoint, Reply, TestClient, anonymous, as_user, checkpoint, consistently,
+  last_as_reply, set_peer_behavior, wait,
+}
+
+// Callers.
+
+pub fn login_of(name: Str) -> Text {
+  json.object().put("name", name).put("password", "{name} password").finish()
+}
+
+pub fn log_in(name: Str) -> TestClient {
+  as_user(name).with_login(anonymous().post("/login", login_of(name)))
+}
+
+pub fn new_organizer(name: Str) -> TestClient {
+  expect log_in("root").post("/organizers", login_of(name)).status() == 201
+  log_in(name)
+}
+
+// Returns a client that has a new key, and the key's path.
+pub fn new_scorer(organizer: TestClient, path: Str, name: Str) -> (TestClient, Text) {
+  made = organizer.post("{path}/keys", json.object().put("label", name).finish())
+  scorer = as_user(name).with_header("authorization", "Bearer {made.text_at("key")}")
+  (scorer, "{path}/keys/{made.text_at("id")}")
+}
+
+// Tournaments.
+
+pub const teams = `
+  [{"name":"Lions","captain":"lions@example.com"}, {"name":"Owls","captain":"owls@example.com"},
+   {"name":"Foxes","captain":"foxes@example.com"}, {"name":"Bears","captain":"bears@example.com"}]
+  `
+
+pub const schedule = `
+  [{"home":"Lions","away":"Owls"}, {"home":"Foxes","away":"Bears"}, {"home":"Lions","away":"Foxes"},
+   {"home":"Owls","away":"Bears"}, {"home":"Lions","away":"Bears"}, {"home":"Owls","away":"Foxes"}]
+  `
+
+pub const cup =
+  `{"name":"Cup","overs":20,"qualifiers":2,"teams":` + teams + `,"matches":` + schedule + "}"
+
+pub const village_cup = `
+  {"name":"Village Cup","overs":20,"qualifiers":1,
+   "teams":[{"name":"Lions","captain":"ann@example.com"}, {"name":"Owls","captain":"bo@example.com"},
+            {"name":"Foxes","captain":"cy@example.com"}],
+   "matches":[{"home":"Lions","away":"Owls"}, {"home":"Foxes","away":"Lions"},
+              {"home":"Owls","away":"Foxes"}]}
+  `
+
+// Returns the new tournament's path.
+pub fn create_cup(organizer: TestClient, body: Str = cup) -> Text {
+  "/tournaments/{organizer.post("/tournaments", body).text_at("id")}"
+}
+
+// Returns the path of a new tournament of 20 overs and 3 qualifiers, with the schedule that the
+// service makes for them.
+pub fn create_league(organizer: TestClient, names: [Text]) -> Text {
+  entrants = names.map(name => {
+    json.object().put("name", name).put("captain", "{name.lower_ascii()}@example.com").finish()
+  })
+
+  format = `{"name":"Cup","overs":20,"qualifiers":3,"teams":[`
+  create_cup(organizer, format + entrants.join(",") + "]}")
+}
+
+// Scores.
+
+pub fn innings(team: Str, runs: Int, overs: Str = "20", all_out: Bool = false) -> Text {
+  json.object()
+    .put("team", team)
+    .put("runs", runs)
+    .put("overs", overs)
+    .put("all_out", all_out)
+    .finish()
+}
+
+pub fn scores(first: Str, second: Str) -> Text { "\{\"first\":{first},\"second\":{second}}" }
+
+pub fn win(winner: Str, loser: Str, by_runs: Int = 10) -> Text {
+  scores(innings(winner, 160), innings(loser, 160 - by_runs))
+}
+
+pub fn level_scores() -> Text { scores(innings("Owls", 160), innings("Foxes", 160)) }
+
+pub fn with_super_over(result: Str, winner: Str) -> Text {
+  "{result.trim_suffix("}")},\"super_over\":{json.quote(winner)}}"
+}
+
+pub fn with_overs(result: Str, overs: Str) -> Text {
+  "{result.trim_suffix("}")},\"overs\":{json.quote(overs)}}"
+}
+
+pub fn foxes_all_out(runs: Int = 90) -> Text { innings("Foxes", runs, "9.3", all_out: true) }
+
+pub fn enter(scorer: TestClient, path: Str, number: Int, body: Str) -> Reply {
+  scorer.put("{path}/matches/{number}/result", body)
+}
+
+pub fn enter_innings(
+  scorer: TestClient,
+  path: Str,
+  number: Int,
+  first: Str,
+  overs: Str? = none,
+) -> Reply {
+  quota = overs.map(given => ",\"overs\":\"{given}\"") else ""
+  scorer.put("{path}/matches/{number}/innings", "\{\"first\":{first}{quota}}")
+}
+
+// Tournaments that are under way.
+
+pub const first_results: List<(Text, Text)> = [
+  ("Lions", "Owls"),
+  ("Foxes", "Bears"),
+  ("Lions", "Foxes"),
+]
+
+// After these the Lions have won all three, the Owls and the Foxes have won one, and play last.
+pub fn enter_five_results(scorer: TestClient, path: Str) {
+  for at, (winner, loser) in first_results + [("Owls", "Bears"), ("Lions", "Bears")] {
+    expect enter(scorer, path, at + 1, win(winner, loser)).status() == 200
+  }
+}
+
+pub fn enter_first_result(scorer: TestClient, path: Str) {
+  body = scores(innings("Lions", 160), innings("Owls", 130, "19.4", all_out: true))
+  expect enter(scorer, path, 1, body).status() == 200
+}
+
+// Returns the path of a new village cup, in which only match 3, Owls v Foxes, is still to be
+// played.
+pub fn cup_before_last_match(organizer: TestClient) -> Text {
+  path = create_cup(organizer, village_cup)
+  enter_first_result(organizer, path)
+  expect enter(organizer, path, 2, scores(innings("Foxes", 150), innings("Lions", 130))).status()
+    == 200
+  wait(5s)
+  path
+}
+
+// Like `cup_before_last_match`, but the Lions and the Foxes are both on +0.500.
+pub fn close_cup(organizer: TestClient) -> Text {
+  path = create_cup(organizer, village_cup)
+  enter_first_result(organizer, path)
+  expect enter(organizer, path, 2, scores(innings("Foxes", 150), innings("Lions", 140))).status()
+    == 200
+  wait(5s)
+  path
+}
+
+// A close cup whose last match has been cut to 11 overs, and is at its break.
+pub fn wet_cup(organizer: TestClient) -> Text {
+  path = close_cup(organizer)
+  _ = mails_after(() => enter_innings(organizer, path, 3, foxes_all_out(), overs: "11"))
+  path
+}
+
+// What anyone is shown.
+
+pub fn statuses(path: Str) -> List<Text> {
+  shown = anonymous().get("{path}/scenarios")
+  List.filled_by(4, at => "{shown.text_at("teams.{at}.team")} {shown.text_at("teams.{at}.status")}")
+}
+
+// Returns each team's wins, losses and ties, then its points, its rate and its status.
+pub fn village_table(path: Str) -> List<Text> {
+  (shown, told) = (anonymous().get(path), anonymous().get("{path}/scenarios"))
+  List.filled_by(3, at => {
+    row = "table.{at}"
+    record = ["won", "lost", "tied"].map(field => shown.json_at("{row}.{field}")).join("-")
+    (points, rate) = (shown.int_at("{row}.points"), shown.text_at("{row}.net_run_rate"))
+    "{shown.text_at("{row}.team")} {record} {points} {rate} {told.text_at("teams.{at}.status")}"
+  })
+}
+
+pub fn chase_of(path: Str, number: Int, query: Str = "") -> Reply {
+  anonymous().get("{path}/matches/{number}/chase{query}")
+}
+
+pub fn outcome_at(shown: Reply, field: Str) -> Text {
+  "{shown.int_at("{field}.position")} {shown.text_at("{field}.status")}"
+}
+
+// Mail.
+
+pub const captains: List<Text> = ["lions", "owls", "foxes", "bears"]
+
+pub const village_captains: List<Text> = ["ann", "bo", "cy"]
+
+pub fn mail_counts(since: Checkpoint) -> List<Int> {
+  captains.map(name => since.outgoing_calls("MAIL {name}@example.com").size)
+}
+
+pub fn last_mail(since: Checkpoint, name: Str) -> Reply {
+  last_as_reply(since.outgoing_calls("MAIL {name}@example.com"))
+}
+
+// Returns each village captain's mail, once there's been time for it. Each has to have just one.
+pub fn mails_after(change: fn() -> Reply) -> List<Text> {
+  since = checkpoint()
+  expect change().status() == 200
+  wait(5s)
+  expect since.outgoing_calls("MAIL").size == 3
+  village_captains.map(name => last_mail(since, name).body)
+}
+
+pub fn mails_nobody(change: fn() -> Reply) -> Bool {
+  since = checkpoint()
+  change().status() == 200 and consistently(1m, () => since.outgoing_calls("MAIL").is_empty())
+}
+
+// Returns each team's `mail`, as in "sent failed sent".
+pub fn mail_shown(organizer: TestClient, path: Str) -> Text {
+  shown = organizer.get("{path}/captains")
+  List.filled_by(shown.int_at("teams.size"), at => shown.text_at("teams.{at}.mail")).join(" ")
+}
+
+pub fn put_address(organizer: TestClient, path: Str, team: Str, address: Str) {
+  body = json.object().put("name", team).put("captain", address).finish()
+  expect organizer.put("{path}/captains", body).status() == 204
+}
+
+pub const bad_address = "bo@exmaple.com"
+
+pub fn refuse_bad_address() {
+  set_peer_behavior("smtp", Behavior { response: :status(550), path: bad_address }, optional: true)
+}
