@@ -15,12 +15,11 @@ import ./league { Match }
 import ./letters
 import ./samples { Sample, named, new_league }
 import ./scenes/steps {
-  bad_address, captains, chase_of, close_cup, create_cup, create_league, cup, cup_before_last_match,
-  enter, enter_first_result, enter_five_results, enter_innings, first_results, foxes_all_out,
-  innings, last_mail, level_scores, log_in, login_of, mail_counts, mail_shown, mails_after,
-  mails_nobody, new_organizer, new_scorer, outcome_at, put_address, refuse_bad_address, schedule,
-  scores, statuses, teams, village_captains, village_cup, village_table, wet_cup, win, with_overs,
-  with_super_over,
+  bad_address, captains, chase_of, create_cup, create_league, cup, cup_before_last_match, enter,
+  enter_first_result, enter_five_results, enter_innings, first_results, foxes_all_out, innings,
+  last_mail, level_scores, log_in, login_of, mail_counts, mail_shown, mails_after, mails_nobody,
+  new_organizer, new_scorer, outcome_at, put_address, refuse_bad_address, schedule, scores,
+  statuses, teams, village_captains, village_cup, village_table, wet_cup, win,
 }
 import ./state { Tournament }
 
@@ -167,11 +166,14 @@ test "a result that can't be right is refused, and changes nothing" {
       == "unfinished_innings"
     expect enter(ann, path, 1, win("Lions", "Bears")).text_at("error") == "wrong_teams"
     expect enter(ann, path, 1, win("Lions", "Lions")).text_at("error") == "wrong_teams"
-    for extra in [`{"no_result":true,"first"`, `{"overs":21,"first"`] {
-      expect enter(ann, path, 1, win("Lions", "Owls").replace(`{"first"`, extra)).status() == 400
+    for body in [
+      win("Lions", "Owls").replace(`{"first"`, `{"no_result":true,"first"`),
+      scores(innings("Lions", 160), innings("Owls", 150), overs: "21"),
+      `{}`,
+    ] {
+      expect enter(ann, path, 1, body).status() == 400
     }
 
-    expect enter(ann, path, 1, `{}`).status() == 400
     for number in [0, 7, Int.min_value()] {
       expect enter(ann, path, number, win("Lions", "Owls")).status() == 404
     }
@@ -194,8 +196,8 @@ test "a chase that goes on long after the match was won is refused" {
     expect enter(ann, path, 1, scores(lions, innings("Owls", 156, "15"))).status() == 200
 
     // Rain ended this one after 15 overs, when the Owls were 40 ahead of the par score.
-    by_par = scores(innings("Lions", 90, "15"), innings("Owls", 130, "15"))
-    expect enter(ann, path, 1, by_par.replace(`{"first"`, `{"overs":15,"first"`)).status() == 200
+    by_par = scores(innings("Lions", 90, "15"), innings("Owls", 130, "15"), overs: "15")
+    expect enter(ann, path, 1, by_par).status() == 200
   })
 }
 
@@ -261,8 +263,7 @@ fn answer_to(ann: TestClient, foxes: Str, lions: Str, overs: Str? = none) -> Tex
   path = create_cup(ann, village_cup)
   before = anonymous().get(path).body
   since = checkpoint()
-  quota = overs.map(given => "\"overs\":\"{given}\",") else ""
-  reply = enter(ann, path, 2, scores(foxes, lions).replace(`"first"`, quota + `"first"`))
+  reply = enter(ann, path, 2, scores(foxes, lions, overs))
   wait(5s)
   if reply.status() == 200 { return "saved" }
 
@@ -1267,9 +1268,9 @@ const level_news = "Match 3, Owls v Foxes: Owls 160 (20.0 overs), Foxes 160 (20.
 test "a scorer's super over settles a tie, and is shown, mailed and kept" {
   with_server(() => {
     ann = new_organizer("ann")
-    path = close_cup(ann)
+    path = cup_before_last_match(ann, lions_lost_by: 10)
     (sam, _) = new_scorer(ann, path, "sam")
-    mails = mails_after(() => enter(sam, path, 3, with_super_over(level_scores(), "owls")))
+    mails = mails_after(() => enter(sam, path, 3, level_scores(super_over: "owls")))
     expect mails.all(mail => mail.starts_with("{level_news} Owls won the super over."))
     expect village_table(path) == after_owls_super_over
 
@@ -1290,15 +1291,15 @@ test "a scorer's super over settles a tie, and is shown, mailed and kept" {
 test "changing, removing or adding a super over is a correction, and a repeat isn't" {
   with_server(() => {
     ann = new_organizer("ann")
-    path = close_cup(ann)
-    _ = mails_after(() => enter(ann, path, 3, with_super_over(level_scores(), "owls")))
+    path = cup_before_last_match(ann, lions_lost_by: 10)
+    _ = mails_after(() => enter(ann, path, 3, level_scores(super_over: "owls")))
     watcher = anonymous().stream("{path}/events")
     expect watcher.read_for(1s).size == 1
 
-    by_owls = with_super_over(level_scores(), "Owls")
+    by_owls = level_scores(super_over: "Owls")
     expect mails_nobody(() => enter(ann, path, 3, by_owls)) and watcher.read_for(2s).is_empty()
 
-    by_foxes = with_super_over(level_scores(), "Foxes")
+    by_foxes = level_scores(super_over: "Foxes")
     after_foxes: List<Text> = [
       "Foxes 2-0-0 4 +0.250 qualified",
       "Lions 1-1-0 2 +0.500 eliminated",
@@ -1321,9 +1322,8 @@ test "changing, removing or adding a super over is a correction, and a repeat is
 test "a shortened match can have a super over" {
   with_server(() => {
     ann = new_organizer("ann")
-    path = close_cup(ann)
-    level = scores(innings("Foxes", 90, "9.3", all_out: true), innings("Owls", 90, "11"))
-    body = with_super_over(level, "Owls").replace(`{"first"`, `{"overs":"11","first"`)
+    path = cup_before_last_match(ann, lions_lost_by: 10)
+    body = scores(foxes_all_out(), innings("Owls", 90, "11"), overs: "11", super_over: "Owls")
     expect enter(ann, path, 3, body).text_at("matches.2.result.super_over") == "Owls"
     expect village_table(path) == [
       "Lions 1-1-0 2 +0.500 qualified",
@@ -1336,16 +1336,16 @@ test "a shortened match can have a super over" {
 test "the verdicts follow a super over's winner, with a match still to play" {
   with_server(() => {
     ann = new_organizer("ann")
-    path = close_cup(ann)
-    level = scores(innings("Foxes", 140), innings("Lions", 140))
-    _ = mails_after(() => enter(ann, path, 2, with_super_over(level, "Lions")))
+    path = cup_before_last_match(ann, lions_lost_by: 10)
+    (foxes, lions) = (innings("Foxes", 140), innings("Lions", 140))
+    _ = mails_after(() => enter(ann, path, 2, scores(foxes, lions, super_over: "Lions")))
     expect village_table(path) == [
       "Lions 2-0-0 4 +0.750 qualified",
       "Foxes 0-1-0 0 0.000 eliminated",
       "Owls 0-1-0 0 -1.500 eliminated",
     ]
 
-    mails = mails_after(() => enter(ann, path, 2, with_super_over(level, "Foxes")))
+    mails = mails_after(() => enter(ann, path, 2, scores(foxes, lions, super_over: "Foxes")))
     expect village_table(path).all(row => row.ends_with("in_contention"))
     for at, team in ["Lions", "Owls", "Foxes"] {
       expect mails[at].contains("{team} are still in contention.")
@@ -1356,7 +1356,7 @@ test "the verdicts follow a super over's winner, with a match still to play" {
 test "a super over needs a sound result, then level totals, and then one of the two sides" {
   with_server(() => {
     ann = new_organizer("ann")
-    path = close_cup(ann)
+    path = cup_before_last_match(ann, lions_lost_by: 10)
     (before, since) = (anonymous().get(path).body, checkpoint())
     for (second, winner, code) in [
       (innings("Foxes", 159), "Owls", "not_tied"),
@@ -1369,7 +1369,7 @@ test "a super over needs a sound result, then level totals, and then one of the 
       (innings("Foxes", 159, "18"), "Lions", "unfinished_innings"),
       (innings("Lions", 159), "Owls", "wrong_teams"),
     ] {
-      refused = enter(ann, path, 3, with_super_over(scores(innings("Owls", 160), second), winner))
+      refused = enter(ann, path, 3, scores(innings("Owls", 160), second, super_over: winner))
       expect refused.status() == 400 and refused.text_at("error") == code
     }
 
@@ -1380,7 +1380,7 @@ test "a super over needs a sound result, then level totals, and then one of the 
     expect consistently(1m, () => since.outgoing_calls("MAIL").is_empty())
     expect anonymous().get(path).body == before
 
-    with_null = with_super_over(level_scores(), "").replace(`""`, "null")
+    with_null = level_scores(super_over: "").replace(`""`, "null")
     expect enter(ann, path, 3, with_null).status() == 200 and village_table(path) == after_tie
   })
 }
@@ -1388,19 +1388,19 @@ test "a super over needs a sound result, then level totals, and then one of the 
 test "a super over that ends a break gives what the break's mail said that it would" {
   with_server(() => {
     ann = new_organizer("ann")
-    path = close_cup(ann)
+    path = cup_before_last_match(ann, lions_lost_by: 10)
     lions = mails_after(() => enter_innings(ann, path, 3, innings("Owls", 160)))[0]
     expect lions.contains("You're 2nd and out if Foxes tie on 160 and there's no super over.")
     expect lions.contains("You're 1st and through if Foxes tie on 160 and lose the super over.")
     expect outcome_at(chase_of(path, 3), "teams.0.tie") == "2 eliminated"
 
-    _ = mails_after(() => enter(ann, path, 3, with_super_over(level_scores(), "Owls")))
+    _ = mails_after(() => enter(ann, path, 3, level_scores(super_over: "Owls")))
     expect village_table(path) == after_owls_super_over
   })
 }
 
 // The last release without super overs wrote these, once root had entered `level_scores` as match 3
-// of a close cup. The journal's padding of zeros is cut off.
+// of a `cup_before_last_match` whose Lions lost by 10. The journal's padding of zeros is cut off.
 const old_data = embed "../test/before_super_overs/"
 
 // It's a key to that data alone. A scene can't log in with a password that was hashed outside it.
@@ -1414,7 +1414,7 @@ test "a tie that an earlier release saved keeps its points, and can be given a s
     expect village_table(path) == after_tie and not anonymous().get(path).contains("super_over")
     expect mails_nobody(() => enter(sam, path, 3, level_scores()))
 
-    _ = mails_after(() => enter(sam, path, 3, with_super_over(level_scores(), "Owls")))
+    _ = mails_after(() => enter(sam, path, 3, level_scores(super_over: "Owls")))
     expect village_table(path) == after_owls_super_over
     kill()
     start([])
@@ -1422,7 +1422,9 @@ test "a tie that an earlier release saved keeps its points, and can be given a s
   })
 }
 
-fn owls_chase(runs: Int = 91) -> Text { scores(foxes_all_out(), innings("Owls", runs, "7")) }
+fn owls_chase(runs: Int = 91, overs: Str? = none, super_over: Str? = none) -> Text {
+  scores(foxes_all_out(), innings("Owls", runs, "7"), overs, super_over)
+}
 
 // The refusal has to give the 11 overs, save nothing and mail nobody.
 fn expect_overs_needed(path: Str, change: fn() -> Reply) {
@@ -1441,7 +1443,7 @@ test "a result needs `overs` after a shortened first innings" {
     expect_overs_needed(path, () => enter(ann, path, 3, owls_chase()))
     expect chase_of(path, 3).int_at("target") == 91
 
-    expect enter(ann, path, 3, with_overs(owls_chase(), "11")).status() == 200
+    expect enter(ann, path, 3, owls_chase(overs: "11")).status() == 200
     expect village_table(path) == [
       "Lions 1-1-0 2 +0.500 qualified",
       "Owls 1-1-0 2 +0.121 eliminated",
@@ -1454,17 +1456,17 @@ test "correcting a shortened result needs `overs`, which can make it full-length
   with_server(() => {
     ann = new_organizer("ann")
     path = wet_cup(ann)
-    _ = mails_after(() => enter(ann, path, 3, with_overs(owls_chase(), "11")))
+    _ = mails_after(() => enter(ann, path, 3, owls_chase(overs: "11")))
     kill()
     start([])
     expect_overs_needed(path, () => enter(ann, path, 3, owls_chase(92)))
     expect enter_innings(ann, path, 3, foxes_all_out()).text_at("error") == "already_played"
 
-    _ = mails_after(() => enter(ann, path, 3, with_overs(owls_chase(92), "11")))
+    _ = mails_after(() => enter(ann, path, 3, owls_chase(92, overs: "11")))
     expect village_table(path)[1..]
       == ["Owls 1-1-0 2 +0.158 eliminated", "Foxes 1-1-0 2 -0.851 eliminated"]
 
-    _ = mails_after(() => enter(ann, path, 3, with_overs(owls_chase(), "20")))
+    _ = mails_after(() => enter(ann, path, 3, owls_chase(overs: "20")))
     expect village_table(path)[0] == "Owls 1-1-0 2 +1.935 qualified"
     expect mails_nobody(() => enter(ann, path, 3, owls_chase()))
   })
@@ -1481,8 +1483,8 @@ test "a first innings needs `overs` too, and they're asked for before teams and 
     for result in [
       scores(innings("Foxes", 90, "11"), innings("Owls", 80, "11")),
       win("Lions", "Owls"),
-      with_super_over(owls_chase(), "Owls"),
-      with_overs(owls_chase(), "").replace(`""`, "null"),
+      owls_chase(super_over: "Owls"),
+      owls_chase(overs: "").replace(`""`, "null"),
     ] {
       expect_overs_needed(path, () => enter(ann, path, 3, result))
     }
@@ -1534,11 +1536,10 @@ fn Described.apply(edit self, entry: Entry) -> Text {
 // These scores would fit a match of any of the lengths.
 fn send_entry(ann: TestClient, path: Str, at: FirstTwo, entry: Entry) -> Reply {
   first = innings("Lions", 50, "8", all_out: true)
-  result = scores(first, innings(["Owls", "Foxes"][at], 51, "6"))
+  second = innings(["Owls", "Foxes"][at], 51, "6")
   match entry {
     :innings(length) => enter_innings(ann, path, at + 1, first, length?.overs)
-    :result(some(length)) => enter(ann, path, at + 1, with_overs(result, length.overs))
-    :result(none) => enter(ann, path, at + 1, result)
+    :result(length) => enter(ann, path, at + 1, scores(first, second, length?.overs))
     :no_result => enter(ann, path, at + 1, `{"no_result":true}`)
     :withdraw_innings => ann.delete("{path}/matches/{at + 1}/innings")
     :withdraw_result => ann.delete("{path}/matches/{at + 1}/result")
@@ -1640,7 +1641,7 @@ fn level_outcomes(shown: Reply) -> List<Text> {
 test "a chase shows that a super over can put out a team that a tie would put through" {
   with_server(() => {
     ann = new_organizer("ann")
-    path = close_cup(ann)
+    path = cup_before_last_match(ann, lions_lost_by: 10)
     supposed = chase_of(path, 3, "?first=Owls&runs=160")
     expect level_outcomes(supposed) == [
       "Lions: 2 eliminated, 2 eliminated, 1 qualified",
@@ -1686,14 +1687,13 @@ test "whichever way a chase ends, its reply had each team's outcome" (
     query = if is_entered { "" } else { "?first={first}&runs={runs}&overs={length.overs}" }
     told = chase_of(path, 6, query)
 
-    [nought, level, target] = [0, runs, runs + 1].map(
-      made => with_overs(scores(batted, innings(chaser, made, length.overs)), length.overs)
-    ) else panic("there are three")
+    level = innings(chaser, runs, length.overs)
+    target = scores(batted, innings(chaser, runs + 1, length.overs), length.overs)
     for (field, ending) in [
-      ("short.0", nought),
-      ("tie", level),
-      ("super_over_won", with_super_over(level, chaser)),
-      ("super_over_lost", with_super_over(level, first)),
+      ("short.0", scores(batted, innings(chaser, 0, length.overs), length.overs)),
+      ("tie", scores(batted, level, length.overs)),
+      ("super_over_won", scores(batted, level, length.overs, super_over: chaser)),
+      ("super_over_lost", scores(batted, level, length.overs, super_over: first)),
       ("no_result", `{"no_result":true}`),
       ("reached.0.bands", target),
     ] {
@@ -1712,7 +1712,7 @@ test "whichever way a chase ends, its reply had each team's outcome" (
 test "a captain is told when a washout is enough" {
   with_server(() => {
     since = checkpoint()
-    path = close_cup(new_organizer("ann"))
+    path = cup_before_last_match(new_organizer("ann"), lions_lost_by: 10)
     expect paths_of(path, "Foxes").map(asked_by) == ["3 beat Owls", "3 neither win"]
     expect anonymous().get("{path}/scenarios").json_at("teams.1.paths.1")
       == `{"wins":[],"other_results":[{"match":3,"home":"Owls","away":"Foxes"}],`
@@ -1773,14 +1773,10 @@ fn set_up_customer(name: Str) -> Customer {
   (owner, spare) = (log_in(name), log_in(name))
   path = create_cup(owner, cup.replace("@", "-{name}@").replace(`"overs"`, `"meetings":1,"overs"`))
   (scorer, _) = new_scorer(owner, path, "{name}-scorer")
-  _ = enter(
-    scorer,
-    path,
-    1,
-    win("Lions", "Owls").replace(`{"first"`, `{"no_result":false,"overs":"20","first"`),
-  )
+  result = scores(innings("Lions", 160), innings("Owls", 150), overs: "20")
+  _ = enter(scorer, path, 1, result.replace(`{"first"`, `{"no_result":false,"first"`))
   _ = enter(owner, path, 2, `{"no_result":true}`)
-  _ = enter(scorer, path, 6, with_super_over(level_scores(), "Owls"))
+  _ = enter(scorer, path, 6, level_scores(super_over: "Owls"))
   _ = enter_innings(scorer, path, 3, innings("Lions", 160), overs: "20")
   _ = owner.put(
     "{path}/captains",

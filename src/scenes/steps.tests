@@ -77,20 +77,26 @@ pub fn innings(team: Str, runs: Int, overs: Str = "20", all_out: Bool = false) -
     .finish()
 }
 
-pub fn scores(first: Str, second: Str) -> Text { "\{\"first\":{first},\"second\":{second}}" }
+// Returns the body of a result, or with no `second`, of a first innings.
+pub fn scores(
+  first: Str,
+  second: Str? = none,
+  overs: Str? = none,
+  super_over: Str? = none,
+) -> Text {
+  var body = "\{\"first\":{first}"
+  if second is some(chase) { body += ",\"second\":{chase}" }
+  if overs is some(quota) { body += ",\"overs\":{json.quote(quota)}" }
+  if super_over is some(winner) { body += ",\"super_over\":{json.quote(winner)}" }
+  body + "}"
+}
 
 pub fn win(winner: Str, loser: Str, by_runs: Int = 10) -> Text {
   scores(innings(winner, 160), innings(loser, 160 - by_runs))
 }
 
-pub fn level_scores() -> Text { scores(innings("Owls", 160), innings("Foxes", 160)) }
-
-pub fn with_super_over(result: Str, winner: Str) -> Text {
-  "{result.trim_suffix("}")},\"super_over\":{json.quote(winner)}}"
-}
-
-pub fn with_overs(result: Str, overs: Str) -> Text {
-  "{result.trim_suffix("}")},\"overs\":{json.quote(overs)}}"
+pub fn level_scores(super_over: Str? = none) -> Text {
+  scores(innings("Owls", 160), innings("Foxes", 160), super_over: super_over)
 }
 
 pub fn foxes_all_out(runs: Int = 90) -> Text { innings("Foxes", runs, "9.3", all_out: true) }
@@ -106,8 +112,7 @@ pub fn enter_innings(
   first: Str,
   overs: Str? = none,
 ) -> Reply {
-  quota = overs.map(given => ",\"overs\":\"{given}\"") else ""
-  scorer.put("{path}/matches/{number}/innings", "\{\"first\":{first}{quota}}")
+  scorer.put("{path}/matches/{number}/innings", scores(first, overs: overs))
 }
 
 // Tournaments that are under way.
@@ -131,29 +136,20 @@ pub fn enter_first_result(scorer: TestClient, path: Str) {
 }
 
 // Returns the path of a new village cup, in which only match 3, Owls v Foxes, is still to be
-// played.
-pub fn cup_before_last_match(organizer: TestClient) -> Text {
+// played. The Lions won match 1 by 30 runs, and lost match 2. If that was by 10, they and the Foxes
+// are both on +0.500.
+pub fn cup_before_last_match(organizer: TestClient, lions_lost_by: Int = 20) -> Text {
   path = create_cup(organizer, village_cup)
   enter_first_result(organizer, path)
-  expect enter(organizer, path, 2, scores(innings("Foxes", 150), innings("Lions", 130))).status()
-    == 200
+  defeat = scores(innings("Foxes", 150), innings("Lions", 150 - lions_lost_by))
+  expect enter(organizer, path, 2, defeat).status() == 200
   wait(5s)
   path
 }
 
-// Like `cup_before_last_match`, but the Lions and the Foxes are both on +0.500.
-pub fn close_cup(organizer: TestClient) -> Text {
-  path = create_cup(organizer, village_cup)
-  enter_first_result(organizer, path)
-  expect enter(organizer, path, 2, scores(innings("Foxes", 150), innings("Lions", 140))).status()
-    == 200
-  wait(5s)
-  path
-}
-
-// A close cup whose last match has been cut to 11 overs, and is at its break.
+// Returns the path of a village cup whose last match has been cut to 11 overs, and is at its break.
 pub fn wet_cup(organizer: TestClient) -> Text {
-  path = close_cup(organizer)
+  path = cup_before_last_match(organizer, lions_lost_by: 10)
   _ = mails_after(() => enter_innings(organizer, path, 3, foxes_all_out(), overs: "11"))
   path
 }
