@@ -17,9 +17,9 @@ import ./samples { Sample, named, new_league }
 import ./scenes/steps {
   bad_address, captains, chase_of, create_cup, create_league, cup, cup_before_last_match, enter,
   enter_first_result, enter_five_results, enter_innings, first_results, foxes_all_out, innings,
-  last_mail, level_scores, log_in, login_of, mail_counts, mail_shown, mails_after, mails_nobody,
-  new_organizer, new_scorer, outcome_at, put_address, refuse_bad_address, schedule, scores,
-  statuses, teams, village_captains, village_cup, village_table, wet_cup, win,
+  last_mail, level_scores, log_in, login_of, mail_counts, mail_shown, mails_after, answer,
+  expect_no_change, new_organizer, new_scorer, outcome_at, put_address, refuse_bad_address,
+  schedule, scores, statuses, teams, village_captains, village_cup, village_table, wet_cup, win,
 }
 import ./state { Tournament }
 
@@ -155,32 +155,29 @@ test "a result that can't be right is refused, and changes nothing" {
   with_server(() => {
     ann = new_organizer("ann")
     path = create_cup(ann)
-    before = anonymous().get(path).body
     lions = innings("Lions", 150)
+    expect_no_change(path, () => {
+      bad_digit = enter(ann, path, 1, scores(lions, innings("Owls", 151, "19.6")))
+      expect bad_digit.status() == 400 and bad_digit.text_at("field") == "second.overs"
+      for (body, refusal) in [
+        (scores(lions, innings("Owls", 151, "20.1")), "400 over_quota"),
+        (scores(lions, innings("Owls", 150), overs: "21"), "400 over_quota"),
+        (scores(lions, innings("Owls", 99, "15")), "400 unfinished_innings"),
+        (win("Lions", "Bears"), "400 wrong_teams"),
+        (win("Lions", "Lions"), "400 wrong_teams"),
+        (win("Lions", "Owls").replace(`{"first"`, `{"no_result":true,"first"`), "400 bad_request"),
+        (`{}`, "400 bad_request"),
+      ] {
+        expect answer(enter(ann, path, 1, body)) == refusal
+      }
 
-    bad_digit = enter(ann, path, 1, scores(lions, innings("Owls", 151, "19.6")))
-    expect bad_digit.status() == 400 and bad_digit.text_at("field") == "second.overs"
-    expect enter(ann, path, 1, scores(lions, innings("Owls", 151, "20.1"))).text_at("error")
-      == "over_quota"
-    expect enter(ann, path, 1, scores(lions, innings("Owls", 99, "15"))).text_at("error")
-      == "unfinished_innings"
-    expect enter(ann, path, 1, win("Lions", "Bears")).text_at("error") == "wrong_teams"
-    expect enter(ann, path, 1, win("Lions", "Lions")).text_at("error") == "wrong_teams"
-    for body in [
-      win("Lions", "Owls").replace(`{"first"`, `{"no_result":true,"first"`),
-      scores(innings("Lions", 160), innings("Owls", 150), overs: "21"),
-      `{}`,
-    ] {
-      expect enter(ann, path, 1, body).status() == 400
-    }
+      for number in [0, 7, Int.min_value()] {
+        expect enter(ann, path, number, win("Lions", "Owls")).status() == 404
+      }
 
-    for number in [0, 7, Int.min_value()] {
-      expect enter(ann, path, number, win("Lions", "Owls")).status() == 404
-    }
-
-    expect enter(new_organizer("bo"), path, 1, win("Lions", "Owls")).status() == 403
-    expect enter(anonymous(), path, 1, win("Lions", "Owls")).status() == 401
-    expect anonymous().get(path).body == before
+      expect enter(new_organizer("bo"), path, 1, win("Lions", "Owls")).status() == 403
+      expect enter(anonymous(), path, 1, win("Lions", "Owls")).status() == 401
+    })
   })
 }
 
@@ -192,7 +189,7 @@ test "a chase that goes on long after the match was won is refused" {
 
     // The scorer meant 151.
     mistyped = enter(ann, path, 1, scores(lions, innings("Owls", 251, "15")))
-    expect mistyped.status() == 400 and mistyped.text_at("error") == "beyond_target"
+    expect answer(mistyped) == "400 beyond_target"
     expect enter(ann, path, 1, scores(lions, innings("Owls", 156, "15"))).status() == 200
 
     // Rain ended this one after 15 overs, when the Owls were 40 ahead of the par score.
@@ -246,9 +243,10 @@ test "each result mails every captain their own scenarios, and a repeat mails no
     expect not last_mail(since, "owls").contains("foxes@")
     expect since.places_reached("owls@example.com") == [:mail("owls@example.com")]
 
-    expect enter(ann, path, 1, win("Lions", "Owls")).status() == 200
-    expect enter(ann, path, 6, win("Lions", "Owls")).status() == 400
-    expect consistently(1m, () => mail_counts(since) == [5, 5, 5, 5])
+    expect_no_change(path, () => {
+      expect enter(ann, path, 1, win("Lions", "Owls")).status() == 200
+      expect enter(ann, path, 6, win("Lions", "Owls")).status() == 400
+    })
 
     _ = ann.delete("{path}/matches/4/result")
     expect becomes_true(1m, () => mail_counts(since) == [6, 6, 6, 6])
@@ -257,50 +255,47 @@ test "each result mails every captain their own scenarios, and a repeat mails no
   })
 }
 
-// Enters match 2 of a new village cup, and returns "saved" or the refusal's code. A refusal has to
-// save nothing and mail nobody.
-fn answer_to(ann: TestClient, foxes: Str, lions: Str, overs: Str? = none) -> Text {
-  path = create_cup(ann, village_cup)
-  before = anonymous().get(path).body
-  since = checkpoint()
-  reply = enter(ann, path, 2, scores(foxes, lions, overs))
-  wait(5s)
-  if reply.status() == 200 { return "saved" }
-
-  expect reply.status() == 400 and anonymous().get(path).body == before
-  expect since.outgoing_calls("MAIL").is_empty()
-  reply.text_at("error")
-}
-
 test "an innings has at most 6 runs for each ball that it faced, plus 36" {
   with_server(() => {
     ann = new_organizer("ann")
-
-    // The scorer meant 15 overs.
-    (foxes, mistyped) = (innings("Foxes", 150), innings("Lions", 151, "1.5"))
-    expect answer_to(ann, foxes, mistyped) == "too_many_runs"
-    expect enter(ann, create_cup(ann, village_cup), 2, scores(foxes, mistyped))
-      .contains("Check the runs and the overs.")
-    expect answer_to(ann, innings("Foxes", 101), innings("Lions", 102, "1.5")) == "saved"
-    expect answer_to(ann, innings("Foxes", 102), innings("Lions", 103, "1.5")) == "too_many_runs"
-
+    path = create_cup(ann, village_cup)
     lions = innings("Lions", 100)
-    expect answer_to(ann, innings("Foxes", 756), lions) == "saved"
-    expect answer_to(ann, innings("Foxes", 757), lions) == "too_many_runs"
-    expect answer_to(ann, innings("Foxes", 96, "1.4", all_out: true), lions) == "saved"
-    expect answer_to(ann, innings("Foxes", 97, "1.4", all_out: true), lions) == "too_many_runs"
+    expect_no_change(path, () => {
+      for body in [
+        scores(innings("Foxes", 150), innings("Lions", 151, "1.5")),  // The scorer meant 15 overs.
+        scores(innings("Foxes", 102), innings("Lions", 103, "1.5")),
+        scores(innings("Foxes", 757), lions),
+        scores(innings("Foxes", 97, "1.4", all_out: true), lions),
+      ] {
+        refused = enter(ann, path, 2, body)
+        expect answer(refused) == "400 too_many_runs"
+        expect refused.contains("Check the runs and the overs.")
+      }
+    })
+
+    for body in [
+      scores(innings("Foxes", 101), innings("Lions", 102, "1.5")),
+      scores(innings("Foxes", 756), lions),
+      scores(innings("Foxes", 96, "1.4", all_out: true), lions),
+    ] {
+      expect answer(enter(ann, path, 2, body)) == "saved"
+    }
   })
 }
 
 test "a chase that uses every ball is only over 12 runs ahead in a shortened match" {
   with_server(() => {
     ann = new_organizer("ann")
-    foxes = innings("Foxes", 150)
-    expect answer_to(ann, foxes, innings("Lions", 162)) == "saved"
-    expect answer_to(ann, foxes, innings("Lions", 163)) == "beyond_target"
-    expect answer_to(ann, foxes, innings("Lions", 163), overs: "20") == "beyond_target"
-    expect answer_to(ann, innings("Foxes", 80, "12"), innings("Lions", 120, "12"), overs: "12")
-      == "saved"
+    path = create_cup(ann, village_cup)
+    (foxes, lions) = (innings("Foxes", 150), innings("Lions", 163))
+    expect_no_change(path, () => {
+      expect answer(enter(ann, path, 2, scores(foxes, lions))) == "400 beyond_target"
+      expect answer(enter(ann, path, 2, scores(foxes, lions, overs: "20"))) == "400 beyond_target"
+    })
+
+    expect answer(enter(ann, path, 2, scores(foxes, innings("Lions", 162)))) == "saved"
+    by_par = scores(innings("Foxes", 80, "12"), innings("Lions", 120, "12"), overs: "12")
+    expect answer(enter(ann, path, 2, by_par)) == "saved"
   })
 }
 
@@ -418,24 +413,29 @@ test "a mail that a correction overtakes on its way to the relay is written agai
   })
 }
 
+// `send` enters scores for match 1 of a new cup, whose `field` shows them if they're saved.
+fn expect_mail_just_if_saved(field: Str, send: fn(TestClient, Str) -> Reply) {
+  ann = new_organizer("ann")
+  path = create_cup(ann)
+  since = checkpoint()
+  reply = simulate(() => {
+    sent = send(ann, path)
+    wait(2s)
+    sent
+  })
+
+  is_saved = anonymous().get(path).json_at("matches.0").contains(json.quote(field))
+  if reply.end is :status(200) { expect is_saved }
+  if is_saved {
+    expect becomes_true(30m, () => not mail_counts(since).has(0))
+  } else {
+    expect consistently(1m, () => mail_counts(since) == [0, 0, 0, 0])
+  }
+}
+
 test "whatever fails, a result is saved if and only if every captain is mailed" {
   with_server(() => {
-    ann = new_organizer("ann")
-    path = create_cup(ann)
-    since = checkpoint()
-    reply = simulate(() => {
-      sent = enter(ann, path, 1, win("Lions", "Owls"))
-      wait(2s)
-      sent
-    })
-
-    is_saved = anonymous().get(path).int_at("table.0.played") == 1
-    if reply.end is :status(200) { expect is_saved }
-    if is_saved {
-      expect becomes_true(30m, () => not mail_counts(since).has(0))
-    } else {
-      expect consistently(1m, () => mail_counts(since) == [0, 0, 0, 0])
-    }
+    expect_mail_just_if_saved("result", (ann, path) => enter(ann, path, 1, win("Lions", "Owls")))
   })
 }
 
@@ -903,46 +903,43 @@ test "a first innings that can't be right, or isn't the caller's to enter, chang
     ann = new_organizer("ann")
     path = cup_before_last_match(ann)
     (stranger, _) = new_scorer(ann, create_cup(ann, village_cup), "sam")
-    (before, since) = (anonymous().get(path).body, checkpoint())
+    expect_no_change(path, () => {
+      sound = innings("Owls", 160)
+      for (refused, code) in [
+        (enter_innings(ann, path, 3, innings("Owls", 160, "18.2")), "unfinished_innings"),
+        (enter_innings(ann, path, 3, innings("Owls", 757)), "too_many_runs"),
+        (enter_innings(ann, path, 3, innings("Owls", 97, "1.4", all_out: true)), "too_many_runs"),
+        (enter_innings(ann, path, 3, innings("Owls", 160, "20.1")), "over_quota"),
+        (enter_innings(ann, path, 3, sound, overs: "12"), "over_quota"),
+        (enter_innings(ann, path, 3, innings("Owls", 160, "21"), overs: "21"), "over_quota"),
+        (enter_innings(ann, path, 3, innings("Owls", 0, "0", all_out: true)), "no_balls"),
+        (enter_innings(ann, path, 3, innings("Lions", 160)), "wrong_teams"),
+        (enter_innings(ann, path, 3, innings("Moles", 160)), "wrong_teams"),
+      ] {
+        expect answer(refused) == "400 {code}"
+      }
 
-    sound = innings("Owls", 160)
-    for (refused, code) in [
-      (enter_innings(ann, path, 3, innings("Owls", 160, "18.2")), "unfinished_innings"),
-      (enter_innings(ann, path, 3, innings("Owls", 757)), "too_many_runs"),
-      (enter_innings(ann, path, 3, innings("Owls", 97, "1.4", all_out: true)), "too_many_runs"),
-      (enter_innings(ann, path, 3, innings("Owls", 160, "20.1")), "over_quota"),
-      (enter_innings(ann, path, 3, sound, overs: "12"), "over_quota"),
-      (enter_innings(ann, path, 3, innings("Owls", 160, "21"), overs: "21"), "over_quota"),
-      (enter_innings(ann, path, 3, innings("Owls", 0, "0", all_out: true)), "no_balls"),
-      (enter_innings(ann, path, 3, innings("Lions", 160)), "wrong_teams"),
-      (enter_innings(ann, path, 3, innings("Moles", 160)), "wrong_teams"),
-    ] {
-      expect refused.status() == 400 and refused.text_at("error") == code
-    }
+      bad_digit = enter_innings(ann, path, 3, innings("Owls", 160, "18.6", all_out: true))
+      expect bad_digit.status() == 400 and bad_digit.text_at("field") == "first.overs"
+      for body in [`{}`, win("Owls", "Foxes"), `{"no_result":true}`] {
+        expect ann.put("{path}/matches/3/innings", body).status() == 400
+      }
 
-    bad_digit = enter_innings(ann, path, 3, innings("Owls", 160, "18.6", all_out: true))
-    expect bad_digit.status() == 400 and bad_digit.text_at("field") == "first.overs"
-    for body in [`{}`, win("Owls", "Foxes"), `{"no_result":true}`] {
-      expect ann.put("{path}/matches/3/innings", body).status() == 400
-    }
+      for played in [enter_innings(ann, path, 1, sound), ann.delete("{path}/matches/1/innings")] {
+        expect answer(played) == "409 already_played"
+      }
 
-    for played in [enter_innings(ann, path, 1, sound), ann.delete("{path}/matches/1/innings")] {
-      expect played.status() == 409 and played.text_at("error") == "already_played"
-    }
-
-    for (caller, number, status) in [
-      (ann, 4, 404),
-      (ann, 0, 404),
-      (anonymous(), 3, 401),
-      (stranger, 3, 403),
-      (new_organizer("bo"), 3, 403),
-    ] {
-      expect enter_innings(caller, path, number, sound).status() == status
-      expect caller.delete("{path}/matches/{number}/innings").status() == status
-    }
-
-    expect consistently(1m, () => since.outgoing_calls("MAIL").is_empty())
-    expect anonymous().get(path).body == before
+      for (caller, number, status) in [
+        (ann, 4, 404),
+        (ann, 0, 404),
+        (anonymous(), 3, 401),
+        (stranger, 3, 403),
+        (new_organizer("bo"), 3, 403),
+      ] {
+        expect enter_innings(caller, path, number, sound).status() == status
+        expect caller.delete("{path}/matches/{number}/innings").status() == status
+      }
+    })
   })
 }
 
@@ -1007,7 +1004,10 @@ test "entering, correcting or withdrawing an innings mails every captain, and a 
       expect mails.all(mail => mail.starts_with(news))
       expect mails[0].contains("You're 1st and through if Foxes make {runs - 40} to {runs - 10}.")
       expect mails[1].contains("You're 1st and through if Foxes make 0 to {runs - 41}.")
-      expect mails_nobody(() => enter_innings(ann, path, 3, innings("Owls", runs)))
+      expect_no_change(
+        path,
+        () => expect answer(enter_innings(ann, path, 3, innings("Owls", runs))) == "saved",
+      )
     }
 
     for mail in mails_after(() => ann.delete("{path}/matches/3/innings")) {
@@ -1015,7 +1015,7 @@ test "entering, correcting or withdrawing an innings mails every captain, and a 
       expect not mail.contains("Foxes make")
     }
 
-    expect mails_nobody(() => ann.delete("{path}/matches/3/innings"))
+    expect_no_change(path, () => expect answer(ann.delete("{path}/matches/3/innings")) == "saved")
 
     _ = mails_after(() => enter_innings(ann, path, 3, innings("Owls", 160)))
     for mail in mails_after(() => enter(ann, path, 3, win("Owls", "Foxes"))) {
@@ -1066,28 +1066,14 @@ test "an innings outlasts a crash, and its held-up mail tells of the result that
     expect since.outgoing_calls("MAIL ann@").all(mail => mail.contains("Lions have qualified"))
 
     expect not ann.delete("{path}/matches/3/result").contains(`"innings"`)
-    expect chase_of(path, 3).text_at("error") == "no_innings"
+    expect answer(chase_of(path, 3)) == "409 no_innings"
   })
 }
 
 test "whatever fails, an innings is saved if and only if every captain is mailed" {
+  first = innings("Lions", 160)
   with_server(() => {
-    ann = new_organizer("ann")
-    path = create_cup(ann)
-    since = checkpoint()
-    reply = simulate(() => {
-      sent = enter_innings(ann, path, 1, innings("Lions", 160))
-      wait(2s)
-      sent
-    })
-
-    is_saved = anonymous().get(path).contains(`"innings"`)
-    if reply.end is :status(200) { expect is_saved }
-    if is_saved {
-      expect becomes_true(30m, () => not mail_counts(since).has(0))
-    } else {
-      expect consistently(1m, () => mail_counts(since) == [0, 0, 0, 0])
-    }
+    expect_mail_just_if_saved("innings", (ann, path) => enter_innings(ann, path, 1, first))
   })
 }
 
@@ -1150,40 +1136,38 @@ test "anyone can see what the chase means for each team" {
 test "anyone can ask about a first innings that hasn't happened, which saves and mails nothing" {
   with_server(() => {
     path = cup_before_last_match(new_organizer("ann"))
-    (before, since) = (anonymous().get(path).body, checkpoint())
-    shown = chase_of(path, 3, "?first=Foxes&runs=160")
-    expect bands_at(shown, "teams.2.reached.0.bands")
-      == "3.3-15.1 1 qualified, 15.2-16.5 2 eliminated, 17.0-20.0 3 eliminated"
-    expect bands_at(shown, "teams.2.reached.5.bands")
-      == "3.4-15.5 1 qualified, 16.0-17.3 2 eliminated, 17.4-20.0 3 eliminated"
-    expect bands_at(shown, "teams.1.reached.0.bands")
-      == "3.3-15.1 2 eliminated, 15.2-18.4 1 qualified, 18.5-20.0 2 eliminated"
-    expect bands_at(shown, "teams.0.short") == "0-159 1 qualified"
+    expect_no_change(path, () => {
+      shown = chase_of(path, 3, "?first=Foxes&runs=160")
+      expect bands_at(shown, "teams.2.reached.0.bands")
+        == "3.3-15.1 1 qualified, 15.2-16.5 2 eliminated, 17.0-20.0 3 eliminated"
+      expect bands_at(shown, "teams.2.reached.5.bands")
+        == "3.4-15.5 1 qualified, 16.0-17.3 2 eliminated, 17.4-20.0 3 eliminated"
+      expect bands_at(shown, "teams.1.reached.0.bands")
+        == "3.3-15.1 2 eliminated, 15.2-18.4 1 qualified, 18.5-20.0 2 eliminated"
+      expect bands_at(shown, "teams.0.short") == "0-159 1 qualified"
 
-    for (number, query, status, code) in [
-      (3, "", 409, "no_innings"),
-      (1, "", 409, "no_innings"),
-      (1, "?first=Owls&runs=160", 409, "already_played"),
-      (4, "", 404, "not_found"),
-      (3, "?first=Owls&runs=757", 400, "too_many_runs"),
-      (3, "?first=Owls&runs=469&overs=12", 400, "too_many_runs"),
-      (3, "?first=Lions&runs=160", 400, "wrong_teams"),
-      (3, "?first=Owls&runs=160&overs=20.1", 400, "over_quota"),
-      (3, "?first=Owls&runs=0&overs=0", 400, "no_balls"),
-    ] {
-      refused = chase_of(path, number, query)
-      expect refused.status() == status and refused.text_at("error") == code
-    }
+      for (number, query, status, code) in [
+        (3, "", 409, "no_innings"),
+        (1, "", 409, "no_innings"),
+        (1, "?first=Owls&runs=160", 409, "already_played"),
+        (4, "", 404, "not_found"),
+        (3, "?first=Owls&runs=757", 400, "too_many_runs"),
+        (3, "?first=Owls&runs=469&overs=12", 400, "too_many_runs"),
+        (3, "?first=Lions&runs=160", 400, "wrong_teams"),
+        (3, "?first=Owls&runs=160&overs=20.1", 400, "over_quota"),
+        (3, "?first=Owls&runs=0&overs=0", 400, "no_balls"),
+      ] {
+        refused = chase_of(path, number, query)
+        expect answer(refused) == "{status} {code}"
+      }
 
-    for query in [
-      "first=Owls", "runs=160", "overs=12", "first=Owls&runs=", "first=Owls&runs=-1",
-      "first=Owls&runs=9&overs=1.6",
-    ] {
-      expect chase_of(path, 3, "?{query}").status() == 400
-    }
-
-    expect consistently(1m, () => since.outgoing_calls("MAIL").is_empty())
-    expect anonymous().get(path).body == before
+      for query in [
+        "first=Owls", "runs=160", "overs=12", "first=Owls&runs=", "first=Owls&runs=-1",
+        "first=Owls&runs=9&overs=1.6",
+      ] {
+        expect chase_of(path, 3, "?{query}").status() == 400
+      }
+    })
   })
 }
 
@@ -1297,7 +1281,8 @@ test "changing, removing or adding a super over is a correction, and a repeat is
     expect watcher.read_for(1s).size == 1
 
     by_owls = level_scores(super_over: "Owls")
-    expect mails_nobody(() => enter(ann, path, 3, by_owls)) and watcher.read_for(2s).is_empty()
+    expect_no_change(path, () => expect answer(enter(ann, path, 3, by_owls)) == "saved")
+    expect watcher.read_for(2s).is_empty()
 
     by_foxes = level_scores(super_over: "Foxes")
     after_foxes: List<Text> = [
@@ -1357,28 +1342,26 @@ test "a super over needs a sound result, then level totals, and then one of the 
   with_server(() => {
     ann = new_organizer("ann")
     path = cup_before_last_match(ann, lions_lost_by: 10)
-    (before, since) = (anonymous().get(path).body, checkpoint())
-    for (second, winner, code) in [
-      (innings("Foxes", 159), "Owls", "not_tied"),
-      (innings("Foxes", 161, "19"), "Foxes", "not_tied"),
-      (innings("Foxes", 159), "Lions", "not_tied"),
-      (innings("Foxes", 160), "Lions", "wrong_teams"),
-      (innings("Foxes", 160), "Badgers", "wrong_teams"),
-      (innings("Foxes", 160), "", "wrong_teams"),
-      (innings("Foxes", 160, "18"), "Foxes", "unfinished_innings"),
-      (innings("Foxes", 159, "18"), "Lions", "unfinished_innings"),
-      (innings("Lions", 159), "Owls", "wrong_teams"),
-    ] {
-      refused = enter(ann, path, 3, scores(innings("Owls", 160), second, super_over: winner))
-      expect refused.status() == 400 and refused.text_at("error") == code
-    }
+    expect_no_change(path, () => {
+      for (second, winner, code) in [
+        (innings("Foxes", 159), "Owls", "not_tied"),
+        (innings("Foxes", 161, "19"), "Foxes", "not_tied"),
+        (innings("Foxes", 159), "Lions", "not_tied"),
+        (innings("Foxes", 160), "Lions", "wrong_teams"),
+        (innings("Foxes", 160), "Badgers", "wrong_teams"),
+        (innings("Foxes", 160), "", "wrong_teams"),
+        (innings("Foxes", 160, "18"), "Foxes", "unfinished_innings"),
+        (innings("Foxes", 159, "18"), "Lions", "unfinished_innings"),
+        (innings("Lions", 159), "Owls", "wrong_teams"),
+      ] {
+        refused = enter(ann, path, 3, scores(innings("Owls", 160), second, super_over: winner))
+        expect answer(refused) == "400 {code}"
+      }
 
-    for body in [`{"no_result":true,"super_over":"Owls"}`, `{"super_over":"Owls"}`] {
-      expect enter(ann, path, 3, body).status() == 400
-    }
-
-    expect consistently(1m, () => since.outgoing_calls("MAIL").is_empty())
-    expect anonymous().get(path).body == before
+      for body in [`{"no_result":true,"super_over":"Owls"}`, `{"super_over":"Owls"}`] {
+        expect enter(ann, path, 3, body).status() == 400
+      }
+    })
 
     with_null = level_scores(super_over: "").replace(`""`, "null")
     expect enter(ann, path, 3, with_null).status() == 200 and village_table(path) == after_tie
@@ -1412,7 +1395,7 @@ test "a tie that an earlier release saved keeps its points, and can be given a s
     path = "/tournaments/06647cae1912a8476042707212ff0b32"
     sam = as_user("sam").with_header("authorization", "Bearer {old_key}")
     expect village_table(path) == after_tie and not anonymous().get(path).contains("super_over")
-    expect mails_nobody(() => enter(sam, path, 3, level_scores()))
+    expect_no_change(path, () => expect answer(enter(sam, path, 3, level_scores())) == "saved")
 
     _ = mails_after(() => enter(sam, path, 3, level_scores(super_over: "Owls")))
     expect village_table(path) == after_owls_super_over
@@ -1426,21 +1409,15 @@ fn owls_chase(runs: Int = 91, overs: Str? = none, super_over: Str? = none) -> Te
   scores(foxes_all_out(), innings("Owls", runs, "7"), overs, super_over)
 }
 
-// The refusal has to give the 11 overs, save nothing and mail nobody.
-fn expect_overs_needed(path: Str, change: fn() -> Reply) {
-  (before, since) = (anonymous().get(path).body, checkpoint())
-  refused = change()
-  expect refused.status() == 409 and refused.text_at("error") == "overs_needed"
-  expect refused.text_at("message").contains("11.0 overs")
-  expect consistently(1m, () => since.outgoing_calls("MAIL").is_empty())
-  expect anonymous().get(path).body == before
+fn expect_overs_needed(refused: Reply) {
+  expect answer(refused) == "409 overs_needed" and refused.text_at("message").contains("11.0 overs")
 }
 
 test "a result needs `overs` after a shortened first innings" {
   with_server(() => {
     ann = new_organizer("ann")
     path = wet_cup(ann)
-    expect_overs_needed(path, () => enter(ann, path, 3, owls_chase()))
+    expect_no_change(path, () => expect_overs_needed(enter(ann, path, 3, owls_chase())))
     expect chase_of(path, 3).int_at("target") == 91
 
     expect enter(ann, path, 3, owls_chase(overs: "11")).status() == 200
@@ -1459,8 +1436,8 @@ test "correcting a shortened result needs `overs`, which can make it full-length
     _ = mails_after(() => enter(ann, path, 3, owls_chase(overs: "11")))
     kill()
     start([])
-    expect_overs_needed(path, () => enter(ann, path, 3, owls_chase(92)))
-    expect enter_innings(ann, path, 3, foxes_all_out()).text_at("error") == "already_played"
+    expect_no_change(path, () => expect_overs_needed(enter(ann, path, 3, owls_chase(92))))
+    expect answer(enter_innings(ann, path, 3, foxes_all_out())) == "409 already_played"
 
     _ = mails_after(() => enter(ann, path, 3, owls_chase(92, overs: "11")))
     expect village_table(path)[1..]
@@ -1468,7 +1445,7 @@ test "correcting a shortened result needs `overs`, which can make it full-length
 
     _ = mails_after(() => enter(ann, path, 3, owls_chase(overs: "20")))
     expect village_table(path)[0] == "Owls 1-1-0 2 +1.935 qualified"
-    expect mails_nobody(() => enter(ann, path, 3, owls_chase()))
+    expect_no_change(path, () => expect answer(enter(ann, path, 3, owls_chase())) == "saved")
   })
 }
 
@@ -1477,7 +1454,7 @@ test "a first innings needs `overs` too, and they're asked for before teams and 
     ann = new_organizer("ann")
     path = wet_cup(ann)
     for first in [foxes_all_out(91), innings("Foxes", 90, "11"), innings("Lions", 90)] {
-      expect_overs_needed(path, () => enter_innings(ann, path, 3, first))
+      expect_no_change(path, () => expect_overs_needed(enter_innings(ann, path, 3, first)))
     }
 
     for result in [
@@ -1486,7 +1463,7 @@ test "a first innings needs `overs` too, and they're asked for before teams and 
       owls_chase(super_over: "Owls"),
       owls_chase(overs: "").replace(`""`, "null"),
     ] {
-      expect_overs_needed(path, () => enter(ann, path, 3, result))
+      expect_no_change(path, () => expect_overs_needed(enter(ann, path, 3, result)))
     }
   })
 }
@@ -1517,12 +1494,12 @@ type Entries = List<(FirstTwo, Entry)> where it.size <= 12
 // A match as its scorer has described it. It has a `length` while it has scores.
 data Described { has_result: Bool = false, length: Length? = none }
 
-// Returns the refusal's code, or "saved".
+// Returns the `answer` that the entry should get.
 fn Described.apply(edit self, entry: Entry) -> Text {
-  if @has_result and entry is :innings(_) | :withdraw_innings { return "already_played" }
+  if @has_result and entry is :innings(_) | :withdraw_innings { return "409 already_played" }
   match entry {
     :innings(length) | :result(length) => {
-      if length is none and @length is some(:short | :one_ball_short) { return "overs_needed" }
+      if length is none and @length is some(:short | :one_ball_short) { return "409 overs_needed" }
       self = Described { has_result: entry is :result(_), length: length else :full }
     }
     :no_result => self = Described { has_result: true }
@@ -1556,9 +1533,8 @@ test "whatever is entered, each match keeps its length until its scorer gives an
     var model = List.filled(2, Described {})
     for (at, entry) in entries {
       reply = send_entry(ann, path, at, entry)
-      answer = if reply.status() == 200 { "saved" } else { reply.text_at("error") }
-      expect answer == model[at].apply(entry)
-      if answer == "overs_needed" and model[at].length is some(length) {
+      expect answer(reply) == model[at].apply(entry)
+      if answer(reply) == "409 overs_needed" and model[at].length is some(length) {
         expect reply.text_at("message").contains("{length.overs} overs")
       }
 

@@ -154,6 +154,21 @@ pub fn wet_cup(organizer: TestClient) -> Text {
   path
 }
 
+// Refusals and repeats.
+
+// Returns "saved", or a refusal's status and code, as in "400 over_quota".
+pub fn answer(reply: Reply) -> Text {
+  if reply.status() == 200 { "saved" } else { "{reply.status()} {reply.text_at("error")}" }
+}
+
+// Makes the requests, which have to save nothing and mail nobody.
+pub fn expect_no_change(path: Str, requests: fn()) {
+  (before, since) = (anonymous().get(path).body, checkpoint())
+  requests()
+  expect consistently(1m, () => since.outgoing_calls("MAIL").is_empty())
+  expect anonymous().get(path).body == before
+}
+
 // What anyone is shown.
 
 pub fn statuses(path: Str) -> List<Text> {
@@ -201,11 +216,6 @@ pub fn mails_after(change: fn() -> Reply) -> List<Text> {
   wait(5s)
   expect since.outgoing_calls("MAIL").size == 3
   village_captains.map(name => last_mail(since, name).body)
-}
-
-pub fn mails_nobody(change: fn() -> Reply) -> Bool {
-  since = checkpoint()
-  change().status() == 200 and consistently(1m, () => since.outgoing_calls("MAIL").is_empty())
 }
 
 // Returns each team's `mail`, as in "sent failed sent".
