@@ -15,11 +15,11 @@ import ./league { Match }
 import ./letters
 import ./samples { Sample, named, new_league }
 import ./scenes/steps {
-  bad_address, captains, chase_of, create_cup, create_league, cup, cup_before_last_match, enter,
-  enter_first_result, enter_five_results, enter_innings, first_results, foxes_all_out, innings,
-  last_mail, level_scores, log_in, login_of, mail_counts, mail_shown, mails_after, answer,
-  expect_no_change, new_organizer, new_scorer, outcome_at, put_address, refuse_bad_address,
-  schedule, scores, statuses, teams, village_captains, village_cup, village_table, wet_cup, win,
+  answer, bad_address, captains, chase_of, create_cup, cup, cup_before_last_match, enter,
+  enter_first_result, enter_five_results, enter_innings, expect_no_change, first_results,
+  four_teams, foxes_all_out, innings, last_mail, level_scores, log_in, login_of, mail_counts,
+  mail_shown, mails_after, new_organizer, new_scorer, outcome_at, put_address, refuse_bad_address,
+  scores, statuses, tournament_of, village_cup, village_table, wet_cup, win,
 }
 import ./state { Tournament }
 
@@ -90,7 +90,7 @@ test "a tournament outlasts a crash, and anyone can see it" {
 
 test "a tournament with no schedule is given one" {
   with_server(() => {
-    body = `{"name":"Cup","overs":50,"qualifiers":1,"meetings":2,"teams":` + teams + "}"
+    body = tournament_of(four_teams, 1).replace(`"overs":20`, `"overs":50,"meetings":2`)
     expect anonymous().get(create_cup(new_organizer("ann"), body)).int_at("matches.size") == 12
   })
 }
@@ -442,7 +442,7 @@ test "whatever fails, a result is saved if and only if every captain is mailed" 
 test "a captain whose address was refused is mailed once it's corrected" {
   with_server(() => {
     ann = new_organizer("ann")
-    path = create_cup(ann, village_cup.replace("bo@example.com", bad_address))
+    path = create_cup(ann, village_cup.replace("owls@example.com", bad_address))
     refuse_bad_address()
     enter_first_result(ann, path)
     wait(5s)
@@ -452,13 +452,13 @@ test "a captain whose address was refused is mailed once it's corrected" {
     expect mail_shown(ann, path) == "sent failed sent"
 
     since = checkpoint()
-    put_address(ann, path, "Owls", "bo@example.com")
+    put_address(ann, path, "Owls", "owls@example.com")
     expect becomes_true(1m, () => mail_shown(ann, path) == "sent sent sent")
-    mail = last_mail(since, "bo")
+    mail = last_mail(since, "owls")
     expect mail.header("subject") == "Village Cup: Owls are still in contention"
     expect mail.body.starts_with("After 1 of 3 matches, Owls are still in contention.")
 
-    put_address(ann, path, "Owls", "bo@example.com")
+    put_address(ann, path, "Owls", "owls@example.com")
     expect consistently(1m, () => since.outgoing_calls("MAIL").size == 1)
   })
 }
@@ -482,7 +482,7 @@ test "mail that's given up after three days can be sent again, to one captain" {
     path = create_cup(ann, village_cup)
     set_peer("smtp", outage)
     enter_first_result(ann, path)
-    put_address(ann, path, "Owls", "bo@example.com")
+    put_address(ann, path, "Owls", "owls@example.com")
     expect stored_rows("kit_jobs").size == 3
 
     // The three days count from the first failure, which takes a stalled relay ten minutes. Its
@@ -495,10 +495,10 @@ test "mail that's given up after three days can be sent again, to one captain" {
 
     since = checkpoint()
     set_peer("smtp", :ok)
-    put_address(ann, path, "Owls", "bo@example.com")
+    put_address(ann, path, "Owls", "owls@example.com")
     wait(30m)
     expect mail_shown(ann, path) == "failed sent failed"
-    expect since.outgoing_calls("MAIL").size == 1 and last_mail(since, "bo").contains("Owls are")
+    expect since.outgoing_calls("MAIL").size == 1 and last_mail(since, "owls").contains("Owls are")
 
     expect enter(ann, path, 2, win("Foxes", "Lions")).status() == 200
     expect becomes_true(1m, () => mail_shown(ann, path) == "sent sent sent")
@@ -546,11 +546,11 @@ test "a mail that the relay confirms after a change doesn't count as sent" {
       expect ann.delete("{path}/matches/1/result").status() == 200
     } else {
       put_address(ann, path, "Owls", "new@example.com")
-      if change == "address and back" { put_address(ann, path, "Owls", "bo@example.com") }
+      if change == "address and back" { put_address(ann, path, "Owls", "owls@example.com") }
     }
 
     wait(1m)
-    expect last_mail(since, "bo").contains("After 1 of 3 matches")
+    expect last_mail(since, "owls").contains("After 1 of 3 matches")
     expect mail_shown(ann, path)
       == if change == "result" { "waiting waiting waiting" } else { "sent waiting sent" }
   })
@@ -579,11 +579,11 @@ test "several requests at once to send a failed mail again send just one" {
     since = checkpoint()
     enter_first_result(ann, path)
     expect becomes_true(1m, () => mail_shown(ann, path) == "failed failed failed")
-    expect since.was_logged("550") and not since.places_reached("bo@example.com").has(:log)
+    expect since.was_logged("550") and not since.places_reached("owls@example.com").has(:log)
 
     set_peer("smtp", :ok)
     simulate(only: [], () => {
-      _ = tasks.map_index(3, _ => put_address(ann, path, "Owls", "bo@example.com"))
+      _ = tasks.map_index(3, _ => put_address(ann, path, "Owls", "owls@example.com"))
     })
 
     wait(1m)
@@ -639,7 +639,7 @@ type MailStep = change_result | put(Side, Address) | switch_relay | lose_power |
 
 type MailSteps = List<MailStep> where it.size <= 10
 
-// A captain as the ticket describes one. `has_heard` is whether the relay has accepted a mail that
+// A captain as README.md describes one. `has_heard` is whether the relay has accepted a mail that
 // was written since the last change to a result or to their address.
 data Captain { address: Address = :usual, has_heard: Bool = false, waiting: Int = 0 }
 
@@ -651,7 +651,7 @@ fn Captain.mail(self, has_begun: Bool) -> Text {
 
 fn address_of(side: Int, address: Address) -> Text {
   match address {
-    :usual => "{["ann", "bo", "cy"][side]}@example.com"
+    :usual => "{captains[side]}@example.com"
     :other => "other{side}@example.com"
     :bad => bad_address
   }
@@ -1027,7 +1027,7 @@ test "entering, correcting or withdrawing an innings mails every captain, and a 
 test "an innings counts as a change of result for `mail`, and for putting an address" {
   with_server(() => {
     ann = new_organizer("ann")
-    path = create_cup(ann, village_cup.replace("bo@example.com", bad_address))
+    path = create_cup(ann, village_cup.replace("owls@example.com", bad_address))
     refuse_bad_address()
     expect ann.delete("{path}/matches/3/innings").status() == 200
     expect mail_shown(ann, path) == "none none none"
@@ -1035,10 +1035,10 @@ test "an innings counts as a change of result for `mail`, and for putting an add
     expect becomes_true(1m, () => mail_shown(ann, path) == "sent failed sent")
 
     since = checkpoint()
-    put_address(ann, path, "Owls", "bo@example.com")
+    put_address(ann, path, "Owls", "owls@example.com")
     expect becomes_true(1m, () => mail_shown(ann, path) == "sent sent sent")
     expect since.outgoing_calls("MAIL").size == 1
-    expect last_mail(since, "bo")
+    expect last_mail(since, "owls")
       .contains("You're 1st and still in contention if Foxes make 0 to 159.")
   })
 }
@@ -1063,7 +1063,7 @@ test "an innings outlasts a crash, and its held-up mail tells of the result that
     expect since.outgoing_calls("MAIL")
       .all(mail => mail.contains("Owls 162 (20.0 overs), Foxes 140"))
     expect not since.outgoing_calls("MAIL").any(mail => mail.contains("Foxes make"))
-    expect since.outgoing_calls("MAIL ann@").all(mail => mail.contains("Lions have qualified"))
+    expect since.outgoing_calls("MAIL lions@").all(mail => mail.contains("Lions have qualified"))
 
     expect not ann.delete("{path}/matches/3/result").contains(`"innings"`)
     expect answer(chase_of(path, 3)) == "409 no_innings"
@@ -1397,7 +1397,8 @@ test "a tie that an earlier release saved keeps its points, and can be given a s
     expect village_table(path) == after_tie and not anonymous().get(path).contains("super_over")
     expect_no_change(path, () => expect answer(enter(sam, path, 3, level_scores())) == "saved")
 
-    _ = mails_after(() => enter(sam, path, 3, level_scores(super_over: "Owls")))
+    by_owls = level_scores(super_over: "Owls")
+    _ = mails_after(() => enter(sam, path, 3, by_owls), to: ["ann", "bo", "cy"])
     expect village_table(path) == after_owls_super_over
     kill()
     start([])
@@ -1565,7 +1566,8 @@ fn asked_by(shown: advice.Path) -> Text {
 test "a team that could pass a rival with a lower rate, with some help, is told so" {
   with_server(() => {
     ann = new_organizer("ann")
-    path = create_league(ann, ["Lions", "Owls", "Foxes", "Bears", "Hawks"])
+    path =
+      create_cup(ann, tournament_of(["Lions", "Owls", "Foxes", "Bears", "Hawks"], qualifiers: 3))
     since = checkpoint()
     for at, (first, second) in [
       (innings("Hawks", 180), innings("Owls", 181)),
@@ -1693,7 +1695,7 @@ test "a captain is told when a washout is enough" {
     expect anonymous().get("{path}/scenarios").json_at("teams.1.paths.1")
       == `{"wins":[],"other_results":[{"match":3,"home":"Owls","away":"Foxes"}],`
         + `"finish_above":[],"margins":[],"are_margins_final":false}`
-    expect last_mail(since, "cy")
+    expect last_mail(since, "foxes")
       .contains("- Owls and Foxes tie with no super over, or have no result in match 3.")
     expect paths_of(path, "Lions").size == 1 and paths_of(path, "Owls").size == 1
   })
@@ -1702,7 +1704,7 @@ test "a captain is told when a washout is enough" {
 test "the path by one point comes between those by winning and after a defeat" {
   with_server(() => {
     ann = new_organizer("ann")
-    path = create_league(ann, ["Lions", "Owls", "Foxes", "Bears"])
+    path = create_cup(ann, tournament_of(four_teams, qualifiers: 3))
     expect enter(ann, path, 1, win("Lions", "Bears")).status() == 200
     expect enter(ann, path, 2, win("Owls", "Foxes")).status() == 200
 
@@ -1724,14 +1726,13 @@ fn sides_of(path: Str) -> List<(Text, Text)> {
 test "in a schedule that the service makes, the last team listed plays at home too" {
   with_server(() => {
     ann = new_organizer("ann")
-    four: List<Text> = ["Lions", "Owls", "Foxes", "Bears"]
-    sides = sides_of(create_league(ann, four))
+    sides = sides_of(create_cup(ann, tournament_of(four_teams, qualifiers: 3)))
     expect sides.map(((home, away)) => [home, away].sorted().join(" "))
       == ["Bears Lions", "Foxes Owls", "Bears Owls", "Foxes Lions", "Bears Foxes", "Lions Owls"]
-    for team in four { expect sides.count(((home, _)) => home == team) is 1 | 2 }
+    for team in four_teams { expect sides.count(((home, _)) => home == team) is 1 | 2 }
 
     sixteen = List.filled_by(16, team => "Team{team}")
-    more = sides_of(create_league(ann, sixteen))
+    more = sides_of(create_cup(ann, tournament_of(sixteen, qualifiers: 3)))
     for team in sixteen { expect more.count(((home, _)) => home == team) is 7 | 8 }
   })
 }

@@ -1,5 +1,5 @@
 // The steps that scenes on more than one subject take.
-import json
+import json { Json }
 import server/scenarios {
   Behavior, Checkpoint, Reply, TestClient, anonymous, as_user, checkpoint, consistently,
   last_as_reply, set_peer_behavior, wait,
@@ -29,41 +29,48 @@ pub fn new_scorer(organizer: TestClient, path: Str, name: Str) -> (TestClient, T
 
 // Tournaments.
 
-pub const teams = `
-  [{"name":"Lions","captain":"lions@example.com"}, {"name":"Owls","captain":"owls@example.com"},
-   {"name":"Foxes","captain":"foxes@example.com"}, {"name":"Bears","captain":"bears@example.com"}]
-  `
+data Entrant is Json { name: Text, captain: Text }
+data Pairing is Json { home: Text, away: Text }
 
-pub const schedule = `
-  [{"home":"Lions","away":"Owls"}, {"home":"Foxes","away":"Bears"}, {"home":"Lions","away":"Foxes"},
-   {"home":"Owls","away":"Bears"}, {"home":"Lions","away":"Bears"}, {"home":"Owls","away":"Foxes"}]
-  `
+// Returns the body of a new tournament of 20 overs. Each captain's address has their team's name,
+// as in owls@example.com. With no `matches`, the service makes the schedule.
+pub fn tournament_of(
+  teams: [Text],
+  qualifiers: Int,
+  matches: [(Text, Text)] = [],
+  name: Str = "Cup",
+) -> Text {
+  entrants = teams.map(team => Entrant { name: team, captain: "{team.lower_ascii()}@example.com" })
+  body = json.object()
+    .put("name", name)
+    .put("overs", 20)
+    .put("qualifiers", qualifiers)
+    .put("teams", entrants)
+  if matches.is_empty() { return body.finish() }
+  body.put("matches", matches.map(((home, away)) => Pairing { home, away })).finish()
+}
 
-pub const cup =
-  `{"name":"Cup","overs":20,"qualifiers":2,"teams":` + teams + `,"matches":` + schedule + "}"
+pub const four_teams: List<Text> = ["Lions", "Owls", "Foxes", "Bears"]
 
-pub const village_cup = `
-  {"name":"Village Cup","overs":20,"qualifiers":1,
-   "teams":[{"name":"Lions","captain":"ann@example.com"}, {"name":"Owls","captain":"bo@example.com"},
-            {"name":"Foxes","captain":"cy@example.com"}],
-   "matches":[{"home":"Lions","away":"Owls"}, {"home":"Foxes","away":"Lions"},
-              {"home":"Owls","away":"Foxes"}]}
-  `
+pub const cup = tournament_of(four_teams, qualifiers: 2, matches: [
+  ("Lions", "Owls"),
+  ("Foxes", "Bears"),
+  ("Lions", "Foxes"),
+  ("Owls", "Bears"),
+  ("Lions", "Bears"),
+  ("Owls", "Foxes"),
+])
+
+pub const village_cup = tournament_of(
+  ["Lions", "Owls", "Foxes"],
+  qualifiers: 1,
+  matches: [("Lions", "Owls"), ("Foxes", "Lions"), ("Owls", "Foxes")],
+  name: "Village Cup",
+)
 
 // Returns the new tournament's path.
 pub fn create_cup(organizer: TestClient, body: Str = cup) -> Text {
   "/tournaments/{organizer.post("/tournaments", body).text_at("id")}"
-}
-
-// Returns the path of a new tournament of 20 overs and 3 qualifiers, with the schedule that the
-// service makes for them.
-pub fn create_league(organizer: TestClient, names: [Text]) -> Text {
-  entrants = names.map(name => {
-    json.object().put("name", name).put("captain", "{name.lower_ascii()}@example.com").finish()
-  })
-
-  format = `{"name":"Cup","overs":20,"qualifiers":3,"teams":[`
-  create_cup(organizer, format + entrants.join(",") + "]}")
 }
 
 // Scores.
@@ -199,8 +206,6 @@ pub fn outcome_at(shown: Reply, field: Str) -> Text {
 
 pub const captains: List<Text> = ["lions", "owls", "foxes", "bears"]
 
-pub const village_captains: List<Text> = ["ann", "bo", "cy"]
-
 pub fn mail_counts(since: Checkpoint) -> List<Int> {
   captains.map(name => since.outgoing_calls("MAIL {name}@example.com").size)
 }
@@ -209,13 +214,13 @@ pub fn last_mail(since: Checkpoint, name: Str) -> Reply {
   last_as_reply(since.outgoing_calls("MAIL {name}@example.com"))
 }
 
-// Returns each village captain's mail, once there's been time for it. Each has to have just one.
-pub fn mails_after(change: fn() -> Reply) -> List<Text> {
+// Returns each captain's mail, once there's been time for it. Each has to have just one.
+pub fn mails_after(change: fn() -> Reply, to: [Text] = ["lions", "owls", "foxes"]) -> List<Text> {
   since = checkpoint()
   expect change().status() == 200
   wait(5s)
-  expect since.outgoing_calls("MAIL").size == 3
-  village_captains.map(name => last_mail(since, name).body)
+  expect since.outgoing_calls("MAIL").size == to.size
+  to.map(name => last_mail(since, name).body)
 }
 
 // Returns each team's `mail`, as in "sent failed sent".
@@ -229,7 +234,7 @@ pub fn put_address(organizer: TestClient, path: Str, team: Str, address: Str) {
   expect organizer.put("{path}/captains", body).status() == 204
 }
 
-pub const bad_address = "bo@exmaple.com"
+pub const bad_address = "owls@exmaple.com"
 
 pub fn refuse_bad_address() {
   set_peer_behavior("smtp", Behavior { response: :status(550), path: bad_address }, optional: true)
