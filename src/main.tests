@@ -2,32 +2,29 @@
 import io
 import json
 import tasks
-import server/access_test { Customer }
-import server/request_search
-import server/two_worlds
 import server/scenarios {
-  Behavior, Checkpoint, PeerResponse, Reply, TestClient, anonymous, as_user, becomes_true,
-  checkpoint, consistently, day, kill, last_as_reply, mail_relay_address, main_host, move_clock,
-  power_loss, run_command, set_disk_fault, set_peer, set_peer_behavior, start, stored_rows, wait,
+  PeerResponse, Reply, TestClient, anonymous, as_user, becomes_true, checkpoint, consistently, day,
+  kill, mail_relay_address, main_host, power_loss, run_command, set_disk_fault, set_peer, start,
+  stored_rows, wait,
 }
 import ./advice
 import ./league { Match }
 import ./letters
 import ./samples { Sample, named, new_league }
-import ./scenes/steps {
-  answer, bad_address, captains, chase_of, create_cup, cup, cup_before_last_match, enter,
-  enter_first_result, enter_five_results, enter_innings, expect_no_change, first_results,
-  four_teams, foxes_all_out, innings, last_mail, level_scores, log_in, login_of, mail_counts,
-  mail_shown, mails_after, new_organizer, new_scorer, outcome_at, put_address, refuse_bad_address,
-  scores, statuses, tournament_of, village_cup, village_table, wet_cup, win,
-}
 import ./state { Tournament }
+import ./scenes/steps {
+  answer, bad_address, captains, chase_of, create_cup, cup_before_last_match, enter,
+  enter_first_result, enter_five_results, enter_innings, expect_no_change, first_results,
+  four_teams, foxes_all_out, innings, last_mail, level_scores, mail_counts, mail_shown, mails_after,
+  new_organizer, new_scorer, outcome_at, put_address, refuse_bad_address, scores, statuses,
+  tournament_of, village_cup, village_table, wet_cup, win,
+}
 
 with scenarios
 
-fn with_server(scene: fn()) { with_server_on([], scene) }
+pub fn with_server(scene: fn()) { with_server_on([], scene) }
 
-fn with_server_on(files: [(Str, [u8])], scene: fn()) {
+pub fn with_server_on(files: [(Str, [u8])], scene: fn()) {
   scenarios.run(
     main,
     settings: [
@@ -56,64 +53,6 @@ test "with a bad mail setting, the service stops before it makes its data folder
     expect ended.exit_code == if wrong == "MAIL_FROM" { 2 } else { 1 }
     expect ended.stderr.contains(wrong)
     expect not main_host().run_function(() => io.exists("new"))
-  })
-}
-
-test "only the admin adds organizers, who can then change their password" {
-  with_server(() => {
-    ann = new_organizer("ann")
-    expect anonymous().post("/organizers", login_of("bo")).status() == 401
-    expect ann.post("/organizers", login_of("bo")).status() == 403
-
-    change = `{"old_password":"ann password","new_password":"only ann knows"}`
-    expect ann.put("/password", change).status() == 200
-    expect anonymous().post("/login", login_of("ann")).status() == 401
-  })
-}
-
-test "a tournament outlasts a crash, and anyone can see it" {
-  with_server(() => {
-    expect anonymous().post("/tournaments", cup).status() == 401
-    ann = new_organizer("ann")
-    path = create_cup(ann)
-
-    kill()
-    start([])
-    shown = anonymous().get(path)
-    expect shown.int_at("table.size") == 4 and shown.text_at("table.0.net_run_rate") == "0.000"
-    expect shown.json_at("matches.5") == `{"number":6,"home":"Owls","away":"Foxes"}`
-    expect not shown.contains("example.com")
-    expect ann.get("/tournaments").text_at("tournaments.0.name") == "Cup"
-    expect log_in("root").get("/tournaments").int_at("tournaments.size") == 0
-  })
-}
-
-test "a tournament with no schedule is given one" {
-  with_server(() => {
-    body = tournament_of(four_teams, 1).replace(`"overs":20`, `"overs":50,"meetings":2`)
-    expect anonymous().get(create_cup(new_organizer("ann"), body)).int_at("matches.size") == 12
-  })
-}
-
-test "a tournament that makes no sense is refused" {
-  with_server(() => {
-    ann = new_organizer("ann")
-    mistakes = [
-      (`"qualifiers":2`, `"qualifiers":4`),
-      (`"qualifiers":2`, `"qualifiers":0`),
-      (`"overs":20`, `"overs":0`),
-      (`"overs":20`, `"overs":20,"meetings":2`),
-      (`"name":"Owls"`, `"name":" LIONS"`),
-      (`"name":"Cup"`, `"name":"Cup\nBcc: x"`),
-      ("owls@example.com", "owls"),
-      (`"home":"Foxes"`, `"home":"Bears"`),
-      (`"home":"Foxes"`, `"home":"Lions"`),
-      (`"home":"Foxes"`, `"home":"Moles"`),
-    ]
-
-    for (right, wrong) in mistakes {
-      expect ann.post("/tournaments", cup.replace(right, wrong)).status() == 400
-    }
   })
 }
 
@@ -725,140 +664,6 @@ test "whatever happens to a captain's mail, the organizer is shown it and can se
   })
 }
 
-test "a scorer's key enters one tournament's results, and does nothing else, until it's revoked" {
-  with_server(() => {
-    (ann, bo) = (new_organizer("ann"), new_organizer("bo"))
-    (path, other) = (create_cup(ann), create_cup(ann))
-    (sam, key_path) = new_scorer(ann, path, "sam")
-    expect ann.get("{path}/keys").text_at("keys.0.label") == "sam"
-
-    expect enter(sam, path, 1, win("Lions", "Owls")).status() == 200
-    expect sam.delete("{path}/matches/1/result").status() == 200
-    expect enter(sam, other, 1, win("Lions", "Owls")).status() == 403
-
-    // A route that takes no keys doesn't know a scorer at all.
-    expect sam.post("/tournaments", cup).status() == 401
-    for (outsider, refusal) in [(sam, 401), (bo, 403)] {
-      expect outsider.post("{path}/keys", `{"label":"mine"}`).status() == refusal
-      expect outsider.get("{path}/keys").status() == refusal
-      expect outsider.delete(key_path).status() == refusal
-    }
-
-    expect ann.delete(key_path).status() == 204
-    expect enter(sam, path, 1, win("Lions", "Owls")).status() == 401
-  })
-}
-
-test "an old session needs the password to make a key" {
-  with_server(() => {
-    ann = new_organizer("ann")
-    path = create_cup(ann)
-    move_clock(1h)
-    expect ann.post("{path}/keys", `{"label":"sam"}`).status() == 403
-    expect ann.post("{path}/keys", `{"label":"sam","password":"ann password"}`).status() == 201
-  })
-}
-
-test "only the organizer sees or changes a captain, and waiting mail goes to the new one" {
-  with_server(() => {
-    (ann, bo) = (new_organizer("ann"), new_organizer("bo"))
-    path = create_cup(ann)
-    set_peer("smtp", :down)
-    _ = enter(ann, path, 1, win("Lions", "Owls"))
-
-    change = `{"name":"Owls","captain":"new@example.com"}`
-    expect bo.get("{path}/captains").status() == 403
-    expect bo.put("{path}/captains", change).status() == 403
-    expect ann.put("{path}/captains", change.replace("Owls", "Moles")).status() == 400
-    expect ann.put("{path}/captains", change).status() == 204
-    expect ann.get("{path}/captains").json_at("teams.1")
-      == `{"name":"Owls","captain":"new@example.com","mail":"waiting"}`
-
-    since = checkpoint()
-    set_peer("smtp", :ok)
-    expect becomes_true(10m, () => since.outgoing_calls("MAIL").size == 5)
-    expect since.outgoing_calls("MAIL new@example.com").size == 2  // for the result and the change
-    expect mail_counts(since) == [1, 0, 1, 1] and last_mail(since, "new").contains("Owls are")
-  })
-}
-
-test "nobody else can tell which addresses a tournament was created with, or was later given" {
-  set_time_limit(5m)
-  is_changed_later = each(false, true)
-  two_worlds.run(with_server, worlds => {
-    (ann, bo) = (new_organizer("ann"), new_organizer("bo"))
-    _ = create_cup(bo)
-    outsiders = [bo, log_in("root"), anonymous()]
-
-    // The secret address is longer, is at another host, and is shared by two captains.
-    secret = "a.much.longer.address@elsewhere.example"
-    other_cup = cup.replace("lions@example.com", secret).replace("owls@example.com", secret)
-    created = worlds.secretly_either(
-      owner: ann,
-      outsiders: outsiders,
-      () => ann.post("/tournaments", cup),
-      () => ann.post("/tournaments", if is_changed_later { cup } else { other_cup }),
-    )
-
-    path = "/tournaments/{created.text_at("id")}"
-    (sam, _) = new_scorer(ann, path, "sam")
-    if is_changed_later {
-      change = json.object().put("name", "Owls").put("captain", secret).finish()
-      _ = worlds.secretly(
-        owner: ann,
-        outsiders: outsiders + [sam],
-        () => ann.put("{path}/captains", change),
-      )
-    }
-
-    expect enter(sam, path, 1, win("Lions", "Owls")).status() == 200
-    expect sam.get("{path}/captains").status() == 401
-  })
-}
-
-test "deleting a tournament ends its keys and its mail, and forgets its captains" {
-  with_server(() => {
-    ann = new_organizer("ann")
-    path = create_cup(ann)
-    (sam, _) = new_scorer(ann, path, "sam")
-    set_peer("smtp", :down)
-    _ = enter(sam, path, 1, win("Lions", "Owls"))
-    expect new_organizer("bo").delete(path).status() == 403
-    expect ann.delete(path).status() == 204
-
-    since = checkpoint()
-    set_peer("smtp", :ok)
-    expect anonymous().get(path).status() == 404 and stored_rows("captains").is_empty()
-    expect stored_rows("deliveries").is_empty()
-    expect enter(sam, path, 1, win("Lions", "Owls")).status() == 401
-    expect consistently(3m, () => since.outgoing_calls("MAIL").is_empty())
-    expect stored_rows("deliveries").is_empty() and stored_rows("kit_jobs").is_empty()
-  })
-}
-
-test "spectators hear of each change to their own table" {
-  with_server(() => {
-    ann = new_organizer("ann")
-    (path, other) = (create_cup(ann, cup.replace("Bears", "<b>Bears")), create_cup(ann))
-    page = anonymous().get("{path}/table")
-    expect page.body.contains("&lt;b&gt;Bears") and page.contains("After 0 of 6 matches")
-    expect anonymous().get("/live.js").contains("EventSource")
-    expect anonymous().stream("/tournaments/none/events").response.status() == 404
-
-    watchers = [anonymous().stream("{path}/events"), anonymous().stream("{path}/events")]
-    for watcher in watchers { expect watcher.read_for(1s).size == 1 }
-    _ = enter(ann, other, 1, win("Lions", "Owls"))
-    for watcher in watchers { expect watcher.read_for(2s).is_empty() }
-
-    // The second of these is a correction, which moves only the net run rate.
-    for (by_runs, rate) in [(10, "+0.500"), (20, "+1.000")] {
-      _ = enter(ann, path, 1, win("Lions", "Owls", by_runs))
-      for watcher in watchers { expect watcher.read_for(500ms).size == 1 }
-      expect anonymous().get("{path}/table").contains(rate)
-    }
-  })
-}
-
 test "a scorer's first innings is shown, and changes neither the table nor the scenarios" {
   with_server(() => {
     ann = new_organizer("ann")
@@ -963,34 +768,6 @@ test "of innings and a result that are entered at once, the result wins and othe
       and not shown.json_at("matches.0").contains("innings")
     expect shown.int_at("matches.1.innings.first.runs") == 150
     expect shown.int_at("matches.2.innings.first.runs") == 140
-  })
-}
-
-test "the page has a line for each match at its break, and spectators hear when one changes" {
-  with_server(() => {
-    ann = new_organizer("ann")
-    path = create_cup(ann, village_cup.replace("Lions", "<b>Lions"))
-    watcher = anonymous().stream("{path}/events")
-    expect watcher.read_for(1s).size == 1
-
-    for events in [1, 0] {
-      expect enter_innings(ann, path, 3, innings("Owls", 160)).status() == 200
-      expect watcher.read_for(2s).size == events
-    }
-
-    _ = enter_innings(ann, path, 2, innings("<b>Lions", 99, "11.2", all_out: true))
-    expect watcher.read_for(2s).size == 1
-    second = "<p>Match 2: &lt;b&gt;Lions 99 all out (11.2 overs). Foxes need 100 to win.</p>"
-    third = "<p>Match 3: Owls 160 (20.0 overs). Foxes need 161 to win.</p>"
-    expect anonymous().get("{path}/table").body.contains(second + third)
-
-    for events in [1, 0] {
-      expect ann.delete("{path}/matches/3/innings").status() == 200
-      expect watcher.read_for(2s).size == events
-    }
-
-    page = anonymous().get("{path}/table").body
-    expect page.contains(second) and not page.contains("Match 3")
   })
 }
 
@@ -1713,72 +1490,4 @@ test "the path by one point comes between those by winning and after a defeat" {
     expect after_defeat.wins.is_empty() and after_defeat.other_results.all(it => it.match != 4)
     expect paths_of(path, "Foxes").map(asked_by) == ["4 beat Lions, 5 beat Bears"]
   })
-}
-
-// Returns the home and the away side of each match.
-fn sides_of(path: Str) -> List<(Text, Text)> {
-  shown = anonymous().get(path)
-  List.filled_by(shown.int_at("matches.size"), at => {
-    (shown.text_at("matches.{at}.home"), shown.text_at("matches.{at}.away"))
-  })
-}
-
-test "in a schedule that the service makes, the last team listed plays at home too" {
-  with_server(() => {
-    ann = new_organizer("ann")
-    sides = sides_of(create_cup(ann, tournament_of(four_teams, qualifiers: 3)))
-    expect sides.map(((home, away)) => [home, away].sorted().join(" "))
-      == ["Bears Lions", "Foxes Owls", "Bears Owls", "Foxes Lions", "Bears Foxes", "Lions Owls"]
-    for team in four_teams { expect sides.count(((home, _)) => home == team) is 1 | 2 }
-
-    sixteen = List.filled_by(16, team => "Team{team}")
-    more = sides_of(create_cup(ann, tournament_of(sixteen, qualifiers: 3)))
-    for team in sixteen { expect more.count(((home, _)) => home == team) is 7 | 8 }
-  })
-}
-
-// A revoked key isn't among the leavers, who are only tried on reads. A scene above covers it.
-fn set_up_customer(name: Str) -> Customer {
-  organizer = new_organizer(name)
-  _ = organizer.put(
-    "/password",
-    json.object()
-      .put("old_password", "{name} password")
-      .put("new_password", "{name} password")
-      .finish(),
-  )
-  (owner, spare) = (log_in(name), log_in(name))
-  path = create_cup(owner, cup.replace("@", "-{name}@").replace(`"overs"`, `"meetings":1,"overs"`))
-  (scorer, _) = new_scorer(owner, path, "{name}-scorer")
-  result = scores(innings("Lions", 160), innings("Owls", 150), overs: "20")
-  _ = enter(scorer, path, 1, result.replace(`{"first"`, `{"no_result":false,"first"`))
-  _ = enter(owner, path, 2, `{"no_result":true}`)
-  _ = enter(scorer, path, 6, level_scores(super_over: "Owls"))
-  _ = enter_innings(scorer, path, 3, innings("Lions", 160), overs: "20")
-  _ = owner.put(
-    "{path}/captains",
-    json.object().put("name", "Owls").put("captain", "{name}@example.com").finish(),
-  )
-  Customer {
-    people: [owner, scorer],
-    staff: [log_in("root")],
-    staff_only: ["POST /organizers"],
-    leavers: [(spare, spare.new_request("POST", "/logout", ""))],
-  }
-}
-
-test "each route keeps organizers apart, except what's for spectators" {
-  set_time_limit(5m)
-  access_test.run(with_server, set_up_customer, [
-    :shared("GET /live.js"),
-    :shared("GET /tournaments/:id"),
-    :shared("GET /tournaments/:id/table"),
-    :shared("GET /tournaments/:id/events"),
-    :shared("GET /tournaments/:id/scenarios"),
-    :shared("GET /tournaments/:id/matches/:number/chase"),
-  ])
-}
-
-test "no sequence of requests breaks a rule" (seed: request_search.Seed) {
-  request_search.run(with_server, seed, set_up_customer)
 }
