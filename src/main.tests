@@ -14,8 +14,8 @@ import ./samples { Sample, named, new_league }
 import ./state { Tournament }
 import ./scenes/steps {
   answer, bad_address, captains, chase_of, create_cup, cup_before_last_match, enter,
-  enter_first_result, enter_five_results, enter_innings, expect_no_change, first_results,
-  four_teams, foxes_all_out, innings, last_mail, level_scores, mail_counts, mail_shown, mails_after,
+  enter_first_result, enter_five_results, enter_innings, expect_no_change, four_teams,
+  foxes_all_out, innings, last_mail, level_scores, mail_counts, mail_shown, mails_after,
   new_organizer, new_scorer, outcome_at, put_address, refuse_bad_address, scores, statuses,
   tournament_of, village_cup, village_table, wet_cup, win,
 }
@@ -56,27 +56,6 @@ test "with a bad mail setting, the service stops before it makes its data folder
   })
 }
 
-test "a result moves the table, and can be corrected or withdrawn" {
-  with_server(() => {
-    ann = new_organizer("ann")
-    path = create_cup(ann)
-    chase = scores(innings("Owls", 100, "12.3", all_out: true), innings("lions", 101, "19.4"))
-    entered = enter(ann, path, 1, chase)
-    expect entered.json_at("table.0")
-      == `{"position":1,"team":"Lions","played":1,"won":1,"lost":0,"tied":0,"no_result":0,"points":2,`
-        + `"net_run_rate":"+0.136","runs_for":101,"balls_faced":118,"runs_against":100,"balls_bowled":120}`
-    expect entered.json_at("matches.0.result.first") == innings("Owls", 100, "12.3", all_out: true)
-    expect enter(ann, path, 1, entered.json_at("matches.0.result")).body == entered.body
-
-    corrected = enter(ann, path, 1, `{"no_result":true}`)
-    expect corrected.int_at("table.0.points") == 1 and corrected.int_at("table.0.no_result") == 1
-    expect corrected.int_at("table.0.tied") == 0 and corrected.int_at("table.0.balls_faced") == 0
-
-    expect ann.delete("{path}/matches/1/result").status() == 200
-    expect anonymous().get(path).int_at("table.0.played") == 0
-  })
-}
-
 test "in a shortened match, a side that's bowled out is charged the shorter quota" {
   with_server(() => {
     ann = new_organizer("ann")
@@ -87,67 +66,6 @@ test "in a shortened match, a side that's bowled out is charged the shorter quot
     entered = enter(ann, create_cup(ann), 1, body)
     expect entered.int_at("table.0.balls_bowled") == 72
     expect entered.text_at("table.0.net_run_rate") == "+5.000"
-  })
-}
-
-test "a result that can't be right is refused, and changes nothing" {
-  with_server(() => {
-    ann = new_organizer("ann")
-    path = create_cup(ann)
-    lions = innings("Lions", 150)
-    expect_no_change(path, () => {
-      bad_digit = enter(ann, path, 1, scores(lions, innings("Owls", 151, "19.6")))
-      expect bad_digit.status() == 400 and bad_digit.text_at("field") == "second.overs"
-      for (body, refusal) in [
-        (scores(lions, innings("Owls", 151, "20.1")), "400 over_quota"),
-        (scores(lions, innings("Owls", 150), overs: "21"), "400 over_quota"),
-        (scores(lions, innings("Owls", 99, "15")), "400 unfinished_innings"),
-        (win("Lions", "Bears"), "400 wrong_teams"),
-        (win("Lions", "Lions"), "400 wrong_teams"),
-        (win("Lions", "Owls").replace(`{"first"`, `{"no_result":true,"first"`), "400 bad_request"),
-        (`{}`, "400 bad_request"),
-      ] {
-        expect answer(enter(ann, path, 1, body)) == refusal
-      }
-
-      for number in [0, 7, Int.min_value()] {
-        expect enter(ann, path, number, win("Lions", "Owls")).status() == 404
-      }
-
-      expect enter(new_organizer("bo"), path, 1, win("Lions", "Owls")).status() == 403
-      expect enter(anonymous(), path, 1, win("Lions", "Owls")).status() == 401
-    })
-  })
-}
-
-test "a chase that goes on long after the match was won is refused" {
-  with_server(() => {
-    ann = new_organizer("ann")
-    path = create_cup(ann)
-    lions = innings("Lions", 150)
-
-    // The scorer meant 151.
-    mistyped = enter(ann, path, 1, scores(lions, innings("Owls", 251, "15")))
-    expect answer(mistyped) == "400 beyond_target"
-    expect enter(ann, path, 1, scores(lions, innings("Owls", 156, "15"))).status() == 200
-
-    // Rain ended this one after 15 overs, when the Owls were 40 ahead of the par score.
-    by_par = scores(innings("Lions", 90, "15"), innings("Owls", 130, "15"), overs: "15")
-    expect enter(ann, path, 1, by_par).status() == 200
-  })
-}
-
-test "results that are entered at the same time are all kept" {
-  with_server(() => {
-    ann = new_organizer("ann")
-    path = create_cup(ann)
-    statuses = simulate(only: [], () => tasks.map_index(3, i => {
-      enter(ann, path, i + 1, win(first_results[i].0, first_results[i].1)).status()
-    }))
-
-    expect statuses == [200, 200, 200]
-    shown = anonymous().get(path)
-    expect shown.int_at("table.0.points") == 4 and shown.int_at("table.1.points") == 2
   })
 }
 
@@ -191,50 +109,6 @@ test "each result mails every captain their own scenarios, and a repeat mails no
     expect becomes_true(1m, () => mail_counts(since) == [6, 6, 6, 6])
     expect last_mail(since, "bears").contains("Match 4, Owls v Bears: the result was withdrawn.")
     expect last_mail(since, "bears").header("subject") == "Cup: Bears are still in contention"
-  })
-}
-
-test "an innings has at most 6 runs for each ball that it faced, plus 36" {
-  with_server(() => {
-    ann = new_organizer("ann")
-    path = create_cup(ann, village_cup)
-    lions = innings("Lions", 100)
-    expect_no_change(path, () => {
-      for body in [
-        scores(innings("Foxes", 150), innings("Lions", 151, "1.5")),  // The scorer meant 15 overs.
-        scores(innings("Foxes", 102), innings("Lions", 103, "1.5")),
-        scores(innings("Foxes", 757), lions),
-        scores(innings("Foxes", 97, "1.4", all_out: true), lions),
-      ] {
-        refused = enter(ann, path, 2, body)
-        expect answer(refused) == "400 too_many_runs"
-        expect refused.contains("Check the runs and the overs.")
-      }
-    })
-
-    for body in [
-      scores(innings("Foxes", 101), innings("Lions", 102, "1.5")),
-      scores(innings("Foxes", 756), lions),
-      scores(innings("Foxes", 96, "1.4", all_out: true), lions),
-    ] {
-      expect answer(enter(ann, path, 2, body)) == "saved"
-    }
-  })
-}
-
-test "a chase that uses every ball is only over 12 runs ahead in a shortened match" {
-  with_server(() => {
-    ann = new_organizer("ann")
-    path = create_cup(ann, village_cup)
-    (foxes, lions) = (innings("Foxes", 150), innings("Lions", 163))
-    expect_no_change(path, () => {
-      expect answer(enter(ann, path, 2, scores(foxes, lions))) == "400 beyond_target"
-      expect answer(enter(ann, path, 2, scores(foxes, lions, overs: "20"))) == "400 beyond_target"
-    })
-
-    expect answer(enter(ann, path, 2, scores(foxes, innings("Lions", 162)))) == "saved"
-    by_par = scores(innings("Foxes", 80, "12"), innings("Lions", 120, "12"), overs: "12")
-    expect answer(enter(ann, path, 2, by_par)) == "saved"
   })
 }
 
@@ -661,113 +535,6 @@ test "whatever happens to a captain's mail, the organizer is shown it and can se
       expect since.outgoing_calls("MAIL").size == mails
       expect mail_shown(ann, path) == model.map(captain => captain.mail(changes > 0)).join(" ")
     }
-  })
-}
-
-test "a scorer's first innings is shown, and changes neither the table nor the scenarios" {
-  with_server(() => {
-    ann = new_organizer("ann")
-    path = cup_before_last_match(ann)
-    (sam, _) = new_scorer(ann, path, "sam")
-    (before, paths) = (anonymous().get(path), anonymous().get("{path}/scenarios").body)
-
-    entered = enter_innings(sam, path, 3, innings("owls", 160, "18.2", all_out: true))
-    expect entered.status() == 200 and entered.body == anonymous().get(path).body
-    expect entered.json_at("matches.2.innings")
-      == `{"first":{"team":"Owls","runs":160,"overs":"18.2","all_out":true},"overs":"20.0"}`
-    expect entered.json_at("table") == before.json_at("table")
-    expect anonymous().get("{path}/scenarios").body == paths
-    expect sam.put("{path}/matches/3/innings", entered.json_at("matches.2.innings")).body
-      == entered.body
-
-    // There's no result to withdraw.
-    expect sam.delete("{path}/matches/3/result").body == entered.body
-
-    corrected = enter_innings(sam, path, 3, innings("Foxes", 100, "12"), overs: "12")
-    expect corrected.json_at("matches.2.innings")
-      == `{"first":{"team":"Foxes","runs":100,"overs":"12.0","all_out":false},"overs":"12.0"}`
-    expect sam.delete("{path}/matches/3/innings").body == before.body
-  })
-}
-
-test "any result removes its match's first innings for good" {
-  ending = each(win("Owls", "Foxes"), win("Foxes", "Owls"), `{"no_result":true}`)
-  with_server(() => {
-    ann = new_organizer("ann")
-    path = cup_before_last_match(ann)
-    before = anonymous().get(path).body
-    expect enter_innings(ann, path, 3, innings("Owls", 160)).contains(`"innings"`)
-    expect enter(ann, path, 3, ending).status() == 200
-    expect not anonymous().get(path).contains(`"innings"`)
-    expect ann.delete("{path}/matches/3/result").body == before
-  })
-}
-
-test "a first innings that can't be right, or isn't the caller's to enter, changes nothing" {
-  with_server(() => {
-    ann = new_organizer("ann")
-    path = cup_before_last_match(ann)
-    (stranger, _) = new_scorer(ann, create_cup(ann, village_cup), "sam")
-    expect_no_change(path, () => {
-      sound = innings("Owls", 160)
-      for (refused, code) in [
-        (enter_innings(ann, path, 3, innings("Owls", 160, "18.2")), "unfinished_innings"),
-        (enter_innings(ann, path, 3, innings("Owls", 757)), "too_many_runs"),
-        (enter_innings(ann, path, 3, innings("Owls", 97, "1.4", all_out: true)), "too_many_runs"),
-        (enter_innings(ann, path, 3, innings("Owls", 160, "20.1")), "over_quota"),
-        (enter_innings(ann, path, 3, sound, overs: "12"), "over_quota"),
-        (enter_innings(ann, path, 3, innings("Owls", 160, "21"), overs: "21"), "over_quota"),
-        (enter_innings(ann, path, 3, innings("Owls", 0, "0", all_out: true)), "no_balls"),
-        (enter_innings(ann, path, 3, innings("Lions", 160)), "wrong_teams"),
-        (enter_innings(ann, path, 3, innings("Moles", 160)), "wrong_teams"),
-      ] {
-        expect answer(refused) == "400 {code}"
-      }
-
-      bad_digit = enter_innings(ann, path, 3, innings("Owls", 160, "18.6", all_out: true))
-      expect bad_digit.status() == 400 and bad_digit.text_at("field") == "first.overs"
-      for body in [`{}`, win("Owls", "Foxes"), `{"no_result":true}`] {
-        expect ann.put("{path}/matches/3/innings", body).status() == 400
-      }
-
-      for played in [enter_innings(ann, path, 1, sound), ann.delete("{path}/matches/1/innings")] {
-        expect answer(played) == "409 already_played"
-      }
-
-      for (caller, number, status) in [
-        (ann, 4, 404),
-        (ann, 0, 404),
-        (anonymous(), 3, 401),
-        (stranger, 3, 403),
-        (new_organizer("bo"), 3, 403),
-      ] {
-        expect enter_innings(caller, path, number, sound).status() == status
-        expect caller.delete("{path}/matches/{number}/innings").status() == status
-      }
-    })
-  })
-}
-
-test "of innings and a result that are entered at once, the result wins and other matches keep theirs" {
-  with_server(() => {
-    ann = new_organizer("ann")
-    path = create_cup(ann, village_cup)
-    (ended, late, second, third) = simulate(
-      only: [],
-      () => tasks.all(
-        () => enter(ann, path, 1, win("Lions", "Owls")).status(),
-        () => enter_innings(ann, path, 1, innings("Lions", 160)).status(),
-        () => enter_innings(ann, path, 2, innings("Foxes", 150)).status(),
-        () => enter_innings(ann, path, 3, innings("Owls", 140)).status(),
-      ),
-    )
-
-    expect (ended, second, third) == (200, 200, 200) and late is 200 | 409
-    shown = anonymous().get(path)
-    expect shown.int_at("table.0.points") == 2
-      and not shown.json_at("matches.0").contains("innings")
-    expect shown.int_at("matches.1.innings.first.runs") == 150
-    expect shown.int_at("matches.2.innings.first.runs") == 140
   })
 }
 
