@@ -3,8 +3,8 @@ import io
 import json
 import tasks
 import server/scenarios {
-  PeerResponse, Reply, TestClient, anonymous, as_user, becomes_true, checkpoint, consistently, day,
-  kill, mail_relay_address, main_host, power_loss, run_command, set_disk_fault, set_peer, start,
+  PeerResponse, Reply, TestClient, anonymous, becomes_true, checkpoint, consistently, day, kill,
+  mail_relay_address, main_host, power_loss, run_command, set_disk_fault, set_peer, start,
   stored_rows, wait,
 }
 import ./advice
@@ -13,11 +13,10 @@ import ./letters
 import ./samples { Sample, named, new_league }
 import ./state { Tournament }
 import ./scenes/steps {
-  answer, bad_address, captains, chase_of, create_cup, cup_before_last_match, enter,
-  enter_first_result, enter_five_results, enter_innings, expect_no_change, four_teams,
-  foxes_all_out, innings, last_mail, level_scores, mail_counts, mail_shown, mails_after,
-  new_organizer, new_scorer, outcome_at, put_address, refuse_bad_address, scores, statuses,
-  tournament_of, village_cup, village_table, wet_cup, win,
+  Length, answer, bad_address, captains, chase_of, create_cup, cup_before_last_match, enter,
+  enter_first_result, enter_five_results, enter_innings, expect_no_change, four_teams, innings,
+  last_mail, mail_counts, mail_shown, mails_after, new_organizer, outcome_at, put_address,
+  refuse_bad_address, scores, statuses, tournament_of, village_cup, wet_cup, win,
 }
 
 with scenarios
@@ -53,19 +52,6 @@ test "with a bad mail setting, the service stops before it makes its data folder
     expect ended.exit_code == if wrong == "MAIL_FROM" { 2 } else { 1 }
     expect ended.stderr.contains(wrong)
     expect not main_host().run_function(() => io.exists("new"))
-  })
-}
-
-test "in a shortened match, a side that's bowled out is charged the shorter quota" {
-  with_server(() => {
-    ann = new_organizer("ann")
-    body = `
-      {"overs":12,"first":{"team":"Lions","runs":120,"overs":12},
-       "second":{"team":"Owls","runs":60,"overs":8.5,"all_out":true}}
-      `
-    entered = enter(ann, create_cup(ann), 1, body)
-    expect entered.int_at("table.0.balls_bowled") == 72
-    expect entered.text_at("table.0.net_run_rate") == "+5.000"
   })
 }
 
@@ -776,320 +762,6 @@ test "a mail that a corrected innings overtakes on its way to the relay is writt
     for runs in [160, 170] { _ = enter_innings(ann, path, 3, innings("Owls", runs)) }
     expect becomes_true(10m, () => since.outgoing_calls("MAIL").size == 6)
     expect since.outgoing_calls("MAIL").all(mail => mail.contains("Foxes need 171 to win."))
-  })
-}
-
-const after_owls_super_over: List<Text> = [
-  "Lions 1-1-0 2 +0.500 qualified",
-  "Foxes 1-1-0 2 +0.250 eliminated",
-  "Owls 1-1-0 2 -0.750 eliminated",
-]
-
-const after_tie: List<Text> = [
-  "Foxes 1-0-1 3 +0.250 qualified",
-  "Lions 1-1-0 2 +0.500 eliminated",
-  "Owls 0-1-1 1 -0.750 eliminated",
-]
-
-const level_news = "Match 3, Owls v Foxes: Owls 160 (20.0 overs), Foxes 160 (20.0 overs)."
-
-test "a scorer's super over settles a tie, and is shown, mailed and kept" {
-  with_server(() => {
-    ann = new_organizer("ann")
-    path = cup_before_last_match(ann, lions_lost_by: 10)
-    (sam, _) = new_scorer(ann, path, "sam")
-    mails = mails_after(() => enter(sam, path, 3, level_scores(super_over: "owls")))
-    expect mails.all(mail => mail.starts_with("{level_news} Owls won the super over."))
-    expect village_table(path) == after_owls_super_over
-
-    shown = anonymous().get(path)
-    expect shown.text_at("matches.2.result.super_over") == "Owls"
-    for at in 0..2 {
-      expect not shown.json_at("matches.{at}").contains("super_over")
-    }
-
-    expect enter(sam, path, 3, shown.json_at("matches.2.result")).body == shown.body
-
-    kill()
-    start([])
-    expect anonymous().get(path).body == shown.body
-  })
-}
-
-test "changing, removing or adding a super over is a correction, and a repeat isn't" {
-  with_server(() => {
-    ann = new_organizer("ann")
-    path = cup_before_last_match(ann, lions_lost_by: 10)
-    _ = mails_after(() => enter(ann, path, 3, level_scores(super_over: "owls")))
-    watcher = anonymous().stream("{path}/events")
-    expect watcher.read_for(1s).size == 1
-
-    by_owls = level_scores(super_over: "Owls")
-    expect_no_change(path, () => expect answer(enter(ann, path, 3, by_owls)) == "saved")
-    expect watcher.read_for(2s).is_empty()
-
-    by_foxes = level_scores(super_over: "Foxes")
-    after_foxes: List<Text> = [
-      "Foxes 2-0-0 4 +0.250 qualified",
-      "Lions 1-1-0 2 +0.500 eliminated",
-      "Owls 0-2-0 0 -0.750 eliminated",
-    ]
-
-    for (result, sentence, rows) in [
-      (by_foxes, " Foxes won the super over.", after_foxes),
-      (level_scores(), "", after_tie),
-      (by_owls, " Owls won the super over.", after_owls_super_over),
-    ] {
-      mails = mails_after(() => enter(ann, path, 3, result))
-      expect mails.all(mail => mail.lines()[0] == "{level_news}{sentence}")
-      expect watcher.read_for(2s).size == 1 and village_table(path) == rows
-      expect anonymous().get(path).contains("super_over") == not sentence.is_empty()
-    }
-  })
-}
-
-test "a shortened match can have a super over" {
-  with_server(() => {
-    ann = new_organizer("ann")
-    path = cup_before_last_match(ann, lions_lost_by: 10)
-    body = scores(foxes_all_out(), innings("Owls", 90, "11"), overs: "11", super_over: "Owls")
-    expect enter(ann, path, 3, body).text_at("matches.2.result.super_over") == "Owls"
-    expect village_table(path) == [
-      "Lions 1-1-0 2 +0.500 qualified",
-      "Foxes 1-1-0 2 +0.323 eliminated",
-      "Owls 1-1-0 2 -0.968 eliminated",
-    ]
-  })
-}
-
-test "the verdicts follow a super over's winner, with a match still to play" {
-  with_server(() => {
-    ann = new_organizer("ann")
-    path = cup_before_last_match(ann, lions_lost_by: 10)
-    (foxes, lions) = (innings("Foxes", 140), innings("Lions", 140))
-    _ = mails_after(() => enter(ann, path, 2, scores(foxes, lions, super_over: "Lions")))
-    expect village_table(path) == [
-      "Lions 2-0-0 4 +0.750 qualified",
-      "Foxes 0-1-0 0 0.000 eliminated",
-      "Owls 0-1-0 0 -1.500 eliminated",
-    ]
-
-    mails = mails_after(() => enter(ann, path, 2, scores(foxes, lions, super_over: "Foxes")))
-    expect village_table(path).all(row => row.ends_with("in_contention"))
-    for at, team in ["Lions", "Owls", "Foxes"] {
-      expect mails[at].contains("{team} are still in contention.")
-    }
-  })
-}
-
-test "a super over needs a sound result, then level totals, and then one of the two sides" {
-  with_server(() => {
-    ann = new_organizer("ann")
-    path = cup_before_last_match(ann, lions_lost_by: 10)
-    expect_no_change(path, () => {
-      for (second, winner, code) in [
-        (innings("Foxes", 159), "Owls", "not_tied"),
-        (innings("Foxes", 161, "19"), "Foxes", "not_tied"),
-        (innings("Foxes", 159), "Lions", "not_tied"),
-        (innings("Foxes", 160), "Lions", "wrong_teams"),
-        (innings("Foxes", 160), "Badgers", "wrong_teams"),
-        (innings("Foxes", 160), "", "wrong_teams"),
-        (innings("Foxes", 160, "18"), "Foxes", "unfinished_innings"),
-        (innings("Foxes", 159, "18"), "Lions", "unfinished_innings"),
-        (innings("Lions", 159), "Owls", "wrong_teams"),
-      ] {
-        refused = enter(ann, path, 3, scores(innings("Owls", 160), second, super_over: winner))
-        expect answer(refused) == "400 {code}"
-      }
-
-      for body in [`{"no_result":true,"super_over":"Owls"}`, `{"super_over":"Owls"}`] {
-        expect enter(ann, path, 3, body).status() == 400
-      }
-    })
-
-    with_null = level_scores(super_over: "").replace(`""`, "null")
-    expect enter(ann, path, 3, with_null).status() == 200 and village_table(path) == after_tie
-  })
-}
-
-test "a super over that ends a break gives what the break's mail said that it would" {
-  with_server(() => {
-    ann = new_organizer("ann")
-    path = cup_before_last_match(ann, lions_lost_by: 10)
-    lions = mails_after(() => enter_innings(ann, path, 3, innings("Owls", 160)))[0]
-    expect lions.contains("You're 2nd and out if Foxes tie on 160 and there's no super over.")
-    expect lions.contains("You're 1st and through if Foxes tie on 160 and lose the super over.")
-    expect outcome_at(chase_of(path, 3), "teams.0.tie") == "2 eliminated"
-
-    _ = mails_after(() => enter(ann, path, 3, level_scores(super_over: "Owls")))
-    expect village_table(path) == after_owls_super_over
-  })
-}
-
-// The last release without super overs wrote these, once root had entered `level_scores` as match 3
-// of a `cup_before_last_match` whose Lions lost by 10. The journal's padding of zeros is cut off.
-const old_data = embed "../test/before_super_overs/"
-
-// It's a key to that data alone. A scene can't log in with a password that was hashed outside it.
-const old_key = "scorer_ba2a65dedefabcd72a62201b8c3e35b1"
-
-test "a tie that an earlier release saved keeps its points, and can be given a super over" {
-  paths = old_data.map(((name, _)) => "data/{name}")
-  with_server_on(List.filled_by(paths.size, at => (paths[at][..], old_data[at].1[..])), () => {
-    path = "/tournaments/06647cae1912a8476042707212ff0b32"
-    sam = as_user("sam").with_header("authorization", "Bearer {old_key}")
-    expect village_table(path) == after_tie and not anonymous().get(path).contains("super_over")
-    expect_no_change(path, () => expect answer(enter(sam, path, 3, level_scores())) == "saved")
-
-    by_owls = level_scores(super_over: "Owls")
-    _ = mails_after(() => enter(sam, path, 3, by_owls), to: ["ann", "bo", "cy"])
-    expect village_table(path) == after_owls_super_over
-    kill()
-    start([])
-    expect village_table(path) == after_owls_super_over
-  })
-}
-
-fn owls_chase(runs: Int = 91, overs: Str? = none, super_over: Str? = none) -> Text {
-  scores(foxes_all_out(), innings("Owls", runs, "7"), overs, super_over)
-}
-
-fn expect_overs_needed(refused: Reply) {
-  expect answer(refused) == "409 overs_needed" and refused.text_at("message").contains("11.0 overs")
-}
-
-test "a result needs `overs` after a shortened first innings" {
-  with_server(() => {
-    ann = new_organizer("ann")
-    path = wet_cup(ann)
-    expect_no_change(path, () => expect_overs_needed(enter(ann, path, 3, owls_chase())))
-    expect chase_of(path, 3).int_at("target") == 91
-
-    expect enter(ann, path, 3, owls_chase(overs: "11")).status() == 200
-    expect village_table(path) == [
-      "Lions 1-1-0 2 +0.500 qualified",
-      "Owls 1-1-0 2 +0.121 eliminated",
-      "Foxes 1-1-0 2 -0.814 eliminated",
-    ]
-  })
-}
-
-test "correcting a shortened result needs `overs`, which can make it full-length" {
-  with_server(() => {
-    ann = new_organizer("ann")
-    path = wet_cup(ann)
-    _ = mails_after(() => enter(ann, path, 3, owls_chase(overs: "11")))
-    kill()
-    start([])
-    expect_no_change(path, () => expect_overs_needed(enter(ann, path, 3, owls_chase(92))))
-    expect answer(enter_innings(ann, path, 3, foxes_all_out())) == "409 already_played"
-
-    _ = mails_after(() => enter(ann, path, 3, owls_chase(92, overs: "11")))
-    expect village_table(path)[1..]
-      == ["Owls 1-1-0 2 +0.158 eliminated", "Foxes 1-1-0 2 -0.851 eliminated"]
-
-    _ = mails_after(() => enter(ann, path, 3, owls_chase(overs: "20")))
-    expect village_table(path)[0] == "Owls 1-1-0 2 +1.935 qualified"
-    expect_no_change(path, () => expect answer(enter(ann, path, 3, owls_chase())) == "saved")
-  })
-}
-
-test "a first innings needs `overs` too, and they're asked for before teams and scores are checked" {
-  with_server(() => {
-    ann = new_organizer("ann")
-    path = wet_cup(ann)
-    for first in [foxes_all_out(91), innings("Foxes", 90, "11"), innings("Lions", 90)] {
-      expect_no_change(path, () => expect_overs_needed(enter_innings(ann, path, 3, first)))
-    }
-
-    for result in [
-      scores(innings("Foxes", 90, "11"), innings("Owls", 80, "11")),
-      win("Lions", "Owls"),
-      owls_chase(super_over: "Owls"),
-      owls_chase(overs: "").replace(`""`, "null"),
-    ] {
-      expect_no_change(path, () => expect_overs_needed(enter(ann, path, 3, result)))
-    }
-  })
-}
-
-test "no result needs no `overs`, and nor does a supposed chase or a withdrawn innings' match" {
-  with_server(() => {
-    ann = new_organizer("ann")
-    expect enter(ann, wet_cup(ann), 3, `{"no_result":true}`).status() == 200
-
-    path = wet_cup(ann)
-    supposed = chase_of(path, 3, "?first=Owls&runs=160")
-    expect supposed.status() == 200 and ann.delete("{path}/matches/3/innings").status() == 200
-    expect chase_of(path, 3, "?first=Owls&runs=160").body == supposed.body
-    expect enter(ann, path, 3, owls_chase()).text_at("matches.2.result.overs") == "20.0"
-  })
-}
-
-table Length     | overs: Str {
-  short          | "11.0"
-  one_ball_short | "19.5"
-  full           | "20.0"
-}
-
-type Entry = innings(Length?) | result(Length?) | no_result | withdraw_innings | withdraw_result
-type FirstTwo = Int where 0 <= it < 2
-type Entries = List<(FirstTwo, Entry)> where it.size <= 12
-
-// A match as its scorer has described it. It has a `length` while it has scores.
-data Described { has_result: Bool = false, length: Length? = none }
-
-// Returns the `answer` that the entry should get.
-fn Described.apply(edit self, entry: Entry) -> Text {
-  if @has_result and entry is :innings(_) | :withdraw_innings { return "409 already_played" }
-  match entry {
-    :innings(length) | :result(length) => {
-      if length is none and @length is some(:short | :one_ball_short) { return "409 overs_needed" }
-      self = Described { has_result: entry is :result(_), length: length else :full }
-    }
-    :no_result => self = Described { has_result: true }
-    :withdraw_innings => self = Described {}
-    :withdraw_result => if @has_result { self = Described {} }
-  }
-
-  "saved"
-}
-
-// These scores would fit a match of any of the lengths.
-fn send_entry(ann: TestClient, path: Str, at: FirstTwo, entry: Entry) -> Reply {
-  first = innings("Lions", 50, "8", all_out: true)
-  second = innings(["Owls", "Foxes"][at], 51, "6")
-  match entry {
-    :innings(length) => enter_innings(ann, path, at + 1, first, length?.overs)
-    :result(length) => enter(ann, path, at + 1, scores(first, second, length?.overs))
-    :no_result => enter(ann, path, at + 1, `{"no_result":true}`)
-    :withdraw_innings => ann.delete("{path}/matches/{at + 1}/innings")
-    :withdraw_result => ann.delete("{path}/matches/{at + 1}/result")
-  }
-}
-
-test "whatever is entered, each match keeps its length until its scorer gives another" (
-  entries: Entries,
-) {
-  set_time_limit(5m)
-  with_server(() => {
-    ann = new_organizer("ann")
-    path = create_cup(ann, village_cup)
-    var model = List.filled(2, Described {})
-    for (at, entry) in entries {
-      reply = send_entry(ann, path, at, entry)
-      expect answer(reply) == model[at].apply(entry)
-      if answer(reply) == "409 overs_needed" and model[at].length is some(length) {
-        expect reply.text_at("message").contains("{length.overs} overs")
-      }
-
-      shown = anonymous().get(path)
-      for position, described in model {
-        length = described.length else continue
-        field = if described.has_result { "result" } else { "innings" }
-        expect shown.text_at("matches.{position}.{field}.overs") == length.overs
-      }
-    }
   })
 }
 

@@ -106,6 +106,13 @@ pub fn level_scores(super_over: Str? = none) -> Text {
   scores(innings("Owls", 160), innings("Foxes", 160), super_over: super_over)
 }
 
+// Each side's overs in a match.
+pub table Length | overs: Str {
+  short          | "11.0"
+  one_ball_short | "19.5"
+  full           | "20.0"
+}
+
 pub fn foxes_all_out(runs: Int = 90) -> Text { innings("Foxes", runs, "9.3", all_out: true) }
 
 pub fn enter(scorer: TestClient, path: Str, number: Int, body: Str) -> Reply {
