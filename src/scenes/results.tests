@@ -3,7 +3,7 @@ import tasks
 import server/scenarios { anonymous }
 import ../main { with_server }
 import ./steps {
-  answer, create_cup, enter, expect_no_change, first_results, innings, new_organizer, scores,
+  answer, create_cup, enter, expect_no_change, innings, new_organizer, scores, send_result,
   village_cup, win,
 }
 
@@ -35,7 +35,7 @@ test "results that are entered at the same time are all kept" {
     ann = new_organizer("ann")
     path = create_cup(ann)
     statuses = simulate(only: [], () => tasks.map_index(3, i => {
-      enter(ann, path, i + 1, win(first_results[i].0, first_results[i].1)).status()
+      send_result(ann, path, i + 1, :home).status()
     }))
 
     expect statuses == [200, 200, 200]

@@ -52,14 +52,17 @@ pub fn tournament_of(
 
 pub const four_teams: List<Text> = ["Lions", "Owls", "Foxes", "Bears"]
 
-pub const cup = tournament_of(four_teams, qualifiers: 2, matches: [
+// The home and the away side of each match.
+pub const cup_matches: List<(Text, Text)> = [
   ("Lions", "Owls"),
   ("Foxes", "Bears"),
   ("Lions", "Foxes"),
   ("Owls", "Bears"),
   ("Lions", "Bears"),
   ("Owls", "Foxes"),
-])
+]
+
+pub const cup = tournament_of(four_teams, qualifiers: 2, matches: cup_matches)
 
 pub const village_cup = tournament_of(
   ["Lions", "Owls", "Foxes"],
@@ -129,17 +132,24 @@ pub fn enter_innings(
   scorer.put("{path}/matches/{number}/innings", scores(first, overs: overs))
 }
 
-// Tournaments that are under way.
+pub type Winner = home | away | neither
 
-pub const first_results: List<(Text, Text)> = [
-  ("Lions", "Owls"),
-  ("Foxes", "Bears"),
-  ("Lions", "Foxes"),
-]
+// Enters a win by ten runs or a washout in a match of `cup`. With none, it withdraws the result.
+pub fn send_result(scorer: TestClient, path: Str, number: Int, winner: Winner?) -> Reply {
+  (home, away) = cup_matches[number - 1]
+  decided = winner else return scorer.delete("{path}/matches/{number}/result")
+  match decided {
+    :home => enter(scorer, path, number, win(home, away))
+    :away => enter(scorer, path, number, win(away, home))
+    :neither => enter(scorer, path, number, `{"no_result":true}`)
+  }
+}
+
+// Tournaments that are under way.
 
 // After these the Lions have won all three, the Owls and the Foxes have won one, and play last.
 pub fn enter_five_results(scorer: TestClient, path: Str) {
-  for at, (winner, loser) in first_results + [("Owls", "Bears"), ("Lions", "Bears")] {
+  for at, (winner, loser) in cup_matches[..5] {
     expect enter(scorer, path, at + 1, win(winner, loser)).status() == 200
   }
 }
