@@ -1,8 +1,7 @@
 // The steps that scenes on more than one subject take.
 import json { Json }
 import server/scenarios {
-  Behavior, Checkpoint, Reply, TestClient, anonymous, as_user, checkpoint, consistently,
-  last_as_reply, set_peer_behavior, wait,
+  Checkpoint, Reply, TestClient, anonymous, as_user, checkpoint, consistently, last_as_reply, wait,
 }
 
 // Callers.
@@ -244,15 +243,4 @@ pub fn mails_after(change: fn() -> Reply, to: [Text] = ["lions", "owls", "foxes"
 pub fn mail_shown(organizer: TestClient, path: Str) -> Text {
   shown = organizer.get("{path}/captains")
   List.filled_by(shown.int_at("teams.size"), at => shown.text_at("teams.{at}.mail")).join(" ")
-}
-
-pub fn put_address(organizer: TestClient, path: Str, team: Str, address: Str) {
-  body = json.object().put("name", team).put("captain", address).finish()
-  expect organizer.put("{path}/captains", body).status() == 204
-}
-
-pub const bad_address = "owls@exmaple.com"
-
-pub fn refuse_bad_address() {
-  set_peer_behavior("smtp", Behavior { response: :status(550), path: bad_address }, optional: true)
 }
