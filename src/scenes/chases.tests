@@ -4,7 +4,7 @@ import ../main { with_server }
 import ./steps {
   Length, Winner, answer, chase_of, create_cup, cup_before_last_match, enter, enter_innings,
   expect_no_change, innings, mails_after, new_organizer, outcome_at, scores, send_result, statuses,
-  wet_cup,
+  village_cup, wet_cup,
 }
 
 with scenarios
@@ -153,6 +153,33 @@ test "with two matches at their break, each chase takes the other as still to be
     expect_chase_of_owls_160(path)
     later = anonymous().get("{path}/table")
     expect not later.contains("Match 2") and later.contains("Match 3: Owls 160")
+  })
+}
+
+test "a mail gives the chases in the schedule's order, whichever was entered first" {
+  with_server(() => {
+    ann = new_organizer("ann")
+    path = create_cup(ann, village_cup)
+    _ = mails_after(() => enter_innings(ann, path, 3, innings("Owls", 160)))
+    for mail in mails_after(() => enter_innings(ann, path, 2, innings("Foxes", 150))) {
+      expect mail.lines().filter(line => line.ends_with(" to win.")) == [
+        "Match 2: Foxes 150 (20.0 overs). Lions need 151 to win.",
+        "Match 3: Owls 160 (20.0 overs). Foxes need 161 to win.",
+      ]
+    }
+  })
+}
+
+test "a blank field in a chase's query counts as left out" {
+  with_server(() => {
+    ann = new_organizer("ann")
+    path = create_cup(ann, village_cup)
+    _ = enter_innings(ann, path, 3, innings("Owls", 160))
+    _ = enter_innings(ann, path, 2, innings("Foxes", 150))
+
+    blank = chase_of(path, 3, "?first=&runs=&overs=")
+    expect blank.status() == 200 and blank.body == chase_of(path, 3).body
+    expect answer(chase_of(path, 1, "?first=&runs=")) == "409 no_innings"
   })
 }
 

@@ -7,8 +7,8 @@ import server/scenarios {
 }
 import ../main { with_server }
 import ./steps {
-  captains, create_cup, enter, enter_first_result, enter_innings, innings, last_mail, mail_shown,
-  new_organizer, village_cup, win,
+  captains, create_cup, enter, enter_first_result, enter_innings, expect_no_change, innings,
+  last_mail, mail_shown, mails_after, new_organizer, village_cup, win,
 }
 
 with scenarios
@@ -76,6 +76,24 @@ test "an innings counts as a change of result for `mail`, and for putting an add
     expect since.outgoing_calls("MAIL").size == 1
     expect last_mail(since, "owls")
       .contains("You're 1st and still in contention if Foxes make 0 to 159.")
+  })
+}
+
+test "an address in another case is a new one, but a team's name in another case is the same" {
+  with_server(() => {
+    ann = new_organizer("ann")
+    path = create_cup(ann, village_cup)
+    _ = mails_after(() => enter_innings(ann, path, 3, innings("Owls", 160)))
+    _ = mails_after(() => enter_innings(ann, path, 2, innings("Foxes", 150)))
+    expect ann.get("{path}/captains").json_at("teams.1")
+      == `{"name":"Owls","captain":"owls@example.com","mail":"sent"}`
+    expect_no_change(path, () => put_address(ann, path, "owls", "owls@example.com"))
+
+    since = checkpoint()
+    put_address(ann, path, "owls", "Owls@example.com")
+    wait(1m)
+    expect since.outgoing_calls("MAIL").size == 1
+    expect since.outgoing_calls("MAIL Owls@example.com").size == 1
   })
 }
 

@@ -8,8 +8,9 @@ import ../main { with_server }
 import ../samples { Sample, named, new_league }
 import ../state { Tournament }
 import ./steps {
-  Winner, captains, create_cup, cup_before_last_match, enter, enter_five_results, four_teams,
-  innings, last_mail, mail_counts, new_organizer, scores, send_result, statuses, tournament_of, win,
+  Winner, captains, create_cup, cup_before_last_match, enter, enter_first_result,
+  enter_five_results, four_teams, innings, last_mail, mail_counts, new_organizer, scores,
+  send_result, statuses, tournament_of, village_cup, win,
 }
 
 with scenarios
@@ -88,6 +89,31 @@ test "a team that could pass a rival with a lower rate, with some help, is told 
   })
 }
 
+test "the path with the lowest bar comes after the others with no tie, and before one with a tie" {
+  with_server(() => {
+    ann = new_organizer("ann")
+    path = create_cup(ann, tournament_of(four_teams + ["Hawks"], qualifiers: 3))
+    for at, (winner, loser, by_runs) in [
+      ("Hawks", "Owls", 20),
+      ("Bears", "Foxes", 80),
+      ("Lions", "Foxes", 30),
+      ("Hawks", "Bears", 60),
+      ("Owls", "Bears", 40),
+      ("Lions", "Hawks", 60),
+      ("Foxes", "Hawks", 40),
+    ] {
+      expect enter(ann, path, at + 1, win(winner, loser, by_runs)).status() == 200
+    }
+
+    expect paths_of(path, "Bears").map(asked_by) == [
+      "9 beat Lions, above Hawks, above Foxes",
+      "9 beat Lions, 8 Lions win, above Hawks",
+      "9 beat Lions, 8 Lions win, 10 Foxes win, above Foxes",
+      "9 beat Lions, 8 Lions win, 10 neither win",
+    ]
+  })
+}
+
 test "a captain is told when a washout is enough" {
   with_server(() => {
     since = checkpoint()
@@ -113,6 +139,24 @@ test "the path by one point comes between those by winning and after a defeat" {
     expect asked_by(by_win) == "4 beat Foxes" and asked_by(by_point) == "4 neither win"
     expect after_defeat.wins.is_empty() and after_defeat.other_results.all(it => it.match != 4)
     expect paths_of(path, "Foxes").map(asked_by) == ["4 beat Lions, 5 beat Bears"]
+  })
+}
+
+test "a shortened match doesn't count toward the totals that margins are for" {
+  with_server(() => {
+    ann = new_organizer("ann")
+    path = create_cup(ann, village_cup)
+    enter_first_result(ann, path)
+    shortened = scores(innings("Foxes", 90, "11"), innings("Lions", 80, "11"), overs: "11")
+    expect enter(ann, path, 2, shortened).status() == 200
+
+    [only] = paths_of(path, "Owls") else panic("there's one path")
+    expect only.are_margins_final
+      and only.margins == [
+        advice.MarginView { first_innings: 120, runs: 56, balls_to_spare: 44 },
+        advice.MarginView { first_innings: 160, runs: 56, balls_to_spare: 39 },
+        advice.MarginView { first_innings: 200, runs: 56, balls_to_spare: 35 },
+      ]
   })
 }
 

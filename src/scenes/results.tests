@@ -102,6 +102,18 @@ test "an innings has at most 6 runs for each ball that it faced, plus 36" {
   })
 }
 
+test "over 9,999 runs is refused as a bad field" {
+  with_server(() => {
+    ann = new_organizer("ann")
+    path = create_cup(ann, village_cup)
+    owls = innings("Owls", 50)
+    expect answer(enter(ann, path, 1, scores(innings("Lions", 9_999), owls))) == "400 too_many_runs"
+
+    refused = enter(ann, path, 1, scores(innings("Lions", 10_000), owls))
+    expect answer(refused) == "400 bad_request" and refused.text_at("field") == "first.runs"
+  })
+}
+
 test "a chase that goes on long after the match was won is refused" {
   with_server(() => {
     ann = new_organizer("ann")

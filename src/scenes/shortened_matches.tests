@@ -21,6 +21,26 @@ test "in a shortened match, a side that's bowled out is charged the shorter quot
   })
 }
 
+test "a match with too many overs is refused before its innings are, and in other words" {
+  (overs, lions, message) = each(
+    (
+      "21",
+      innings("Lions", 0, "0", all_out: true),
+      "A match can't have more overs than the tournament's.",
+    ),
+    ("12", innings("Lions", 100, "13"), "An innings can't be longer than the match's overs."),
+  )
+
+  with_server(() => {
+    ann = new_organizer("ann")
+    path = create_cup(ann, village_cup)
+    result = scores(lions, innings("Owls", 50, "10", all_out: true), overs)
+    for refused in [enter_innings(ann, path, 1, lions, overs), enter(ann, path, 1, result)] {
+      expect answer(refused) == "400 over_quota" and refused.text_at("message") == message
+    }
+  })
+}
+
 fn owls_chase(runs: Int = 91, overs: Str? = none, super_over: Str? = none) -> Text {
   scores(foxes_all_out(), innings("Owls", runs, "7"), overs, super_over)
 }

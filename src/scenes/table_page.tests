@@ -1,9 +1,41 @@
 // The spectators' page, and the events that tell it to change.
 import server/scenarios { anonymous }
 import ../main { with_server }
-import ./steps { create_cup, cup, enter, enter_innings, innings, new_organizer, village_cup, win }
+import ./steps {
+  create_cup, cup, enter, enter_innings, four_teams, innings, new_organizer, scores, tournament_of,
+  village_cup, win,
+}
 
 with scenarios
+
+// Returns each team's row on the page, as its class and then its cells, as in "top: 1 Owls 1 …".
+fn page_rows(path: Str) -> List<Text> {
+  rows = anonymous().get("{path}/table").body.split_text(`<tr class="`).list()
+  rows[1..].map(row => {
+    cells = row.split('>').map(piece => piece.cut('<').0.trim())[1..]
+    "{row.cut('"').0}: {cells.filter(cell => not cell.is_empty()).join(" ")}"
+  })
+}
+
+test "teams whose rates look level are in the order of their exact rates, in the table and the page" {
+  with_server(() => {
+    ann = new_organizer("ann")
+    path = create_cup(ann, tournament_of(four_teams, qualifiers: 2))
+    _ = enter(ann, path, 1, scores(innings("Bears", 160), innings("Lions", 161, "19.5")))
+    shown = enter(ann, path, 2, scores(innings("Foxes", 161), innings("Owls", 162, "19.5")))
+    rates = List.filled_by(4, at => {
+      "{shown.text_at("table.{at}.team")} {shown.text_at("table.{at}.net_run_rate")}"
+    })
+
+    expect rates == ["Owls +0.118", "Lions +0.118", "Bears -0.118", "Foxes -0.118"]
+    expect page_rows(path) == [
+      "top: 1 Owls 1 1 0 0 0 2 +0.118",
+      "top: 2 Lions 1 1 0 0 0 2 +0.118",
+      ": 3 Bears 1 0 1 0 0 0 -0.118",
+      ": 4 Foxes 1 0 1 0 0 0 -0.118",
+    ]
+  })
+}
 
 test "spectators hear of each change to their own table" {
   with_server(() => {

@@ -46,6 +46,26 @@ test "a tournament that makes no sense is refused" {
   })
 }
 
+test "a tournament that's past a limit is refused, and the reply names the field" {
+  with_server(() => {
+    ann = new_organizer("ann")
+    pair = tournament_of(["Lions", "Owls"], qualifiers: 1)
+    for (body, field) in [
+      (tournament_of(["Lions"], qualifiers: 1), "teams"),
+      (tournament_of(List.filled_by(17, team => "Team{team}"), qualifiers: 1), "teams"),
+      (pair.replace(`"overs":20`, `"overs":101`), "overs"),
+      (pair.replace(`"overs":20`, `"overs":20,"meetings":3`), "meetings"),
+      (pair.replace("Lions", "x".repeat(81)), "teams[0].name"),
+    ] {
+      refused = ann.post("/tournaments", body)
+      expect refused.status() == 400 and refused.text_at("field") == field
+    }
+
+    at_limits = pair.replace(`"overs":20`, `"overs":100`).replace("Lions", "x".repeat(80))
+    expect ann.post("/tournaments", at_limits).status() == 201
+  })
+}
+
 test "a tournament with no schedule is given one" {
   with_server(() => {
     body = tournament_of(four_teams, 1).replace(`"overs":20`, `"overs":50,"meetings":2`)
