@@ -1,5 +1,6 @@
 import ./samples {
-  Sample, Scores, WholeOvers, beat, named, new_league, sample_league, scored_league,
+  Places, Sample, Scores, WholeOvers, beat, lions_20_runs_up, lions_48_runs_down, named, new_league,
+  sample_league, scored_league,
 }
 
 test "a win is enough, and so is help from another match" {
@@ -15,21 +16,17 @@ test "a win is enough, and so is help from another match" {
 }
 
 test "a margin is final only if the rates can't move again" {
-  var league = new_league(3, 1)
-  beat(edit league, 0, 1, by_runs: 30)
-  beat(edit league, 2, 0, by_runs: 10)
-  [last_match] = for_team(named(league), 1).paths else panic("there's one path")
+  [last_match] = for_team(named(lions_20_runs_up()), 1).paths else panic("there's one path")
   expect last_match.are_margins_final
   expect last_match.margins[1] == MarginView { first_innings: 160, runs: 51, balls_to_spare: 35 }
 
-  league = new_league(3, 1)
+  var league = new_league(3, 1)
   beat(edit league, 0, 1, by_runs: 30)
   [both_matches] = for_team(named(league), 1).paths else panic("there's one path")
   expect both_matches.other_results.map(it => it.winner) == [some("Foxes")]
   expect not both_matches.margins.is_empty() and not both_matches.are_margins_final
 }
 
-type Places = Int where 1 <= it <= 4
 type Left = Int where 1 <= it <= 6
 
 // A path that could never come true would meet the claims.
@@ -117,13 +114,7 @@ test "a team that has finished is asked to pass its nearest rival, and not the f
 }
 
 test "a team that only a tie or a washout can save is told so" {
-  // The Lions have finished 48 runs down. Whoever wins the last match draws level, well above that.
-  var league = new_league(4, 1)
-  for (winner, loser, by_runs) in [(0, 1, 1), (0, 2, 1), (3, 0, 50), (1, 3, 60), (2, 3, 60)] {
-    beat(edit league, winner, loser, by_runs)
-  }
-
-  expect for_team(named(league), 0).paths.any(shown => {
+  expect for_team(named(lions_48_runs_down()), 0).paths.any(shown => {
     shown.finish_above.is_empty() and shown.other_results.map(it => it.winner) == [none]
   })
 }

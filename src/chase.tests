@@ -1,14 +1,6 @@
-import ./league { League, Outcome }
-import ./samples { Sample, innings, named, new_league, played, sample_league }
-import ./views
-
-// What the table and the scenarios show of a team once this result is entered.
-fn shown_after(league: League, at: Int, ending: Outcome, team: Team) -> Place {
-  var cup = named(league)
-  cup.league.matches[at].outcome = ending
-  row = views.points_table(cup).first_where(it => it.team == cup.teams[team])
-    else panic("it has no row")
-  Place { position: row.position, status: advice.for_team(cup, team).status }
+import ./league { League }
+import ./samples {
+  Places, Sample, SampleTeam, innings, named, new_league, played, sample_league, shown_after,
 }
 
 // Returns each number that the bands cover, with its outcome. Neighbours have to differ.
@@ -62,9 +54,7 @@ fn expect_every_ending(league: League, at: Int, entered: Break, team: Team) {
   }
 }
 
-type Places = Int where 1 <= it <= 4
 type Left = Int where 1 <= it <= 3
-type Side = Int where 0 <= it < 5
 type ShortQuota = Int where 1 <= it <= 18
 type Percent = Int where 0 <= it <= 100
 
@@ -72,7 +62,7 @@ test "a team's bands are those of entering every ending of a short match" (
   results: [Sample; 10],
   places: Places,
   left: Left,
-  team: Side,
+  team: SampleTeam,
   is_home_first: Bool,
   balls: ShortQuota,
   faced: ShortQuota,

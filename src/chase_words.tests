@@ -1,6 +1,9 @@
 import ./league { League, Outcome, Team }
 import ./overs { Overs }
-import ./samples { Sample, beat, innings, named, new_league, play, sample_league }
+import ./samples {
+  Places, Sample, SampleTeam, beat, innings, lions_20_runs_up, named, new_league, play,
+  sample_league, shown_after,
+}
 
 fn words_for(league: League, at: Int, entered: Break, team: Team) -> Text {
   cup = named(league)
@@ -37,9 +40,7 @@ test "a captain is told each band, and what it assumes" {
 }
 
 test "a captain isn't told that a tie puts them through, if a super over could put them out" {
-  var league = new_league(3, 1)
-  beat(edit league, 0, 1, by_runs: 30)
-  beat(edit league, 2, 0, by_runs: 10)
+  league = lions_20_runs_up()
   expect words_for(league, 0, batting_first(league, 2, 160), 2).lines()[3..6] == [
     "- You're 1st and through if Owls tie on 160 and there's no super over.",
     "- You're 2nd and out if Owls tie on 160 and win the super over.",
@@ -117,16 +118,14 @@ fn endings_in(condition: Str, entered: Break) -> List<Outcome> {
   }))
 }
 
-type Places = Int where 1 <= it <= 4
 type Left = Int where 1 <= it <= 3
-type Side = Int where 0 <= it < 5
 type Total = Int where 0 <= it <= 108
 
 test "each line is what the table and the scenarios show after any ending that it's about" (
   results: [Sample; 10],
   places: Places,
   left: Left,
-  team: Side,
+  team: SampleTeam,
   is_home_first: Bool,
   runs: Total,
 ) {
@@ -135,11 +134,10 @@ test "each line is what the table and the scenarios show after any ending that i
   for line in words_for(league, 9, entered, team).lines() {
     (told, condition) = (line.strip_prefix("- You're ") else continue).cut_text(" if ")
     for ending in endings_in(condition else panic("it has no condition"), entered) {
-      cup = named(league.with_result(9, ending))
-      row = views.points_table(cup).find_where(it => it.team == cup.teams[team])
-        else panic("it has no row")
-      status = ["through", "still in contention", "out"][Int(advice.for_team(cup, team).status)]
-      expect told == "{["1st", "2nd", "3rd", "4th", "5th"][row]} and {status}"
+      shown = shown_after(league, 9, ending, team)
+      position = ["1st", "2nd", "3rd", "4th", "5th"][shown.position - 1]
+      status = ["through", "still in contention", "out"][Int(shown.status)]
+      expect told == "{position} and {status}"
     }
   }
 }

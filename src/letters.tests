@@ -3,7 +3,8 @@ import ./chase
 import ./league { League, Team }
 import ./overs { Overs }
 import ./samples {
-  Sample, beat, endings, innings, is_in_top, named, new_league, play, played, sample_league,
+  Places, Sample, beat, endings, innings, is_in_top, lions_48_runs_down, named, new_league, play,
+  played, sample_league,
 }
 
 test "a captain is told the result, the margins and the table" {
@@ -91,12 +92,7 @@ test "a final margin says that it's for a full-length match, since it can fall s
 }
 
 test "a path that needs a tie rules out a super over, since either side's would spoil it" {
-  // The Lions have finished 48 runs down. Whoever wins the last match draws level, well above that.
-  var league = new_league(4, 1)
-  for (winner, loser, by_runs) in [(0, 1, 1), (0, 2, 1), (3, 0, 50), (1, 3, 60), (2, 3, 60)] {
-    beat(edit league, winner, loser, by_runs)
-  }
-
+  league = lions_48_runs_down()
   expect body(named(league), none, advice.for_team(named(league), 0))
     .contains("tie with no super over, or have no result in match")
   expect endings(league, [:tie, :home_super_over, :away_super_over]).map(it => is_in_top(it, 0))
@@ -122,7 +118,6 @@ fn has_happened(line: Str, final: League, team: Team) -> Bool {
   }
 }
 
-type Places = Int where 1 <= it <= 4
 type Left = Int where 1 <= it <= 4
 
 test "a team goes through whenever all that a path in its mail says has happened" (

@@ -1,11 +1,10 @@
 import ./samples {
-  Sample, Scores, WholeOvers, beat, innings, new_league, play, sample_league, scored_league,
+  Sample, SampleTeam, Scores, WholeOvers, innings, lions_20_runs_up, new_league, play,
+  sample_league, scored_league,
 }
 
 test "a team that lost by 30 has to make that up" {
-  var league = new_league(3, 1)
-  beat(edit league, 0, 1, by_runs: 30)
-  beat(edit league, 2, 0, by_runs: 10)
+  league = lions_20_runs_up()
 
   // Team 0 has finished 20 runs up, so team 1 needs 51. Team 2 only has to lose by 21.
   expect needed(league, 1, 2, [0, 2], 160).runs == 51
@@ -20,7 +19,6 @@ test "a team that lost by 30 has to make that up" {
 expect likely_totals(new_league(3, 1)) == [110, 140, 180]
 
 type Total = Int where 1 <= it <= 300
-type Rival = Int where 0 <= it < 5
 
 // This enters each possible win in the last match as a real result, and looks at the rates.
 fn expect_least_margin(league: League, picked: [Team], total: Int) {
@@ -48,7 +46,7 @@ fn expect_least_margin(league: League, picked: [Team], total: Int) {
 
 test "the stated margin and every greater one are enough, and no smaller one is" (
   results: [Sample; 10],
-  picked: [Rival; 2],
+  picked: [SampleTeam; 2],
   total: Total,
 ) {
   expect_least_margin(sample_league(results, 2, 1), picked.map(rival => Int(rival)), total)
@@ -57,7 +55,7 @@ test "the stated margin and every greater one are enough, and no smaller one is"
 test "a margin is the least at any number of overs, and after shortened matches" (
   overs: WholeOvers,
   scores: [Scores; 6],
-  picked: [Rival; 2],
+  picked: [SampleTeam; 2],
   total: Total,
 ) {
   expect_least_margin(scored_league(overs, scores, 2, 1), picked.map(rival => Int(rival)), total)

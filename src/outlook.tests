@@ -1,7 +1,6 @@
 import random
-import ./samples { Sample, beat, endings, is_in_top, new_league, sample_league }
+import ./samples { Places, Sample, endings, is_in_top, lions_20_runs_up, new_league, sample_league }
 
-type Places = Int where 1 <= it <= 4
 type Left = Int where 0 <= it <= 4
 
 fn has_come_true(plan: Plan, final: League, team: Team) -> Bool {
@@ -201,9 +200,7 @@ test "through a whole season, a verdict is never taken back" {
 }
 
 test "a team that can only draw level has to pass its rivals on net run rate" {
-  var league = new_league(3, 1)
-  beat(edit league, 0, 1, by_runs: 30)
-  beat(edit league, 2, 0, by_runs: 10)
+  var league = lions_20_runs_up()
   expect of_team(league, 1) is :in_contention([plan]) and Set.of(plan.outrated) == Set.of([0, 2])
 
   // With two places, it only has to pass the easier one.

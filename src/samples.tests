@@ -1,9 +1,12 @@
 // Leagues and results for other tests. A match is of twenty overs, unless it's given a quota.
+import ./advice
 import ./fixtures
+import ./forecast { Place }
 import ./league { League, Outcome, Played, Side, Team }
 import ./overs { Balls, Overs }
 import ./scorecard { Innings, Runs, Scorecard }
 import ./state { Name, Tournament }
+import ./views
 
 pub const twenty_overs = Overs { balls: 120 }
 
@@ -42,6 +45,25 @@ pub fn beat(edit league: League, winner: Team, loser: Team, by_runs: Int = 10) {
   play(edit league, winner, innings(160), loser, innings(160 - by_runs))
 }
 
+// The Lions have beaten the Owls by 30 runs and lost to the Foxes by 10. Match 1, Owls v Foxes, is
+// left.
+pub fn lions_20_runs_up() -> League {
+  var league = new_league(3, 1)
+  beat(edit league, 0, 1, by_runs: 30)
+  beat(edit league, 2, 0, by_runs: 10)
+  league
+}
+
+// The Lions have finished 48 runs down. Whoever wins the last match draws level, well above that.
+pub fn lions_48_runs_down() -> League {
+  var league = new_league(4, 1)
+  for (winner, loser, by_runs) in [(0, 1, 1), (0, 2, 1), (3, 0, 50), (1, 3, 60), (2, 3, 60)] {
+    beat(edit league, winner, loser, by_runs)
+  }
+
+  league
+}
+
 // A few scores, of which some are the same, so that net run rates are sometimes level.
 pub type Sample =
   | no_result
@@ -67,6 +89,10 @@ pub fn Sample.outcome(self) -> Outcome {
     :away_super_over => played(true, innings(150), innings(150), super_over: :second)
   }
 }
+
+// One of a `sample_league`'s teams, and how many of them go through.
+pub type SampleTeam = Int where 0 <= it < 5
+pub type Places = Int where 1 <= it <= 4
 
 // Five teams, with these results for their ten matches, of which the last `left` are taken back.
 pub fn sample_league(results: [Sample; 10], places: Size, left: Size) -> League {
@@ -128,4 +154,14 @@ const names: List<Name> = ["Lions", "Owls", "Foxes", "Bears", "Moles"]
 
 pub fn named(league: League) -> Tournament {
   Tournament { organizer: "ann", name: "Cup", teams: copy names[..league.team_count], league }
+}
+
+// Returns what the table and the scenarios show of a team, once the match at this position has that
+// result.
+pub fn shown_after(league: League, at: Int, ending: Outcome, team: Team) -> Place {
+  var cup = named(league)
+  cup.league.matches[at].outcome = ending
+  row = views.points_table(cup).first_where(it => it.team == cup.teams[team])
+    else panic("it has no row")
+  Place { position: row.position, status: advice.for_team(cup, team).status }
 }

@@ -1,10 +1,7 @@
-fn innings(runs: Runs, balls: Balls, is_all_out: Bool = false) -> Innings {
-  Innings { runs, faced: Overs { balls }, is_all_out }
-}
+import ./samples { innings, twenty_overs }
 
 fn fault_of(first: Innings, second: Innings) -> Fault? {
-  full = Overs { balls: 120 }
-  Scorecard { quota: full, first, second }.fault(full)
+  Scorecard { quota: twenty_overs, first, second }.fault(twenty_overs)
 }
 
 test "a chase, a defence and a tie are accepted" {

@@ -1,6 +1,5 @@
-import ./samples { Sample, beat, endings, is_in_top, new_league, sample_league }
+import ./samples { Places, Sample, beat, endings, is_in_top, new_league, sample_league }
 
-type Places = Int where 1 <= it <= 4
 type Left = Int where 0 <= it <= 4
 
 fn is_through(league: League, team: Team) -> Bool { is_enough(league, team, empty_plan(league)) }
