@@ -9,9 +9,9 @@ import ./views
 const assumed = "if it isn't shortened any further and no other result comes first"
 
 // `at` is the position of a match at its break.
-pub data Chase { at: Int, entered: Break, prospects: Prospects }
+pub data ChaseSection { at: Int, entered: Break, prospects: Prospects }
 
-pub fn Chase.in_words(self, tournament: Tournament) -> Text {
+pub fn ChaseSection.in_words(self, tournament: Tournament) -> Text {
   side = tournament.teams[@entered.chaser(tournament.league.matches[@at])]
   heading = views.break_line(tournament, @at, @entered)
 

@@ -7,7 +7,7 @@ import ./samples {
 
 fn words_for(league: League, at: Int, entered: Break, team: Team) -> Text {
   cup = named(league)
-  Chase { at, entered, prospects: chase.for_team(cup, at, entered, team) }.in_words(cup)
+  ChaseSection { at, entered, prospects: chase.for_team(cup, at, entered, team) }.in_words(cup)
 }
 
 // Only match 1, Owls v Foxes, is left.

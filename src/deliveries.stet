@@ -10,7 +10,7 @@ pub MailStatus is Json { unqueued as "none" }
 pub data Delivery { queued: Int = 0, waiting: Int = 0, is_sent: Bool = false }
 
 // How the tries at one mail ended. `accepted` holds what `queued` was when the mail was written.
-pub type Ending = accepted(Int) | given_up
+pub type MailReport = accepted(Int) | given_up
 
 pub fn Delivery.status(self) -> MailStatus {
   if @is_sent { return :sent }
@@ -26,11 +26,11 @@ pub fn Delivery.add_mail(edit self) {
   @is_sent = false
 }
 
-// A mail that an earlier release queued was never added, so for that `was_added` is false.
-pub fn Delivery.end_mail(edit self, ending: Ending, was_added: Bool) {
+// A mail that an earlier release queued isn't counted in `queued` or `waiting`.
+pub fn Delivery.end_mail(edit self, report: MailReport, is_counted: Bool) {
   claim @queued == old @queued
-  claim (@status() is :sent) == ((old self).status() is :sent or ending == :accepted(@queued))
+  claim (@status() is :sent) == ((old self).status() is :sent or report == :accepted(@queued))
 
-  if was_added { @waiting -= 1 }
-  if ending == :accepted(@queued) { @is_sent = true }
+  if is_counted { @waiting -= 1 }
+  if report == :accepted(@queued) { @is_sent = true }
 }

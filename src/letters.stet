@@ -1,6 +1,6 @@
 // The words of the mail that a captain gets.
 import ./advice { Advice, MarginView, OtherResult, Path, Status }
-import ./chase_words { Chase }
+import ./chase_words { ChaseSection }
 import ./state { Tournament }
 import ./views
 
@@ -15,7 +15,7 @@ pub fn body(
   at: Int?,
   advice: Advice,
   is_for_break: Bool = false,
-  chases: [Chase] = [],
+  chases: [ChaseSection] = [],
 ) -> Text {
   matches = tournament.league.matches
   played = matches.count(fixture => fixture.outcome is not none)

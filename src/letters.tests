@@ -42,7 +42,7 @@ test "a chase comes after the verdict, and before the paths" {
   var cup = named(new_league(3, 1))
   entered = breaks.Break { is_home_first: true, quota: cup.league.quota, first: innings(160) }
   cup.breaks[0] = entered
-  chases = [Chase { at: 0, entered, prospects: chase.for_team(cup, 0, entered, 1) }]
+  chases = [ChaseSection { at: 0, entered, prospects: chase.for_team(cup, 0, entered, 1) }]
   parts = body(cup, none, advice.for_team(cup, 1), chases: chases).split_text("\n\n").list()
   expect parts[0].starts_with("After 0 of 3") and parts[2].starts_with("Path 1.")
   expect parts[1] == chases[0].in_words(cup)

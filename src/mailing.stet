@@ -9,9 +9,9 @@ import server/jobs
 import server/mail
 import server/saved_state { Tx }
 import ./advice { Advice }
-import ./chase_words { Chase }
+import ./chase_words { ChaseSection }
 import ./current
-import ./deliveries { Ending }
+import ./deliveries { MailReport }
 import ./league { Team }
 import ./letters
 import ./state { Email, State, Tournament, database }
@@ -95,23 +95,23 @@ pub fn Mailer.send_queued(self) {
 }
 
 // The queue wouldn't say that it had given up on a mail, so a final failure is returned instead.
-fn Mailer.try_to_send(self, job: jobs.Job<Notice>) -> Ending {
-  ending = @send(job.value) catch e {
+fn Mailer.try_to_send(self, job: jobs.Job<Notice>) -> MailReport {
+  report = @send(job.value) catch e {
     if not job.is_last_try { fail e }
     give_up(job.value, e)
   }
 
-  ending else fail jobs.again_in(1s)
+  report else fail jobs.again_in(1s)
 }
 
-fn give_up(notice: Notice, reason: error.Error) -> Ending {
+fn give_up(notice: Notice, reason: error.Error) -> MailReport {
   Log.line("gave up on a mail to team {notice.team + 1} of tournament {notice.id}: {reason}")
   :given_up
 }
 
-fn record(edit state: State, edit _tx: Tx, notice: Notice, ending: Ending) {
+fn record(edit state: State, edit _tx: Tx, notice: Notice, report: MailReport) {
   if not state.tournaments.has(notice.id) { return }
-  state.edit_delivery(notice.id, notice.team, it => it.end_mail(ending, notice.is_counted))
+  state.edit_delivery(notice.id, notice.team, it => it.end_mail(report, notice.is_counted))
 }
 
 // What a mail is written from, all read at one moment.
@@ -128,11 +128,11 @@ fn look_up(notice: Notice) -> Facts? {
 }
 
 // A search that panics or runs too long is a plain failure, so that the last try is still recorded.
-fn work_out(notice: Notice, tournament: Tournament) -> (Advice, List<Chase>) {
+fn work_out(notice: Notice, tournament: Tournament) -> (Advice, List<ChaseSection>) {
   limits = tasks.Limits { cpu: :total(current.cpu_limit) }
   tasks.isolated(limits, () => {
     advice = current.advice_for(notice.id, tournament, notice.team)
-    chases = tournament.breaks_in_order().map(((at, entered)) => Chase {
+    chases = tournament.breaks_in_order().map(((at, entered)) => ChaseSection {
       at,
       entered,
       prospects: current.prospects_for(notice.id, tournament, at, entered, [notice.team])[0],
@@ -145,7 +145,7 @@ fn work_out(notice: Notice, tournament: Tournament) -> (Advice, List<Chase>) {
 }
 
 // Returns none if the mail has to be written again, and fails if it's worth another try.
-fn Mailer.send(self, notice: Notice) -> Ending? {
+fn Mailer.send(self, notice: Notice) -> MailReport? {
   claim if succeeds and result is some(:accepted(_)) { mail.try_send_smtp_if returned :done(_) }
 
   facts = look_up(notice) else return :given_up

@@ -9,7 +9,7 @@ test "a mail from an earlier release counts once it's accepted, and hides none t
   expect delivery.status() is :unqueued
 
   delivery.add_mail()
-  delivery.end_mail(each(Ending.given_up, Ending.accepted(0)), earlier.is_counted)
+  delivery.end_mail(each(MailReport.given_up, MailReport.accepted(0)), earlier.is_counted)
   expect delivery.status() is :waiting
 
   delivery.end_mail(:accepted(1), earlier.is_counted)

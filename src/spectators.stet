@@ -75,15 +75,15 @@ fn Supposed.or_entered(self, tournament: Tournament, at: Int) -> Break {
   SentBreak { first: SentInnings { team, runs, overs }, overs }.checked(tournament, at)
 }
 
-data Chase is Json { target: Int, teams: List<Prospects> }
+data ChaseView is Json { target: Int, teams: List<Prospects> }
 
 // The teams are in the table's order.
-fn show_chase(_: Anyone, id: Str, number: Int, supposed: Supposed) -> Chase {
+fn show_chase(_: Anyone, id: Str, number: Int, supposed: Supposed) -> ChaseView {
   tournament = replies.find(database.state(), id)
   at = tournament.find_match(number)
   entered = supposed.or_entered(tournament, at)
   teams = tournament.league.standings().map(row => row.team)
-  Chase {
+  ChaseView {
     target: entered.target(),
     teams: current.prospects_for(id, tournament, at, entered, teams),
   }

@@ -161,13 +161,14 @@ pub State is saved_state.Stored {
     proved require kept_is_allowed
 
     // Cached scenarios would be stale if this broke.
-    is_counted = tournaments.all_changes(before.tournaments, (_, was, now) => {
+    revision_rises = tournaments.all_changes(before.tournaments, (_, was, now) => {
       (some(earlier), some(later)) = (was, now) else return true
       later == earlier or later.revision > earlier.revision
     })
 
-    kept_is_counted = tx.keeps_rule("each change to a tournament raises its revision", is_counted)
-    proved require kept_is_counted
+    kept_revision_rises =
+      tx.keeps_rule("each change to a tournament raises its revision", revision_rises)
+    proved require kept_revision_rises
 
     teams_are_known = tournaments.all_changes(before.tournaments, (_, was, now) => {
       (none, some(created)) = (was, now) else return true

@@ -236,10 +236,15 @@ test "whatever fails as a result and an address change together, `sent` is true 
   })
 }
 
-type Side = Int where 0 <= it < 3
+type VillageTeam = Int where 0 <= it < 3
 type Address = usual | other | bad
 
-type MailStep = change_result | put(Side, Address) | switch_relay | lose_power | pass_three_days
+type MailStep =
+  | change_result
+  | put(VillageTeam, Address)
+  | switch_relay
+  | lose_power
+  | pass_three_days
 
 type MailSteps = List<MailStep> where it.size <= 10
 
@@ -253,10 +258,10 @@ fn Captain.mail(self, has_begun: Bool) -> Text {
   if @waiting > 0 { "waiting" } else { "failed" }
 }
 
-fn address_of(side: Int, address: Address) -> Text {
+fn address_of(team: Int, address: Address) -> Text {
   match address {
-    :usual => "{captains[side]}@example.com"
-    :other => "other{side}@example.com"
+    :usual => "{captains[team]}@example.com"
+    :other => "other{team}@example.com"
     :bad => bad_address
   }
 }
@@ -286,9 +291,9 @@ test "whatever happens to a captain's mail, the organizer is shown it and can se
             captain.waiting += 1
           }
         }
-        :put(side, address) => {
-          put_address(ann, path, ["Lions", "Owls", "Foxes"][side], address_of(side, address))
-          edit captain = model[side]
+        :put(team, address) => {
+          put_address(ann, path, ["Lions", "Owls", "Foxes"][team], address_of(team, address))
+          edit captain = model[team]
           if changes > 0 and (address != captain.address or captain.mail(true) == "failed") {
             captain.has_heard = false
             captain.waiting += 1
@@ -314,11 +319,11 @@ test "whatever happens to a captain's mail, the organizer is shown it and can se
 
       wait(10s)
       var mails = 0
-      for side, edit captain in model {
+      for team, edit captain in model {
         if not is_relay_up { continue }
         sent = replace(edit captain.waiting, 0)
         if sent == 0 or captain.address is :bad { continue }
-        expect since.outgoing_calls("MAIL {address_of(side, captain.address)}").size == sent
+        expect since.outgoing_calls("MAIL {address_of(team, captain.address)}").size == sent
         captain.has_heard = true
         mails += sent
       }
