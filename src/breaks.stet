@@ -39,7 +39,7 @@ pub fn Break.tied_card(self) -> Scorecard {
 pub fn Break.is_possible(self, full: Overs) -> Bool {
   claim result == @could_have_happened(full)
 
-  @tied_card().fault(full) is none and @quota.balls <= full.balls
+  @tied_card().fault(full) is none
 }
 
 // The line that README.md gives, as far as it's about a first innings.

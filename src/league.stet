@@ -60,7 +60,7 @@ pub fn Outcome.is_possible(self, quota: Overs) -> Bool {
 
   :played(Played { card, super_over, .. }) = self else return true
   if super_over is not none and not card.is_level() { return false }
-  card.fault(quota) is none and card.quota.balls <= quota.balls
+  card.fault(quota) is none
 }
 
 pub fn Outcome.home_points(self) -> Share {

@@ -133,17 +133,15 @@ pub fn default_quota(tournament: Tournament, at: Int) -> Overs {
 
 // Fails unless the scores could have happened, in a tournament whose matches have `full` overs.
 pub fn check_scores(card: Scorecard, full: Overs) {
-  if card.quota.balls > full.balls {
-    fail error.bad_request(
-      "A match can't have more overs than the tournament's.",
-      code: "over_quota",
-    )
-  }
+  fault = card.fault(full) else return
 
-  if card.fault(full) is some(fault) { fail error.bad_request(explain(fault), code: "{fault}") }
+  // A match that's too long has the same code as an innings that is.
+  code = if fault is :match_too_long { Fault.over_quota } else { fault }
+  fail error.bad_request(explain(fault), code: "{code}")
 }
 
 table explain(fault: Fault) -> error.Sentence {
+  :match_too_long     => "A match can't have more overs than the tournament's."
   :no_balls           => "Each innings has to have at least one ball."
   :over_quota         => "An innings can't be longer than the match's overs."
   :unfinished_innings => "An innings ended early. Set its `all_out`, or the match's reduced `overs`."

@@ -19,6 +19,7 @@ pub fn Scorecard.balls_charged(self, innings: Innings) -> Balls {
 }
 
 pub type Fault =
+  | match_too_long
   | no_balls
   | over_quota
   | unfinished_innings
@@ -45,7 +46,7 @@ pub fn fewest_balls_for(runs: Runs) -> Int {
 // Refusing an unfinished innings catches a scorer who forgot to say that a side was all out, which
 // would flatter its run rate.
 pub fn Scorecard.fault(self, full: Overs) -> Fault? {
-  claim if @quota.balls <= full.balls { (result is none) == @could_have_happened(full) }
+  claim (result is none) == @could_have_happened(full)
 
   // Only a successful chase is ever charged less than the quota, and nobody is charged more.
   claim if result is none {
@@ -59,6 +60,7 @@ pub fn Scorecard.fault(self, full: Overs) -> Fault? {
     1 <= @second.runs - @first.runs <= 12
   }
 
+  if @quota.balls > full.balls { return :match_too_long }
   if @first.faced.balls == 0 or @second.faced.balls == 0 { return :no_balls }
   if max(@first.faced.balls, @second.faced.balls) > @quota.balls { return :over_quota }
 

@@ -31,3 +31,9 @@ test "too many runs comes after any other fault, except a lead that took all the
   expect fault_of(innings(150, 120), innings(1_600, 119)) == :beyond_target
   expect fault_of(innings(150, 120), innings(1_600, 120)) == :too_many_runs
 }
+
+test "a match that's longer than the tournament's comes before any other fault" {
+  first = each(innings(150, 121), innings(0, 0, true))
+  card = Scorecard { quota: Overs { balls: 121 }, first, second: first }
+  expect card.fault(twenty_overs) == :match_too_long
+}
