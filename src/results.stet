@@ -1,13 +1,9 @@
 // The routes by which a match's result is entered, corrected or withdrawn.
-import error
-import json { Json }
 import server/http { Request, Response, SignedIn }
 import server/verbs { Verbs }
 import ./access
-import ./league { Match, Outcome, Played, Side }
-import ./overs { Overs }
-import ./scorecard { Fault, Innings, Runs, Scorecard }
-import ./state { Tournament, database, find_team }
+import ./sent_scores { SentResult }
+import ./state { database }
 import ./views
 
 pub fn add_routes(edit router: http.Router<Text>) {
@@ -15,139 +11,6 @@ pub fn add_routes(edit router: http.Router<Text>) {
     group.write("PUT /tournaments/:id/matches/:number/result", enter)
     group.write("DELETE /tournaments/:id/matches/:number/result", withdraw)
   })
-}
-
-pub data SentInnings is Json { team: Text, runs: Runs, overs: Overs, all_out: Bool = false }
-
-// `overs` is each side's quota, if it was less than the tournament's. `super_over` names the team
-// that won it.
-data SentResult is Json {
-  first: SentInnings? = none,
-  second: SentInnings? = none,
-  overs: Overs? = none,
-  super_over: Text? = none,
-  no_result: Bool = false,
-}
-
-pub fn SentInnings.innings(self) -> Innings {
-  Innings { runs: @runs, faced: @overs, is_all_out: @all_out }
-}
-
-pub spec fn SentInnings.is_entered_as(self, innings: Innings) -> Bool {
-  innings.runs == @runs and innings.faced == @overs and innings.is_all_out == @all_out
-}
-
-fn SentResult.outcome(self, tournament: Tournament, at: Int) -> Outcome {
-  require 0 <= at < tournament.league.matches.size
-  spec scheduled = tournament.league.matches[at]
-
-  claim if succeeds { result.is_possible(tournament.league.quota) }
-
-  // A match only gets longer if the scorer says so.
-  claim if succeeds and @overs is none and result is :played(Played { card, .. }) {
-    card.quota.balls <= tournament.saved_quota(at).balls
-  }
-
-  // The scorecard has just what was sent, for the side that it was sent for.
-  claim if succeeds { (result is :no_result) == @no_result }
-  claim if succeeds and result is :played(Played { is_home_first, card, .. }) {
-    @first is some(first)
-      and @second is some(second)
-      and first.is_entered_as(card.first)
-      and second.is_entered_as(card.second)
-      and card.quota == (@overs else tournament.league.quota)
-      and find_team(tournament.teams, first.team)
-        == if is_home_first { scheduled.home } else { scheduled.away }
-  }
-
-  // It has a super over just when one was sent, and its winner is the team that was named.
-  claim if succeeds {
-    winner = Match { ..scheduled, outcome: result }.super_over_winner()
-    if @super_over is some(name) {
-      winner is some(team)
-        and scheduled.involves(team)
-        and find_team(tournament.teams, name) == team
-    } else {
-      winner is none
-    }
-  }
-
-  // Scores that could have happened are never refused, if they're for this match's teams and a
-  // shortened match has its `overs`. Nor is a super over that one of them won after level totals.
-  claim if @first is some(first) and @second is some(second) and not @no_result {
-    full = tournament.league.quota
-    card = Scorecard { quota: @overs else full, first: first.innings(), second: second.innings() }
-    (a, b) = (find_team(tournament.teams, first.team), find_team(tournament.teams, second.team))
-    if card.could_have_happened(full)
-        and (@overs is not none or tournament.saved_quota(at).balls >= full.balls)
-        and ((a == scheduled.home and b == scheduled.away)
-          or (a == scheduled.away and b == scheduled.home))
-        and (if @super_over is some(name) {
-          winner = find_team(tournament.teams, name)
-          first.runs == second.runs and (winner == a or winner == b)
-        }) {
-      succeeds
-    }
-  }
-
-  if self == SentResult { no_result: true } { return :no_result }
-  (some(first), some(second), false) = (@first, @second, @no_result)
-    else fail error.bad_request("Send either `first` and `second`, or just `no_result`.")
-
-  quota = @overs else default_quota(tournament, at)
-  fixture = tournament.league.matches[at]
-  sides = (find_team(tournament.teams, first.team), find_team(tournament.teams, second.team))
-  is_home_first = sides == (some(fixture.home), some(fixture.away))
-  if not is_home_first and sides != (some(fixture.away), some(fixture.home)) {
-    fail error.bad_request("Those aren't the two teams in this match.", code: "wrong_teams")
-  }
-
-  card = Scorecard { quota, first: first.innings(), second: second.innings() }
-  check_scores(card, tournament.league.quota)
-  played = Played { is_home_first, card }
-  name = @super_over else return :played(played)
-  if not card.is_level() {
-    fail error.bad_request("There's only a super over if the totals are level.", code: "not_tied")
-  }
-
-  winner = find_team(tournament.teams, name)
-  side = Side.all.first_where(it => played.team(it, fixture) == winner)
-    else fail error.bad_request("The super over's winner isn't in this match.", code: "wrong_teams")
-  :played(Played { ..played, super_over: side })
-}
-
-// Returns the overs for scores that were sent without any. It fails if the match has been
-// shortened, since only its scorer knows whether that still holds.
-pub fn default_quota(tournament: Tournament, at: Int) -> Overs {
-  saved = tournament.saved_quota(at)
-  if saved.balls < tournament.league.quota.balls {
-    // A message can hold numbers, but not the text of an Overs.
-    fail error.conflict(
-      "This match is saved as {saved.balls / 6}.{saved.balls % 6} overs a side. Send its `overs`.",
-      code: "overs_needed",
-    )
-  }
-
-  tournament.league.quota
-}
-
-// Fails unless the scores could have happened, in a tournament whose matches have `full` overs.
-pub fn check_scores(card: Scorecard, full: Overs) {
-  fault = card.fault(full) else return
-
-  // A match that's too long has the same code as an innings that is.
-  code = if fault is :match_too_long { Fault.over_quota } else { fault }
-  fail error.bad_request(explain(fault), code: "{code}")
-}
-
-table explain(fault: Fault) -> error.Sentence {
-  :match_too_long     => "A match can't have more overs than the tournament's."
-  :no_balls           => "Each innings has to have at least one ball."
-  :over_quota         => "An innings can't be longer than the match's overs."
-  :unfinished_innings => "An innings ended early. Set its `all_out`, or the match's reduced `overs`."
-  :winner_all_out     => "A side that was all out can't have won the chase. Check who batted first."
-  :beyond_target      => "The chase went on after the match was won. Check both sides' runs."
-  :too_many_runs      => "An innings has more runs than its balls allow. Check the runs and the overs."
 }
 
 fn enter(
@@ -174,7 +37,7 @@ fn set_outcome(
   database.write(request, caller, (state, tx) => {
     var tournament = access.as_scorer(state, tx, id)
     at = tournament.find_match(number)
-    outcome = sent.map(given => given.outcome(tournament, at))
+    outcome = sent.map(given => given.checked(tournament, at))
 
     // A script may send a result again, and that's no news.
     if outcome != tournament.league.matches[at].outcome {

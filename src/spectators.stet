@@ -9,11 +9,10 @@ import ./advice { Advice }
 import ./breaks { Break }
 import ./chase { Prospects }
 import ./current
-import ./first_innings { SentBreak }
 import ./overs { Overs }
 import ./replies
-import ./results { SentInnings }
 import ./scorecard { Runs }
+import ./sent_scores { SentBreak, SentInnings }
 import ./state { Tournament, database }
 import ./views { TournamentView }
 
