@@ -171,6 +171,12 @@ fn is_settled_by(league: League, at: Int, team: Team) -> Bool {
   true
 }
 
+// The stored rules say that a change of first innings leaves the league and the teams alone.
+pub proof fn scenarios_ignore_breaks(a: Tournament, b: Tournament, team: Team) {
+  require a.league == b.league, a.teams == b.teams, 0 <= team < a.league.team_count
+  claim for_team(a, team) == for_team(b, team)
+}
+
 // What a path means to a captain, who has only its names and match numbers to go by.
 
 // However the league ends, the team qualifies if all that the path lists has happened.

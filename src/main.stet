@@ -10,11 +10,10 @@ import server/http
 import server/members
 import server/saved_state
 import ./accounts
-import ./first_innings
 import ./mailing { Mailer }
 import ./privacy
-import ./results
 import ./scorers
+import ./scoring
 import ./spectators
 import ./state { database }
 import ./tournaments
@@ -24,8 +23,7 @@ fn add_routes(edit router: http.Router<Text>, mailer: Mailer) {
 
   accounts.add_routes(edit router)
   tournaments.add_routes(edit router)
-  results.add_routes(edit router)
-  first_innings.add_routes(edit router)
+  scoring.add_routes(edit router)
   scorers.add_routes(edit router)
   spectators.add_routes(edit router)
   router.background(() => mailer.send_queued())

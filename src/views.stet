@@ -163,3 +163,11 @@ pub spec fn is_row_of(tournament: Tournament, team: Team, shown: Row) -> Bool {
     and shown.runs_against == total_runs(matches, team, :bowling)
     and shown.balls_bowled == total_balls(matches, team, :bowling)
 }
+
+// The stored rules say that a change of first innings leaves the league and the teams alone.
+pub proof fn table_ignores_breaks(a: Tournament, b: Tournament) {
+  require a.league == b.league, a.teams == b.teams
+  claim if points_table(a) returns ours {
+    if points_table(b) returns theirs { ours == theirs }
+  }
+}
