@@ -124,8 +124,14 @@ fn Ceilings.flow(self, held: [Bool]) -> graph.Flow {
   network.max_flow(source, sink, capacities)
 }
 
+// Rounds each team's room down to whole wins. The flow then moves a game's two points together, so
+// `results_holding` gives no tie.
+pub fn Ceilings.forbid_ties(edit self) {
+  for edit room in @room { room -= room.floor_mod(2) }
+}
+
 // Returns the games with results that keep the teams from `find_held` within their room. A game
-// between two other teams stays open. If all the room is even, no game's points are shared.
+// between two other teams stays open.
 pub fn Ceilings.results_holding(self, held: [Bool]) -> List<Game> {
   moved = @flow(held).edge_flows
   var games = copy @games, edge = 0

@@ -3,6 +3,7 @@
 import ./ceilings { Game }
 import ./league { League, Match, Share, Team }
 import ./margins
+import ./run_rate { Rate }
 import ./verdicts { Plan, empty_plan, guarantees, is_enough, may_end_as, qualifies }
 
 // Any one of the plans is enough. They aren't the only ways through.
@@ -46,87 +47,113 @@ pub fn matches_left(league: League, team: Team) -> List<Int> {
     .filter(at => league.matches[at].involves(team) and league.matches[at].outcome is none)
 }
 
+// The home side's points, by which a plan says how a match has to end. A washout counts as a tie.
+const home_win: Share = 2
+const tie: Share = 1
+const away_win: Share = 0
+
+// `left` has the positions of the team's unplayed matches.
 type Planner { league: read League, team: Team, left: List<Int> }
 
-// Returns the plans, with those that are in the team's own hands first.
+// Returns the plans in the order that they're shown. A kind that doesn't apply is left out.
 fn Planner.plans(self) -> List<Plan> {
   rivals = @rivals_easiest_first()
-  var plans = List<Plan>()
-
   enough_wins = margins.least(1, @left.size, wins => @is_enough(@winning(wins)))
+
+  var kinds = List<Plan?>()
   if enough_wins is some(wins) {
-    plans.push(@winning(wins))
-    if wins == 1 and @is_enough(@sharing_next()) { plans.push(@sharing_next()) }
+    kinds.push(@winning(wins))
+    if wins == 1 { kinds.push(@by_one_point()) }
   } else {
-    winning_all = @winning(@left.size)
-    passed = fewest_rivals(rivals, outrated => @is_enough(Plan { ..winning_all, outrated }))
-    if passed is some(outrated) { plans.push(Plan { ..winning_all, outrated }) }
-    for plan in @helped_plans(rivals) { plans.push_unique(plan) }
-    if @with_lower_bar(plans, rivals) is some(plan) {
-      plans.insert(plans.find_where(asks_for_tie) else plans.size, plan)
-    }
+    // In each of these, the team wins every match that it has left.
+    by_rate = @by_rate_alone(rivals)
+    helped = @with_help(@left.size, rivals, may_tie: false)
+    kinds.push(by_rate)
+    if helped != by_rate { kinds.push(helped) }
+    kinds.push(@with_lower_bar([by_rate, helped].filter_map(plan => plan), rivals))
+    kinds.push(@helped_by_tie(helped, rivals))
   }
 
-  // A team that's one win away will want to know what happens if it loses. A defeat won't take it
-  // past anyone on net run rate.
-  if (enough_wins else @left.size) == 1 {
-    behind = rivals.filter(rival => @league.leads_on_rate(@team, rival))
-    helped = @with_help(0, behind, may_share: false) else @with_help(0, behind, may_share: true)
-    if helped is some(plan) { plans.push(plan) }
-  }
+  // A team that's one win away will want to know what happens if it loses.
+  if (enough_wins else @left.size) == 1 { kinds.push(@after_defeat(rivals)) }
 
-  plans
+  kinds.filter_map(plan => plan)
 }
 
-// Returns the plans in which the team wins every match that it has left, and needs help too. Ties
-// and washouts are rare, but a rival may be out of reach, so both are shown if a tie avoids one.
-fn Planner.helped_plans(self, rivals: [Team]) -> List<Plan> {
-  by_wins = @with_help(@left.size, rivals, may_share: false)
-  if by_wins is some(plan) and plan.outrated.is_empty() { return [plan] }
+// Returns the plan in which the team's next match is tied or washed out, if that's enough.
+fn Planner.by_one_point(self) -> Plan? {
+  var plan = empty_plan(@league)
+  plan.results[@left[0]] = tie
+  if @is_enough(plan) { plan } else { none }
+}
 
-  by_any_result = @with_help(@left.size, rivals, may_share: true)
+// Returns a plan that passes some of the rivals on net run rate, and needs no other results.
+fn Planner.by_rate_alone(self, rivals: [Team]) -> Plan? {
+  winning_all = @winning(@left.size)
+  passed = try fewest_rivals(rivals, outrated => @is_enough(Plan { ..winning_all, outrated }))
+  Plan { ..winning_all, outrated: passed }
+}
+
+// Returns a plan with the lowest bar that wins and defeats allow, unless one of `shown` has it.
+// Those ask for no tie, and there are none if the team can't do without one.
+fn Planner.with_lower_bar(self, shown: [Plan], rivals: [Team]) -> Plan? {
+  if shown.is_empty() { return none }
+
+  var lower = copy rivals
+  for plan in shown {
+    bar = try @bar(plan)
+    lower.retain(rival => bar.is_above(@rate(rival)))
+  }
+
+  lower.sort_with((a, b) => @rate(b).is_above(@rate(a)))
+  @with_help(@left.size, lower, may_tie: false)
+}
+
+// A plan's bar is the highest net run rate among its rivals. It's none if the plan names no rival,
+// and nothing is lower than that.
+fn Planner.bar(self, plan: Plan) -> Rate? {
+  var highest = @rate(try plan.outrated.first())
+  for rival in plan.outrated[1..] {
+    rate = @rate(rival)
+    if rate.is_above(highest) { highest = rate }
+  }
+
+  highest
+}
+
+// Bars are compared by this and not by `leads_on_rate`, which separates teams on exactly the same
+// rate by the order of the organizer's list. Those two are equally hard to pass.
+fn Planner.rate(self, team: Team) -> Rate { @league.tally(team).rate() }
+
+// Returns a plan that needs a tie between other teams. Ties are rare, but a rival may be out of
+// reach, so it's shown if it spares the team one of the rivals in `without_tie`, or there's no such
+// plan.
+fn Planner.helped_by_tie(self, without_tie: Plan?, rivals: [Team]) -> Plan? {
+  if without_tie is some(likelier) and likelier.outrated.is_empty() { return none }
+
+  plan = @with_help(@left.size, rivals, may_tie: true)
     else panic("a team that isn't out has a way through")
-  likelier = by_wins else return [by_any_result]
-  if likelier.outrated == by_any_result.outrated { [likelier] } else { [likelier, by_any_result] }
+  if without_tie is some(likelier) and likelier.outrated == plan.outrated { return none }
+  plan
 }
 
-// A plan's bar is the highest net run rate among its rivals. Returns a plan with the lowest bar
-// that wins and defeats allow, unless one of `plans` has that bar and asks for no tie.
-fn Planner.with_lower_bar(self, plans: [Plan], rivals: [Team]) -> Plan? {
-  without_ties = plans.filter(plan => not asks_for_tie(plan))
-  if without_ties.is_empty() or without_ties.any(plan => plan.outrated.is_empty()) { return none }
-
-  var lower = rivals.filter(rival => {
-    without_ties.all(plan => plan.outrated.any(named => @has_higher_rate(named, rival)))
-  })
-
-  lower.sort_with((a, b) => @has_higher_rate(b, a))
-  @with_help(@left.size, lower, may_share: false)
-}
-
-fn asks_for_tie(plan: Plan) -> Bool { plan.results.has(1) }
-
-fn Planner.has_higher_rate(self, a: Team, b: Team) -> Bool {
-  @league.tally(a).rate().is_above(@league.tally(b).rate())
+// Returns a plan that needs no win. A defeat won't take the team past anyone on net run rate, so it
+// only names rivals that are already behind.
+fn Planner.after_defeat(self, rivals: [Team]) -> Plan? {
+  behind = rivals.filter(rival => @league.leads_on_rate(@team, rival))
+  @with_help(0, behind, may_tie: false) else @with_help(0, behind, may_tie: true)
 }
 
 fn Planner.is_enough(self, plan: Plan) -> Bool { is_enough(@league, @team, plan) }
 
 // The home side's points if the team wins, or loses, the match at this position.
 fn Planner.home_points(self, at: Int, is_win: Bool) -> Share {
-  if (@league.matches[at].home == @team) == is_win { 2 } else { 0 }
+  if (@league.matches[at].home == @team) == is_win { home_win } else { away_win }
 }
 
 fn Planner.winning(self, wins: Int) -> Plan {
   var plan = empty_plan(@league)
   for at in @left[..wins] { plan.results[at] = @home_points(at, is_win: true) }
-  plan
-}
-
-// Returns the plan in which the team's next match is tied or washed out.
-fn Planner.sharing_next(self) -> Plan {
-  var plan = empty_plan(@league)
-  plan.results[@left[0]] = 1
   plan
 }
 
@@ -156,15 +183,15 @@ fn Planner.rivals_easiest_first(self) -> List<Team> {
 }
 
 // Returns a plan in which the team wins its next `wins` matches, and other results go its way. It
-// passes as few of the rivals on net run rate as it can. `may_share` allows ties and washouts.
-fn Planner.with_help(self, wins: Int, rivals: [Team], may_share: Bool) -> Plan? {
+// passes as few of the rivals on net run rate as it can. `may_tie` allows ties and washouts.
+fn Planner.with_help(self, wins: Int, rivals: [Team], may_tie: Bool) -> Plan? {
   var own = @winning(wins)
   for at in @left[wins..] { own.results[at] = @home_points(at, is_win: false) }
   games = verdicts.games_under(@league, own)
 
   outrated =
-    try fewest_rivals(rivals, passed => @helpful_results(games, passed, may_share) is not none)
-  results = @helpful_results(games, outrated, may_share) else panic("it found these before")
+    try fewest_rivals(rivals, passed => @helpful_results(games, passed, may_tie) is not none)
+  results = @helpful_results(games, outrated, may_tie) else panic("it found these before")
 
   var plan = Plan { ..@winning(wins), outrated }
   for at, fixture in @league.matches {
@@ -178,16 +205,13 @@ fn Planner.with_help(self, wins: Int, rivals: [Team], may_share: Bool) -> Plan? 
 }
 
 // Returns results for the open games that put the team through, if it's above `outrated` on rate.
-fn Planner.helpful_results(self, games: [Game], outrated: [Team], may_share: Bool) -> List<Game>? {
+fn Planner.helpful_results(self, games: [Game], outrated: [Team], may_tie: Bool) -> List<Game>? {
   may_be_level = List.filled_by(
     @league.team_count,
     rival => outrated.has(rival) or verdicts.has_won_tie(@league, @team, rival),
   )
   var below = verdicts.below_team(games, @team, may_be_level)
-  if not may_share {
-    for edit room in below.room { room -= room.floor_mod(2) }
-  }
-
+  if not may_tie { below.forbid_ties() }
   below.results_holding(try below.find_held(@league.team_count - @league.places))
 }
 
@@ -208,8 +232,8 @@ fn fewest_rivals(rivals: [Team], will_do: fn([Team]) -> Bool) -> List<Team>? {
 // Returns the plan with a winner in place of one of its ties, if that's still enough.
 fn Planner.with_one_tie_fewer(self, plan: Plan) -> Plan? {
   for at, wanted in plan.results {
-    if wanted != 1 { continue }
-    for home_points in [2, 0] {
+    if wanted != tie { continue }
+    for home_points in [home_win, away_win] {
       var decided = copy plan
       decided.results[at] = home_points
       if @is_enough(decided) { return decided }
