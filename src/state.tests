@@ -5,49 +5,66 @@ import ./overs { Balls, Overs }
 import ./samples { innings, named, new_league, played }
 import ./scorecard { Innings }
 
-// Returns whether the rules let `user_id` make this edit to a State in which Ann has a tournament.
-fn is_allowed(user_id: Str, make_edit: fn(edit State)) -> Bool {
-  broken_rule(user_id, make_edit) is none
-}
-
-fn broken_rule(user_id: Str, make_edit: fn(edit State)) -> Text? {
-  var before = State {}
-  add_tournament(edit before, "cup")
-  var after = copy before, tx = saved_state.fake_tx(user_id, Moment.epoch())
-  make_edit(edit after)
-  saved_state.run_rules(before, after, edit tx)
-  tx.broken_rule.map(rule => "{rule.text()}")
-}
-
 fn add_tournament(edit state: State, id: Str, cup: Tournament = named(new_league(2, 1))) {
   state.tournaments.insert(id, cup)
   for team in 0..cup.teams.size { state.captains.insert((id, team), "captain@example.com") }
 }
 
-fn abandon_match(edit state: State, revision: Int) {
+// Returns a State in which Ann has this tournament, whose id is "cup".
+fn with_cup(cup: Tournament = named(new_league(2, 1))) -> State {
+  var state = State {}
+  add_tournament(edit state, "cup", cup)
+  state
+}
+
+// Makes the edit as `user_id`, and returns the change once the rules have been run on it.
+fn run_change(before: State, user_id: Str, make_edit: fn(edit State)) -> Tx {
+  var after = copy before, tx = saved_state.fake_tx(user_id, Moment.epoch())
+  make_edit(edit after)
+  saved_state.run_rules(before, after, edit tx)
+  tx
+}
+
+fn broken_rule(
+  before: State = with_cup(),
+  user_id: Str = "ann",
+  make_edit: fn(edit State),
+) -> Text? {
+  run_change(before, user_id, make_edit).broken_rule.map(rule => "{rule.text()}")
+}
+
+fn is_allowed(user_id: Str, make_edit: fn(edit State)) -> Bool {
+  broken_rule(user_id: user_id, make_edit) is none
+}
+
+// Edits the cup, and raises its revision.
+fn edit_cup(edit state: State, change: fn(edit Tournament)) {
   _ = state.tournaments.update("cup", cup => {
-    cup.league.matches[0].outcome = :no_result
-    cup.revision = revision
+    change(edit cup)
+    cup.revision += 1
   })
 }
+
+// Returns the rule that Ann would break by this edit of her cup.
+fn broken_by(before: State = with_cup(), change: fn(edit Tournament)) -> Text? {
+  broken_rule(before, state => edit_cup(edit state, change))
+}
+
+fn abandon_match(edit cup: Tournament) { cup.league.matches[0].outcome = :no_result }
 
 test "only its organizer changes a tournament or its captains, if it has no keys" {
   user = each("ann", "bo", "key:1", "")
   is_ann = user == "ann"
-  expect is_allowed(user, state => abandon_match(edit state, revision: 1)) == is_ann
+  expect is_allowed(user, state => edit_cup(edit state, abandon_match)) == is_ann
   expect is_allowed(user, state => state.tournaments.remove("cup")) == is_ann
   expect is_allowed(user, state => add_tournament(edit state, "shield")) == is_ann
   expect is_allowed(user, state => state.captains.put(("cup", 0), "a@example.com")) == is_ann
-  expect not is_allowed(user, state => {
-    _ = state.tournaments.update("cup", cup => {
-      cup.organizer = "bo"
-      cup.revision = 1
-    })
-  })
+  expect not is_allowed(user, state => edit_cup(edit state, cup => cup.organizer = "bo"))
 }
 
 test "each change to a tournament raises its revision" {
-  expect not is_allowed("ann", state => abandon_match(edit state, revision: 0))
+  expect broken_rule(state => _ = state.tournaments.update("cup", abandon_match))
+    == "each change to a tournament raises its revision"
 }
 
 test "an organizer has at most 1,000 tournaments" {
@@ -55,19 +72,9 @@ test "an organizer has at most 1,000 tournaments" {
   expect not is_allowed("ann", state => for i in 1..1_001 { add_tournament(edit state, "{i}") })
 }
 
-// Returns the rule that Ann would break by this edit of her tournament.
-fn broken_by(change: fn(edit Tournament)) -> Text? {
-  broken_rule("ann", state => {
-    _ = state.tournaments.update("cup", cup => {
-      change(edit cup)
-      cup.revision += 1
-    })
-  })
-}
-
 test "a new tournament's matches are between its teams" {
   (home, away) = each((0, 2), (2, 0), (-1, 0), (0, -1))
-  expect broken_rule("ann", state => {
+  expect broken_rule(state => {
     add_tournament(edit state, "shield")
     _ = state.tournaments.update("shield", shield => {
       shield.league.matches[0] = league.Match { home, away }
@@ -109,17 +116,12 @@ test "a super over is only saved if the totals were level" {
 
 test "a result that an earlier release accepted may stay, but excuses no other" {
   mistyped = played(true, innings(150), each(innings(251, 90), innings(151, 11), innings(241)))
-  var before = State {}, cup = named(new_league(3, 1))
-  cup.league.matches[0].outcome = mistyped
-  add_tournament(edit before, "cup", cup)
+  var saved = named(new_league(3, 1))
+  saved.league.matches[0].outcome = mistyped
 
   outcome: Outcome = each(:no_result, mistyped)
-  var after = copy before, tx = saved_state.fake_tx("ann", Moment.epoch())
-  cup.league.matches[1].outcome = outcome
-  cup.revision += 1
-  after.tournaments.put("cup", cup)
-  saved_state.run_rules(before, after, edit tx)
-  expect (tx.broken_rule is none) == (outcome is :no_result)
+  broken = broken_by(with_cup(saved), cup => cup.league.matches[1].outcome = outcome)
+  expect (broken is none) == (outcome is :no_result)
 }
 
 fn break_after(first: Innings, balls: Balls = 120) -> Break {
@@ -140,74 +142,62 @@ test "a first innings is only saved if it could have happened, in a match with n
 
   expect broken_by(cup => cup.breaks[1] = sound) == rule
 
-  var before = State {}, cup = named(new_league(2, 1))
-  cup.breaks[0] = sound
-  expect broken_rule("ann", state => add_tournament(edit state, "shield", cup)) == rule
-
-  add_tournament(edit before, "cup", cup)
-  var after = copy before, tx = saved_state.fake_tx("ann", Moment.epoch())
-  abandon_match(edit after, revision: 1)
-  saved_state.run_rules(before, after, edit tx)
-  expect tx.broken_rule.map(broken => "{broken.text()}") == rule
+  var at_break = named(new_league(2, 1))
+  at_break.breaks[0] = sound
+  expect broken_rule(state => add_tournament(edit state, "shield", at_break)) == rule
+  expect broken_by(with_cup(at_break), abandon_match) == rule
 }
 
 test "a change of first innings changes no result" {
-  var before = State {}
-  add_tournament(edit before, "cup", named(new_league(3, 1)))
+  broken = broken_by(with_cup(named(new_league(3, 1))), cup => {
+    abandon_match(edit cup)
+    cup.breaks[1] = break_after(innings(160))
+  })
 
-  var after = copy before, tx = saved_state.fake_tx("ann", Moment.epoch())
-  abandon_match(edit after, revision: 1)
-  _ = after.tournaments.update("cup", it => it.breaks[1] = break_after(innings(160)))
-  saved_state.run_rules(before, after, edit tx)
-  expect tx.broken_rule.map(rule => "{rule.text()}")
-    == "a change of first innings changes no result"
+  expect broken == "a change of first innings changes no result"
 }
 
 test "each team has a captain" {
-  expect broken_rule("ann", state => state.captains.remove(("cup", 1)))
+  expect broken_rule(state => state.captains.remove(("cup", 1)))
     == "a captain is only removed with the tournament"
-  expect broken_rule("ann", state => {
+  expect broken_rule(state => {
     add_tournament(edit state, "shield")
     state.captains.remove(("shield", each(0, 1)))
   }) == "each team starts with a captain"
 }
 
 test "any change queues a mail to each captain for each result that it edits, and no other mail" {
-  var before = State {}
-  for id in ["cup", "shield"] { add_tournament(edit before, id, named(new_league(3, 1))) }
+  var before = with_cup(named(new_league(3, 1)))
+  add_tournament(edit before, "shield", named(new_league(3, 1)))
 
   edited = each(0..=3)
-  var after = copy before, tx = saved_state.fake_tx("ann", Moment.epoch())
-  _ = after.tournaments.update("cup", cup => {
+  tx = run_change(before, "ann", state => edit_cup(edit state, cup => {
     for at in 0..edited { cup.league.matches[at].outcome = :no_result }
-    cup.revision += 1
-  })
+  }))
 
-  saved_state.run_rules(before, after, edit tx)
   expect tx.broken_rule is none
   expect mailing.count_waiting(tx, "cup") == 3 * edited and mailing.count_waiting(tx, "shield") == 0
 }
 
 test "once there's been a result, an address can't change without a new mail" {
   (revision, is_mailed) = (each(0, 1), each(false, true))
-  var before = State {}
-  add_tournament(edit before, "cup", Tournament { ..named(new_league(2, 1)), revision })
+  before = with_cup(Tournament { ..named(new_league(2, 1)), revision })
+  broken = broken_rule(before, state => {
+    state.set_captain("cup", 1, "new@example.com")
+    state.edit_delivery("cup", if is_mailed { 1 } else { 0 }, delivery => delivery.add_mail())
+  })
 
-  var after = copy before, tx = saved_state.fake_tx("ann", Moment.epoch())
-  after.set_captain("cup", 1, "new@example.com")
-  after.edit_delivery("cup", if is_mailed { 1 } else { 0 }, delivery => delivery.add_mail())
-  saved_state.run_rules(before, after, edit tx)
-  expect (tx.broken_rule is none) == (revision == 0 or is_mailed)
+  expect (broken is none) == (revision == 0 or is_mailed)
 }
 
 test "no mail is on record for a captain who isn't there" {
-  expect broken_rule("ann", state => state.edit_delivery("shield", 0, it => it.add_mail()))
+  expect broken_rule(state => state.edit_delivery("shield", 0, it => it.add_mail()))
     == "a captain's mail is on record for as long as the captain is"
 }
 
 test "a captain from before mail was on record can be mailed without a change of address" {
-  var state = State {}, tx = saved_state.fake_tx("ann", Moment.epoch())
-  add_tournament(edit state, "cup", Tournament { ..named(new_league(2, 1)), revision: 1 })
+  var state = with_cup(Tournament { ..named(new_league(2, 1)), revision: 1 })
+  var tx = saved_state.fake_tx("ann", Moment.epoch())
   expect state.delivery("cup", 1).status() is :unqueued
 
   for _ in 0..2 {
