@@ -1,17 +1,145 @@
 # Cricket qualification scenario mailer
 
-An HTTP service for round-robin tournaments. Scorers enter results, and it keeps the points table
-and each team's net run rate. After each result it mails every captain whether their team is
-through, out or in contention, and the paths that would take it through: win, win by a stated margin
-of runs or balls, or rely on other results. At an innings break, it tells each of them what every
-ending of the chase would mean. Spectators' open table pages update by themselves.
+This is an HTTP service for the organizers of round-robin cricket tournaments. Scorers enter each
+result, and the service keeps the points table and every team's net run rate. After each result it
+mails every captain whether their team is through, out or still in contention, and what would take it
+through: a win, a win by a stated margin of runs or balls, or help from other results. At an innings
+break, it tells them what each ending of the chase would mean. Spectators can watch a table page that
+updates by itself.
 
-NOTES.md has the rules of the competition that it assumes.
+## From a result to a captain's mail
 
-## Running it
+Run these commands in one shell, in the project's folder. They need `jq`, and `curl` 7.82 or later.
 
-    stet build
-    ADMIN_NAME=root ADMIN_PASSWORD='a long password' SMTP=log MAIL_FROM=scores@example.com tmp/main
+First build the service and start it. With `SMTP=log`, it writes each mail to its log and sends none.
+
+```sh
+stet build
+ADMIN_NAME=root ADMIN_PASSWORD='a long password' SMTP=log MAIL_FROM=scores@example.com \
+  tmp/main > server.log 2>&1 &
+SITE=http://127.0.0.1:8080
+curl -s --retry 10 --retry-connrefused -o /dev/null $SITE/healthz
+```
+
+Log in as the organizer, create a tournament in which one team of three goes through, and make a key
+for its scorer.
+
+```sh
+TOKEN=$(curl -s $SITE/login --json '{"name": "root", "password": "a long password"}' | jq -r .token)
+ID=$(curl -s $SITE/tournaments -H "Authorization: Bearer $TOKEN" --json '{
+  "name": "Village Cup", "overs": 20, "qualifiers": 1,
+  "teams": [{"name": "Lions", "captain": "lions@example.com"},
+            {"name": "Owls", "captain": "owls@example.com"},
+            {"name": "Foxes", "captain": "foxes@example.com"}],
+  "matches": [{"home": "Lions", "away": "Owls"}, {"home": "Foxes", "away": "Lions"},
+              {"home": "Owls", "away": "Foxes"}]}' | jq -r .id)
+CUP=$SITE/tournaments/$ID
+KEY=$(curl -s $CUP/keys -H "Authorization: Bearer $TOKEN" --json '{"label": "Sam"}' | jq -r .key)
+```
+
+Enter two results as the scorer. `first` is the side that batted first, and 19.4 means nineteen overs
+and four balls.
+
+```sh
+curl -s -X PUT $CUP/matches/1/result -H "Authorization: Bearer $KEY" -o /dev/null --json '{
+  "first": {"team": "Lions", "runs": 160, "overs": "20"},
+  "second": {"team": "Owls", "runs": 130, "overs": "19.4", "all_out": true}}'
+curl -s -X PUT $CUP/matches/2/result -H "Authorization: Bearer $KEY" --json '{
+  "first": {"team": "Foxes", "runs": 150, "overs": "20"},
+  "second": {"team": "Lions", "runs": 140, "overs": "20"}}' |
+  jq -c '.table[] | {team, played, points, net_run_rate}'
+```
+
+Each reply has the new table:
+
+```text
+{"team":"Lions","played":2,"points":2,"net_run_rate":"+0.500"}
+{"team":"Foxes","played":1,"points":2,"net_run_rate":"+0.500"}
+{"team":"Owls","played":1,"points":0,"net_run_rate":"-1.500"}
+```
+
+Every captain has now been mailed. This prints the subject and the text of the Owls' latest mail.
+
+```sh
+sleep 3
+grep -A 19 'to "owls@example.com"' server.log | tail -n 20 | sed 's/.*"\(.*\)"$/\1/'
+```
+
+```text
+Village Cup: Owls are still in contention
+Match 2, Foxes v Lions: Foxes 150 (20.0 overs), Lions 140 (20.0 overs).
+
+After 2 of 3 matches, Owls are still in contention.
+
+Path 1. You go through if all of this happens:
+- You beat Foxes in match 3.
+- You finish above Foxes and Lions on net run rate.
+  To do that, if match 3 isn't shortened:
+    If you bat first and make 120, win by at least 51 runs.
+    If you bat first and make 160, win by at least 51 runs.
+    If you bat first and make 200, win by at least 51 runs.
+    If your target is 121, reach it with at least 40 balls to spare.
+    If your target is 161, reach it with at least 35 balls to spare.
+    If your target is 201, reach it with at least 31 balls to spare.
+
+The top 1 will reach the knockouts.
+1. Lions: 2 points from 2, net run rate +0.500
+2. Foxes: 2 points from 1, net run rate +0.500
+3. Owls: 0 points from 1, net run rate -1.500
+```
+
+Anyone can read the same scenarios with `curl $CUP/scenarios`, and `echo $CUP/table` prints the address
+of the spectators' page. The examples below carry on with this tournament. When you've finished, stop
+the service with `kill $!`.
+
+## What's proved and what's tested
+
+The proofs are about calls that return. Those about stored data take the server library's word for
+what it saves, and for who has signed in.
+
+These are proved:
+- A team that's worked out as eliminated misses the top places however the remaining matches end, and
+  one that's worked out as qualified reaches them.
+- A win by a margin or more takes a team above the rivals that it was worked out for, as the rates
+  would stand straight after a full-length match with that first-innings total.
+- Overs convert exactly to balls, and a ball digit above five is refused. A side that's bowled out is
+  charged its full quota, and net run rate is an exact fraction of runs and balls.
+- Each team's row has its own points, runs and balls, in the order that decides who qualifies.
+- A super over gives its winner both points and moves no net run rate. The table and the scenarios
+  don't depend on a first innings.
+- No route saves scores that "Which scores are refused" rules out. The checks refuse no others, except
+  a shortened match's without `overs`, and they pass on just the figures that were sent.
+- For a given first innings, each outcome of a chase is the position and the status that the table and
+  the scenarios would give after that ending.
+- Only a tournament's organizer or its scorers change it, and only the organizer changes its captains.
+  Its teams, overs, places and schedule never change.
+- A captain's address and `mail` make no difference to any table, page or event, or to what another
+  organizer gets by asking for the captains. That leaves out timing and replies to writes.
+
+These are checked at run time:
+- Each path is checked whenever it's worked out, and that check is proved to pass only a path that
+  guarantees a place.
+- A change of scores is refused unless it leaves every captain's `mail` as `waiting`.
+
+The rest is only tested, including these:
+- A team is told that it's out or through as soon as the rules allow, it's shown the paths that are
+  described here and in NOTES.md, and each margin is the least that's enough.
+- Every captain's mail is delivered through crashes, disk faults and relay outages, until it's given
+  up, and `mail` shows the right value.
+- Only the organizer can make a key, and it works for just that tournament.
+- The code around the proved rules is right. It reads the JSON, matches teams' names, finds a match's
+  saved overs and first innings, picks a refusal's code, saves scores in the right match, and puts the
+  current answers into replies, the page and the mail.
+- Spectators are told of each change, and the page's script shows it. That script's test needs Node.js,
+  and nothing tests how the page looks.
+
+`stet prove` runs the proofs, and `stet test --scripts` runs the tests.
+
+## Reference
+
+NOTES.md has the rules of the competition that the service assumes.
+
+### Settings
 
 | Setting | Meaning |
 |-|-|
@@ -24,27 +152,7 @@ NOTES.md has the rules of the competition that it assumes.
 
 If a mail setting is missing or malformed, it stops before it opens its data.
 
-Log in, create a tournament and make a scorer's key. Each reply has the TOKEN, ID or KEY for the
-later steps.
-
-    curl 127.0.0.1:8080/login --json '{"name": "root", "password": "a long password"}'
-    curl 127.0.0.1:8080/tournaments -H 'Authorization: Bearer TOKEN' --json '{
-      "name": "Village Cup", "overs": 20, "qualifiers": 1,
-      "teams": [{"name": "Lions", "captain": "ann@example.com"},
-                {"name": "Owls", "captain": "bo@example.com"},
-                {"name": "Foxes", "captain": "cy@example.com"}],
-      "matches": [{"home": "Lions", "away": "Owls"}, {"home": "Foxes", "away": "Lions"},
-                  {"home": "Owls", "away": "Foxes"}]}'
-    curl 127.0.0.1:8080/tournaments/ID/keys -H 'Authorization: Bearer TOKEN' --json '{"label": "Sam"}'
-
-Enter a result, in which `first` is the side that batted first, and see what it means:
-
-    curl -X PUT 127.0.0.1:8080/tournaments/ID/matches/1/result -H 'Authorization: Bearer KEY' --json '{
-      "first": {"team": "Lions", "runs": 160, "overs": "20"},
-      "second": {"team": "Owls", "runs": 130, "overs": "19.4", "all_out": true}}'
-    curl 127.0.0.1:8080/tournaments/ID/scenarios
-
-The spectators' page is http://127.0.0.1:8080/tournaments/ID/table.
+### Routes
 
 | Route | Who | What |
 |-|-|-|
@@ -63,7 +171,7 @@ The spectators' page is http://127.0.0.1:8080/tournaments/ID/table.
 | `GET /tournaments/ID/scenarios` | Anyone | Each team's `status` and `paths` |
 | `GET /tournaments/ID/table`, `…/events` | Anyone | The page, and its stream of `changed` events |
 
-## Paths
+### Paths
 
 A team is shown a few ways through, and any one of them is enough. If its own wins aren't, one of them
 keeps the highest net run rate that it has to pass as low as wins and defeats allow. That goes by the
@@ -73,34 +181,43 @@ run rates can be out of reach when another way's aren't.
 A match in a path's `other_results` with no `winner` has to be tied with no super over, or have no
 result. That can be the team's own next match, if one point is enough by itself.
 
-## Shortened matches
+A path's `margins` say how to go above the teams in its `finish_above`, in the team's next match. Each
+is for a full-length match with the stated first-innings total. They're only certain if no other match
+can move those teams' rates, which `are_margins_final` and the mail both say.
+
+### Shortened matches
 
 While a match's saved result or first innings is shortened, any scores for it need `overs`. Without
 them, they get 409 `overs_needed` before their teams and scores are checked, and its message gives the
 saved overs. An `overs` that's sent is taken as it is, even the full length. `no_result` needs none.
 
-## Super overs
+### Super overs
 
-    curl -X PUT 127.0.0.1:8080/tournaments/ID/matches/2/result -H 'Authorization: Bearer KEY' --json '{
-      "first": {"team": "Foxes", "runs": 140, "overs": "20"},
-      "second": {"team": "Lions", "runs": 140, "overs": "20"}, "super_over": "Lions"}'
+```sh
+curl -s -X PUT $CUP/matches/2/result -H "Authorization: Bearer $KEY" --json '{
+  "first": {"team": "Foxes", "runs": 140, "overs": "20"},
+  "second": {"team": "Lions", "runs": 140, "overs": "20"}, "super_over": "Lions"}'
+```
 
 Any match whose totals are level can have one. The team that `super_over` names gets 2 points and a
 win, and the other a loss. Its runs aren't entered, and net run rate comes from the two innings alone.
 The match's `result` shows it, and the mail says who won it. Level scores without one are a tie.
 
-## At the innings break
+### At the innings break
 
-    curl -X PUT 127.0.0.1:8080/tournaments/ID/matches/3/innings -H 'Authorization: Bearer KEY' --json '{
-      "first": {"team": "Owls", "runs": 160, "overs": "20"}}'
-    curl 127.0.0.1:8080/tournaments/ID/matches/3/chase
+```sh
+curl -s -X PUT $CUP/matches/3/innings -H "Authorization: Bearer $KEY" --json '{
+  "first": {"team": "Owls", "runs": 160, "overs": "20"}}'
+curl -s $CUP/matches/3/chase
+```
 
 The innings is shown as the match's `innings` and as a line on the page, until it's withdrawn or the
 match's result is entered. Each change to it mails every captain, and any mail that's written during
 the break gives that captain's own outcomes. A match that has a result gets 409 `already_played`.
 
 The chase has `target`, and `teams` in the table's order. An outcome is a team's `position` and
-`status` straight after this match, if it isn't shortened any further and no other result comes first.
+`status` straight after this match, if it isn't shortened any further and no other result comes first,
+even in another match that's at its break.
 
 | For each `team` | Meaning |
 |-|-|
@@ -113,7 +230,7 @@ A band has `from` and `to`, both included, and an outcome. A match that isn't at
 `no_innings`. Add `?first=Owls&runs=160`, and `&overs=12` for a shortened match, to ask about an innings
 that lasted all its overs, without entering it.
 
-## Did the captain hear?
+### Did the captain hear?
 
 In the list of captains, a team's `mail` is the first of these that applies. Here a first innings
 counts as a result.
@@ -123,7 +240,7 @@ counts as a result.
 | `none` | No result has ever been entered. A tournament from an earlier release may also show this, until that captain's next mail |
 | `sent` | The relay has accepted a mail that was written since the last change to any result or to that address. `SMTP=log` counts as accepting |
 | `waiting` | A mail is still being tried |
-| `failed` | It was given up, for a refused address or after three days |
+| `failed` | It was given up, for a refused address or after three days. The reason is only logged |
 
 Once a result has ever been entered, `PUT /tournaments/ID/captains` mails that captain their present
 scenarios, unless the address is unchanged and its `mail` is `sent` or `waiting`. So to send a failed
@@ -133,7 +250,7 @@ Some relays answer a sending limit just as they do a refused address, with a pla
 at once, and isn't tried again. The log has the relay's answer. Once the limit has lifted, put each
 failed address again, or wait for the next result.
 
-## Which scores are refused
+### Which scores are refused
 
 A result or a first innings that couldn't have happened gets a 400, with one of these codes.
 
@@ -148,91 +265,3 @@ A result or a first innings that couldn't have happened gets a 400, with one of 
 | `wrong_teams` | An innings is by one of the match's two teams. A super over's winner is one of them too, which is checked last |
 
 A typo within that line passes, such as 180 for 160, and it's up to the scorer to correct it.
-
-## How sure it is
-
-The proofs are about calls that return. Those about stored data take the server library's word for
-what it saves, and for who has signed in.
-
-Proved:
-- **Verdicts.** A team whose status is worked out as eliminated misses the top places however the
-  remaining matches end, with any scores. One that's worked out as qualified reaches them however they
-  end.
-- **Margins.** A win by a margin or more takes a team above the rivals that it was worked out for, as
-  the rates would stand straight after the match. The match can't be shortened, and has to have just
-  the margin's first-innings total.
-- **Overs.** An overs figure is accepted just when it's in balls notation, with a ball digit up to five
-  and at most 100 overs, and it converts exactly to balls.
-- **The table.** A side that's bowled out is charged its match's full quota, and net run rate is the
-  exact fraction of a team's total runs and balls. Each team's row has its own points, runs and balls,
-  and the rows are in the order that decides who qualifies. A rate is rounded to the nearest thousandth.
-  The rate that's printed in a row, and its counts of wins and losses, are only tested.
-- **Super overs.** After level totals, a super over's winner gets 2 points and the other side none, and
-  with no super over they get 1 each. Adding, changing or removing one moves no team's net run rate.
-  None is saved unless the totals are level and its winner played in that match. The winner is shown by
-  the name that the organizer listed.
-- **Scores.** No route saves a result or a first innings that "Which scores are refused" rules out, or
-  leaves a first innings in a match that has a result. The checks refuse no other scores, except a
-  shortened match's without `overs`. What they pass on has just the figures and the super over that were
-  sent, for the teams that were named. Which code a refusal gets is only tested.
-- **Shortened matches.** The checks pass no scores without `overs` that would make a match longer than
-  its saved overs. Finding those in its result or first innings is only tested.
-- **Who can change what.** Only a tournament's organizer or one of its scorers changes it, and only the
-  organizer changes its captains. Who counts as a scorer is only tested: that only the organizer can
-  make a key, and that it works for just that tournament.
-- **The format.** A tournament's matches are between its own teams, each team has a captain, and its
-  teams, overs, places and schedule never change.
-- **Chases.** Each outcome is the position and the status that the table and the scenarios would give
-  after that ending, including either side's super over. The bands cover just the totals and overs
-  described above, with no gap, and each differs from the next. That an ending is built on the right
-  first innings, with the right side chasing, is only tested.
-- **First innings.** The table and the scenarios don't depend on them, and changing one changes no other
-  match's result. That it leaves its own match's result alone is only tested.
-- **Addresses.** A captain's address and `mail` make no difference to any table, page or event, to the
-  data behind the scenarios and chases, or to what another organizer gets by asking for the captains.
-  Only the mail code and that list of captains can read them. The proof, in src/privacy.stet, leaves
-  out replies to writes, timing and what the mail code does.
-- **Mail.** Sending a mail only reports success if the relay accepted it. A report only turns `mail` to
-  `sent` if it's a success, for a mail that's marked as up to date. Marking the mail, and taking its
-  report to the right captain's record, are only tested. So `sent` is only partly proved.
-- **Starting.** The data is only opened once the mail settings have been read without an error. Which
-  settings are errors is only tested.
-
-The code around those rules is only tested. It reads the JSON, matches teams' names, saves a score in
-the match that it was sent for, caches answers, and puts them into replies, the page and the mail.
-
-Checked at run time:
-- **Paths.** A team qualifies if the `wins`, `other_results` and `finish_above` of one of its paths all
-  come true. If the path's margins are final, a win by one of them can stand in for `finish_above`.
-  Each path is checked whenever it's worked out, and the check is proved to pass only those that
-  guarantee a place.
-- Every change to a result or a first innings queues the captains' mail, and is refused if it leaves
-  fewer mails waiting than there are captains. That each captain has one of them is only tested.
-- A change is refused unless each captain whose results, first innings or address it edits has a new
-  mail on record, and shows `waiting`. Before any score is entered, an address can change without one.
-
-Only tested:
-- That a team is told it's out or through as soon as the rules in NOTES.md allow, and that one in
-  contention has a path whose results can happen, and one that names no rival on net run rate that
-  other results would spare it. These are compared with trying every result.
-- That a team has a path with the lowest rate to pass that wins and defeats allow, and a path by one
-  point just when that's enough on points alone. These are compared with trying every result too.
-- That each margin is the least that's enough, compared with entering every possible win at 1 to 100
-  overs. Also that a path has margins for its own rivals, and calls them final whenever they are.
-- That the cache and the mail give each team its own current scenarios, and that the mail's words say
-  what the path does.
-- That the chase in a reply or a mail is the current one, and that each kind of ending in a reply, and
-  each line of a mail's list, is what entering it would show. Also that the largest tournament's chase
-  takes under 10 seconds.
-- That every captain's mail is delivered, through crashes, disk faults and relay outages. After three
-  days of those, or a refusal of the address, it's given up.
-- That `mail` shows the right one of its four values, and that putting an address mails just whom it
-  should. These are compared with a model, through refusals, outages and power failures.
-- That a schedule that the service makes shares out the home matches, for every number of teams.
-- That data from the release before super overs opens with the same points. test/before_super_overs has
-  some that it wrote.
-- That a valid request is accepted, and that no reply to an outsider, even to a write, differs between
-  two runs with different addresses.
-- That spectators are told of each change, and that the page's script shows it, through slow or bad
-  replies and a crash. test/table_page.sh runs the script with a stand-in for a browser, so nothing
-  tests how the page looks. It's skipped unless Node.js is there, as `nodejs` or as named by `NODE`.
