@@ -107,14 +107,15 @@ These are proved:
 - Each team's row has its own points, runs and balls, in the order that decides who qualifies.
 - A super over gives its winner both points and moves no net run rate. The table and the scenarios
   don't depend on a first innings.
-- No route saves scores that "Which scores are refused" rules out. The checks refuse no others, except
-  a shortened match's without `overs`, and they pass on just the figures that were sent.
+- No route saves scores that "Which scores are refused" rules out, or a first innings in a match that
+  has a result. The checks refuse no others, except a shortened match's without `overs`, and they pass
+  on just the figures that were sent.
 - For a given first innings, each outcome of a chase is the position and the status that the table and
   the scenarios would give after that ending.
 - Only a tournament's organizer or its scorers change it, and only the organizer changes its captains.
   Its teams, overs, places and schedule never change.
 - A captain's address and `mail` make no difference to any table, page or event, or to what another
-  organizer gets by asking for the captains. That leaves out timing and replies to writes.
+  organizer gets by asking for the captains. That leaves out timing, replies to writes and the mail.
 
 These are checked at run time:
 - Each path is checked whenever it's worked out, and that check is proved to pass only a path that
@@ -128,8 +129,8 @@ The rest is only tested, including these:
   up, and `mail` shows the right value.
 - Only the organizer can make a key, and it works for just that tournament.
 - The code around the proved rules is right. It reads the JSON, matches teams' names, finds a match's
-  saved overs and first innings, picks a refusal's code, saves scores in the right match, and puts the
-  current answers into replies, the page and the mail.
+  saved overs and which side is chasing, picks a refusal's code, saves scores in the right match,
+  prints a row's rate and counts, and puts the current answers into replies, the page and the mail.
 - Spectators are told of each change, and the page's script shows it. That script's test needs Node.js,
   and nothing tests how the page looks.
 
